@@ -1,0 +1,57 @@
+// The credit balance, and how earning and use change it.
+//
+// A credit pays for one processor for one minute. Everything is counted in units so small that a
+// millisecond of earning and a millisecond of use are both whole, so the balance is never rounded.
+must only panic explicitly
+
+pub const units_per_credit = 360_000_000
+pub const units_per_busy_ms = units_per_credit / 60_000
+
+// These bounds are far beyond any rented server, and keep all sums inside 64 bits.
+pub const max_credits = 1_000_000
+pub const max_credits_per_hour = 10_000
+pub type ElapsedMs = Int where 0 <= it <= 3_000_000_000_000
+pub type BusyMs = Int where 0 <= it <= 1_000_000_000_000_000
+
+pub type Units = Int where 0 <= it <= max_credits * units_per_credit
+
+// Units per millisecond, which is the same number as hundredths of a credit per hour.
+pub type Rate = Int where 0 <= it <= max_credits_per_hour * 100
+
+pub data Plan { rate: Rate, cap: Units, reserve: Units }
+  where reserve <= cap, "the reserve is above the cap"
+
+// The kernel's counters at one instant. They start again from zero at each boot.
+pub data Meter { boot: Text, uptime_ms: ElapsedMs, busy_ms: BusyMs }
+
+// What happened between two readings of the meter.
+pub data Usage { elapsed_ms: ElapsedMs, busy_ms: BusyMs }
+
+pub fn Meter.since(self, earlier: Meter) -> Usage {
+  if @boot != earlier.boot { return Usage { elapsed_ms: @uptime_ms, busy_ms: @busy_ms } }
+
+  // Within a boot, the counters go back if the machine is restored from a snapshot.
+  Usage {
+    elapsed_ms: max(@uptime_ms - earlier.uptime_ms, 0),
+    busy_ms: max(@busy_ms - earlier.busy_ms, 0),
+  }
+}
+
+// The balance as it stood when the meter was read.
+pub data Account { plan: Plan, balance: Units, meter: Meter }
+  where balance <= plan.cap, "the balance is above the cap"
+
+// Returns the account as it stands at a later reading of the meter.
+pub fn Account.settled(self, meter: Meter) -> Account {
+  spec change = meter.since(@meter)
+  spec exact = @balance + @plan.rate * change.elapsed_ms - 6000 * change.busy_ms
+  claim never panics
+  claim 0 <= result.balance <= @plan.cap
+  claim result.balance == if exact < 0 { 0 } else if exact > @plan.cap { @plan.cap } else { exact }
+  claim result.plan == @plan and result.meter == meter
+
+  usage = meter.since(@meter)
+  earned = @plan.rate * usage.elapsed_ms
+  used = units_per_busy_ms * usage.busy_ms
+  Account { plan: @plan, balance: (@balance + earned - used).clamp(0, @plan.cap), meter }
+}

@@ -1,0 +1,88 @@
+// The foreground's daily pattern: how busy it has been in each quarter of an hour of the UTC day.
+import ./ledger { BusyMs, ElapsedMs, Usage, units_per_busy_ms }
+
+pub const slot_ms = 15 * 60_000
+pub const slots_per_day = 96
+
+// With a whole week, a quiet weekend doesn't erase Monday's rush.
+const days_remembered = 7
+
+// A glimpse of a slot says too little about the rest of it.
+const least_watched_ms = slot_ms / 3
+
+// Over a longer gap between readings, there's no telling when the work was done.
+const longest_sample_ms = 120_000
+
+pub const max_processors = 8192
+
+// Units used per millisecond, so it compares directly with an earning rate.
+pub type Load = Int where 0 <= it <= max_processors * units_per_busy_ms
+
+// The foreground's processor time over a period that was watched.
+pub data Sample { watched_ms: ElapsedMs, busy_ms: BusyMs }
+  where watched_ms > 0 and busy_ms <= watched_ms * max_processors
+
+// Returns none if nothing can be learned from this usage.
+pub fn Sample.from_usage(usage: Usage) -> Sample? {
+  if usage.elapsed_ms == 0 or usage.elapsed_ms > longest_sample_ms { return none }
+  if usage.busy_ms > usage.elapsed_ms * max_processors { return none }
+  Sample { watched_ms: usage.elapsed_ms, busy_ms: usage.busy_ms }
+}
+
+// The average load, rounded up.
+pub fn Sample.load(self) -> Load {
+  claim (result - 1) * @watched_ms < @busy_ms * units_per_busy_ms <= result * @watched_ms
+
+  (@busy_ms * units_per_busy_ms).ceil_div(@watched_ms)
+}
+
+// Numbers the quarters of an hour since 1970.
+pub fn quarter_at(time: Moment) -> Int { time.ms().floor_div(slot_ms) }
+
+// What was seen of one slot on one day.
+data Visit { quarter: Int, sample: Sample }
+
+// `earlier` has the loads of the days before the latest visit, oldest first.
+data Slot { earlier: List<Load> = [], latest: Visit? = none }
+
+fn Slot.loads(self) -> List<Load> {
+  if @latest is some(visit) and visit.sample.watched_ms >= least_watched_ms {
+    return @earlier + [visit.sample.load()]
+  }
+
+  @earlier
+}
+
+fn Slot.learn(edit self, quarter: Int, sample: Sample) {
+  if @latest is some(visit) and visit.quarter == quarter {
+    @latest = Visit { quarter, sample: visit.sample.plus(sample) }
+  } else {
+    @earlier = copy @loads().last_items(days_remembered)
+    @latest = Visit { quarter, sample }
+  }
+}
+
+fn Sample.plus(self, other: Sample) -> Sample {
+  Sample { watched_ms: @watched_ms + other.watched_ms, busy_ms: @busy_ms + other.busy_ms }
+}
+
+pub type Pattern { slots: List<Slot> } where slots.size == slots_per_day
+
+pub fn Pattern.new() -> Pattern { Pattern { slots: List.filled(slots_per_day, Slot {}) } }
+
+pub fn Pattern.learn(edit self, quarter: Int, sample: Sample) {
+  @slots[quarter.floor_mod(slots_per_day)].learn(quarter, sample)
+}
+
+// The highest load that's remembered for this time of day, or none if it hasn't been learned yet.
+pub fn Pattern.expected(self, quarter: Int) -> Load? {
+  @slots[quarter.floor_mod(slots_per_day)].loads().max()
+}
+
+// What has been seen so far of this very quarter of an hour.
+pub fn Pattern.seen_in(self, quarter: Int) -> Sample? {
+  visit = try @slots[quarter.floor_mod(slots_per_day)].latest
+  if visit.quarter == quarter { visit.sample } else { none }
+}
+
+pub fn Pattern.slots_learned(self) -> Int { @slots.count(slot => not slot.loads().is_empty()) }

@@ -1,0 +1,62 @@
+// Turns the daily pattern into what the foreground is expected to use from now on.
+import ./budget { Gain }
+import ./ledger { Rate, units_per_busy_ms }
+import ./pattern { Pattern, Sample, quarter_at, slot_ms, slots_per_day }
+
+// The foreground is taken to go on as it is for this long. That lets background work have what's
+// overflowing right now, even at a time when the pattern expects a rush.
+const lead_ms = 60_000
+
+// A time of day that hasn't been watched may hold the rush, so it's expected to use this many times
+// what it earns.
+const unknown_factor = 2
+
+// A period of time, and the units that the foreground is expected to use in it.
+pub data Stretch { ms: Int, used: Int }
+
+// Returns stretches for the rest of this quarter of an hour, and then one for each of `quarters`
+// more. `recent` is what the foreground has just been doing.
+pub fn forecast(
+  daily: Pattern,
+  rate: Rate,
+  now: Moment,
+  recent: Sample?,
+  quarters: Size = slots_per_day,
+) -> List<Stretch> {
+  var stretches = rest_of_quarter(daily, rate, now, recent)
+  for ahead in 1..=quarters {
+    load = expected_load(daily, rate, quarter_at(now) + ahead)
+    stretches.push(Stretch { ms: slot_ms, used: load * slot_ms })
+  }
+
+  stretches
+}
+
+pub fn gains(stretches: [Stretch], rate: Rate) -> List<Gain> {
+  stretches.map(stretch => rate * stretch.ms - stretch.used)
+}
+
+fn expected_load(daily: Pattern, rate: Rate, quarter: Int) -> Int {
+  daily.expected(quarter) else (unknown_factor * rate)
+}
+
+fn rest_of_quarter(daily: Pattern, rate: Rate, now: Moment, recent: Sample?) -> List<Stretch> {
+  quarter = quarter_at(now)
+  load = expected_load(daily, rate, quarter)
+  past_ms = now.ms().floor_mod(slot_ms)
+  left_ms = slot_ms - past_ms
+
+  // A rush may begin late in its slot, so what was due by now and hasn't come is still expected.
+  overdue = if daily.seen_in(quarter) is some(seen) {
+    max(load * min(seen.watched_ms, past_ms) - units_per_busy_ms * seen.busy_ms, 0)
+  } else {
+    0
+  }
+
+  due = load * left_ms + overdue
+  current = recent else return [Stretch { ms: left_ms, used: due }]
+  first_ms = min(lead_ms, left_ms)
+  first = Stretch { ms: first_ms, used: current.load() * first_ms }
+  rest_ms = left_ms - first_ms
+  [first, Stretch { ms: rest_ms, used: max(due - first.used, load * rest_ms) }]
+}

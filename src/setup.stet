@@ -1,0 +1,56 @@
+// What the owner has entered.
+import cli
+import json { Json }
+import ./amounts { Credits, CreditsPerHour, to_rate, to_units }
+import ./ledger { Account, Meter, Plan }
+
+// `opening` is the account as it stood when she last changed a figure.
+pub data Setup { opening: Account }
+
+pub Setup is Json { is_saved = true }
+
+pub data Figures {
+  rate: CreditsPerHour?,  // the credits that the server earns in an hour
+  cap: Credits?,          // the most that it can save up
+  balance: Credits?,      // what it has now
+  reserve: Credits?,      // what background work has to leave (at first, a tenth of the cap)
+}
+
+pub Figures is cli.Cli {
+  rate as "--rate CREDITS"
+  cap as "--cap CREDITS"
+  balance as "--balance CREDITS"
+  reserve as "--reserve CREDITS"
+}
+
+pub table Refusal   | message: LogLine {
+  not_set_up        | "first enter the figures, as in: credits set --rate 12 --cap 288 --balance 100"
+  balance_above_cap | "the balance can't be above the cap"
+  reserve_above_cap | "the reserve can't be above the cap"
+}
+
+pub Refusal is Shown {
+  fn text(self) -> LogLine { @message }
+}
+
+// Returns the account that begins now. A figure that's left out keeps its current value.
+pub fn Figures.open_account(self, current: Account?, meter: Meter) -> Account {
+  base = if current is some(account) { account.settled(meter) } else { @first_account(meter) }
+  cap = @cap.map(to_units) else base.plan.cap
+  reserve = @reserve.map(to_units) else base.plan.reserve
+  balance = @balance.map(to_units) else min(base.balance, cap)
+  if balance > cap { fail Refusal.balance_above_cap }
+  if reserve > cap { fail Refusal.reserve_above_cap }
+  Account {
+    plan: Plan { rate: @rate.map(to_rate) else base.plan.rate, cap, reserve },
+    balance,
+    meter,
+  }
+}
+
+// An empty account for the first figures to fill in. Only the reserve may be left out of those.
+fn Figures.first_account(self, meter: Meter) -> Account {
+  (some(rate), some(cap), some(_)) = (@rate, @cap, @balance) else fail Refusal.not_set_up
+  plan = Plan { rate: to_rate(rate), cap: to_units(cap), reserve: to_units(cap) / 10 }
+  Account { plan, balance: 0, meter }
+}

@@ -1,0 +1,36 @@
+// The files that the program keeps, in the user's state folder.
+import error
+import io
+import json { Json }
+import settings
+import ./setup { Refusal, Setup }
+
+pub fn open() -> Path {
+  folder = settings.path("XDG_STATE_HOME/credits")
+    else settings.path("HOME/.local/state/credits")
+    else fail settings.invalid("HOME", "it isn't set")
+  io.make_private_folders(folder)
+  folder
+}
+
+pub fn load_setup(folder: Path) -> Setup {
+  load<Setup>("{folder}/setup.json") else fail Refusal.not_set_up
+}
+
+// Commands take turns here, so that none undoes another's change.
+pub fn change_setup<E>(folder: Path, change: readonly fn(Setup?) -> Setup fails E) {
+  file: Path = "{folder}/setup.json"
+  io.update(file, had => {
+    current = if had is some(saved) { decode<Setup>(file, saved) } else { none }
+    json.encode(change(current)).into_bytes()
+  })
+}
+
+fn load<T: Json + Owned>(file: Path) -> T? {
+  saved = io.read(file) catch io.Error { reason: :missing, .. } { return none }
+  decode<T>(file, saved)
+}
+
+fn decode<T: Json + Owned>(file: Path, saved: [u8]) -> T {
+  json.decode_saved<T>(saved) catch e { fail error.other("{file.display()} is damaged: {e}") }
+}

@@ -1,6 +1,8 @@
 // The command line.
 import cli
 import io
+import ./outlook
+import ./pattern { Pattern }
 import ./procfs
 import ./report
 import ./setup { Figures, Setup }
@@ -9,7 +11,7 @@ import ./store
 // Rations background jobs, so that a server has processor credits left for its daily rush.
 type Action =
   | set(Figures)  // enter the earning rate, the cap and the balance, or correct them
-  | status        // show the balance
+  | status        // show the balance, and its projection for the next day
 
 Action is cli.Cli
 
@@ -22,6 +24,8 @@ fn set(folder: Path, figures: Figures) {
 fn status(folder: Path) {
   account = store.load_setup(folder).opening.settled(procfs.read_meter())
   Console.print(report.account_lines(account))
+  points = outlook.project(account, Pattern(), Clock.now())
+  Console.print(report.outlook_lines(account.plan, points))
 }
 
 fn perform(action: Action) {

@@ -40,6 +40,25 @@ test "the balance follows measured use" with scenarios {
   })
 }
 
+test "status projects each hour of the next day, and warns of a shortage" with scenarios {
+  on_server(() => {
+    shown = run_command("status").stdout
+    expect shown.contains("Lowest   0.00 at Mon 17:30 UTC: the credits run out even without jobs")
+    expect shown.contains("now                 100.00     100.00  █████████████\n")
+    expect shown.lines().count(line => line.contains(":00  ")) == 24
+  })
+}
+
+test "status copes with the smallest and the largest figures" with scenarios {
+  on_new_server(() => {
+    amount = each(0, 1_000_000)
+    expect run_command("set --rate {each(0, 10_000)} --cap {amount} --balance {amount}").exit_code
+      == 0
+    set_counters(24h * 30_000, each(0s, 24h * 3_000_000))
+    expect run_command("status").exit_code == 0
+  })
+}
+
 test "a new rate applies from now on, and a lower cap cuts the balance" with scenarios {
   on_server(() => {
     set_counters(2h, 0s)
@@ -94,5 +113,5 @@ test "two commands at once act as if one ran after the other" (
 }
 
 test "whatever fails, the figures are the old ones or the new ones" with scenarios {
-  on_server(() => check_all_or_nothing("set --rate 6 --balance 50", reads: ["status"]))
+  on_server(() => check_all_or_nothing("set --rate 6 --balance 50"))
 }

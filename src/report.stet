@@ -1,6 +1,11 @@
 // The text that `status` prints.
+import unicode
+import zone
 import ./amounts { credits_text, rate_text }
-import ./ledger { Account }
+import ./ledger { Account, Plan, Units }
+import ./outlook { Point }
+
+const bar_width = 36
 
 pub fn account_lines(account: Account) -> Text {
   plan = account.plan
@@ -9,4 +14,47 @@ pub fn account_lines(account: Account) -> Text {
     Earning  {rate_text(plan.rate)} an hour
     Reserve  {credits_text(plan.reserve)}
     """
+}
+
+pub fn outlook_lines(plan: Plan, points: [Point]) -> Text {
+  lowest = points.min_by(point => point.balance) else panic("a projection begins with now")
+  """
+    Spare    {credits_text(points[0].balance - points[0].with_jobs)} for background jobs now
+    Lowest   {credits_text(lowest.balance)} at {zone.format("%a %H:%M", lowest.time)} UTC{warning(plan, lowest)}
+
+    {chart(plan, points)}
+    █ kept for the foreground and the reserve   ░ what jobs may have taken by then
+    """
+}
+
+fn warning(plan: Plan, lowest: Point) -> Text {
+  if lowest.balance == 0 { return ": the credits run out even without jobs" }
+  if lowest.balance < plan.reserve { ": below the reserve even without jobs" } else { "" }
+}
+
+// Has a row for now, and one for each full hour.
+fn chart(plan: Plan, points: [Point]) -> Text {
+  var rows: List<List<Text>> = [["UTC", "Foreground", "Balance", "With jobs"]]
+  var used = 0
+  for at, point in points {
+    used += point.used
+    if at > 0 and point.time.ms() % 1h.ms() != 0 { continue }
+    rows.push([
+      if at == 0 { "now" } else { zone.format("%H:%M", point.time) },
+      if at == 0 { "" } else { credits_text(used) },
+      credits_text(point.balance),
+      credits_text(point.with_jobs),
+      bar(point, plan.cap),
+    ])
+    used = 0
+  }
+
+  unicode.format_table(rows, [:left, :right, :right, :right])
+}
+
+fn bar(point: Point, cap: Units) -> Text {
+  if cap == 0 { return "" }
+  kept = (point.with_jobs * bar_width).ceil_div(cap)
+  whole = (point.balance * bar_width).ceil_div(cap)
+  "█".repeat(kept) + "░".repeat(whole - kept)
 }

@@ -1,10 +1,15 @@
-// Reads the kernel's counters from /proc. The formats are in proc(5).
+// Reads the kernel's counters and the processes from /proc. The formats are in proc(5).
 import error
 import io
+import unix { FileInfo }
 import ./ledger { BusyMs, ElapsedMs, Meter }
+import ./processes { Pid, Process, ProcessId, Processors, Snapshot }
 
 // /proc counts in hundredths of a second, whatever the kernel's own tick is.
 const ms_per_tick = 10
+
+const kernel_thread_flag = 0x20_0000  // PF_KTHREAD
+const short_name_bytes = 15
 
 pub fn read_meter() -> Meter {
   Meter {
@@ -14,6 +19,77 @@ pub fn read_meter() -> Meter {
     busy_ms: parse_busy(io.read_text("/proc/stat"))
       else fail error.other("can't understand /proc/stat"),
   }
+}
+
+pub fn read_snapshot() -> Snapshot {
+  var by_pid = Map<Int, Process>()
+  for name in io.list_names("/proc") {
+    pid = Pid.of(name.to_int() else continue) else continue
+    if read_process(pid) is some(process) { by_pid[pid] = process }
+  }
+
+  processors = parse_processors(io.read_text("/proc/stat"))
+    else fail error.other("can't count the processors in /proc/stat")
+  Snapshot { meter: read_meter(), processors, by_pid }
+}
+
+// Returns none for a kernel thread, and for a process that has ended or is hidden from this user.
+pub fn read_process(pid: Pid) -> Process? {
+  stat = try read_unless_gone("/proc/{pid}/stat")
+  status = parse_status(pid, stat) else fail error.other("can't understand /proc/{pid}/stat")
+  if status.is_kernel_thread { return none }
+  if status.short_name.size < short_name_bytes { return status.process }
+  arguments = try read_unless_gone("/proc/{pid}/cmdline")
+  Process { ..status.process, name: full_name(status.short_name, arguments) }
+}
+
+fn read_unless_gone(file: Path) -> List<u8>? {
+  FileInfo.forget_causes()
+  io.read(file) catch e {
+    if e.reason is :missing | :denied { return none }
+
+    // The process ended between the opening of its file and the read.
+    if FileInfo.take_cause(e.reason)?.name() == "ESRCH" { return none }
+    fail e
+  }
+}
+
+data Status { process: Process, short_name: [u8], is_kernel_thread: Bool }
+
+// A process chooses its own name, which may hold spaces and brackets, so it ends at the last ")".
+fn parse_status(pid: Pid, stat: [u8]) -> Status? {
+  (head, some(tail)) = stat.cut_last(')') else return none
+  short_name = try head.cut('(').1
+  fields = (try tail.utf8()).words().list()
+  if fields.size < 20 { return none }
+  process = Process {
+    id: ProcessId { pid, started: try fields[19].to_int() },
+    parent_pid: try fields[1].to_int(),
+    name: short_name.utf8_lossy(),
+    is_stopped: fields[0] is "T" | "t",
+    own_ms: try total_ms(fields[11..13]),
+    reaped_ms: try total_ms(fields[13..15]),
+  }
+
+  flags = try fields[6].to_int()
+  Status { process, short_name, is_kernel_thread: (flags & kernel_thread_flag) != 0 }
+}
+
+// The kernel cuts a name short, so two programs could pass for each other. The whole name is in the
+// first argument, or for a script, after its interpreter and that one's option.
+fn full_name(short_name: [u8], arguments: [u8]) -> Text {
+  for argument in arguments.split(0).list().first_items(3) {
+    file_name = argument.cut_last('/').1 else argument
+    if file_name.starts_with(short_name) { return file_name.utf8_lossy() }
+  }
+
+  short_name.utf8_lossy()
+}
+
+fn parse_processors(stat: Str) -> Processors? {
+  Processors.of(
+    stat.lines().count(line => line.starts_with("cpu") and not line.starts_with("cpu "))
+  )
 }
 
 type Seconds = Decimal(3)

@@ -1,3 +1,6 @@
+import system { FakeDisk }
+import ./machines { process, stat_line }
+
 test parse_uptime {
   "61.25 197.35\n" => 61_250
   "-1.00 0.00\n"   => none
@@ -9,4 +12,53 @@ test parse_busy {
   "cpu  1 2 4 8\n"                         => none
   "cpu  9223372036854775807 1 0 0 0 0 0\n" => none
   ""                                       => none
+}
+
+test parse_processors {
+  "cpu  1\ncpu0 1\ncpu1 1\nintr 5\n" => 2
+  "cpu  1\n"                         => none
+}
+
+test "a real line from the kernel is understood" {
+  line = "1974 (cat) T 1949 1949 1420 0 -1 4194304 101 0 0 0 1 2 4 8 20 0 1 0 6125 3133440 409\n"
+  expect parse_status(1974, line)?.process == Process {
+    id: ProcessId { pid: 1974, started: 6125 },
+    parent_pid: 1949,
+    name: "cat",
+    is_stopped: true,
+    own_ms: 30,
+    reaped_ms: 120,
+  }
+
+  expect parse_status(1974, "1974 (cat) R 1949") is none
+}
+
+test "a name can't pass for the fields after it" {
+  tricky = process(7, 3, each("a) S 99 (b", ")", "", "two\nlines"))
+  expect parse_status(7, stat_line(tricky))?.process == tricky
+}
+
+test "a long name is completed from the command line" {
+  for arguments in ["/opt/backup-database-nightly --all", "/bin/sh -e ./backup-database-nightly"] {
+    expect full_name("backup-database", arguments.bytes.replace(" ", [0]))
+      == "backup-database-nightly"
+  }
+
+  expect full_name("backup-database", "") == "backup-database"
+}
+
+test "a snapshot leaves out kernel threads, and processes that are gone or hidden"
+    with Fs, Disk, FileInfo, FileControl = FakeDisk.new() {
+  Fs.write_file("/proc/sys/kernel/random/boot_id", "first\n")
+  Fs.write_file("/proc/uptime", "5.00 0.00\n")
+  Fs.write_file("/proc/stat", "cpu  1 0 0 0 0 0 0\ncpu0 1\n")
+  Fs.write_file("/proc/1/stat", stat_line(process(1, 0, "init")))
+  Fs.write_file("/proc/2/stat", stat_line(process(2, 0, "kthreadd")).replace("4194304", "2129984"))
+  Fs.write_file("/proc/3/cmdline", "")
+  Fs.write_file("/proc/4/stat", stat_line(process(4, 1, "secret")))
+  Fs.write_file("/proc/5/stat", stat_line(process(5, 1, "backup-database-nightly")))
+  Fs.write_file("/proc/5/cmdline", "backup-database-nightly")
+  Fs.denied = ["/proc/4/stat"]
+  expect read_snapshot().by_pid.values()
+    == [process(1, 0, "init"), process(5, 1, "backup-database-nightly")]
 }

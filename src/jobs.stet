@@ -1,0 +1,80 @@
+// Which processes are background jobs. Every other process is in the foreground.
+import ./processes { Process, ProcessId, Snapshot }
+
+// The owner's word that a process can wait, along with its descendants.
+pub type Mark = name(Text) | process(boot: Text, id: ProcessId)
+
+pub fn Mark.matches(self, process: Process, boot: Str) -> Bool {
+  match self {
+    :name(name) => name == process.name
+    :process(marked_boot, id) => marked_boot == boot and id == process.id
+  }
+}
+
+// Whether she has marked this process, or one that's at most `depth` generations above it.
+spec fn is_under_mark(process: Process, snapshot: Snapshot, marks: [Mark], depth: Int) -> Bool {
+  (any mark in marks { mark is :name(name) and name == process.name })
+    or (any mark in marks {
+      mark is :process(boot, id) and boot == snapshot.meter.boot and id == process.id
+    })
+    or (depth > 0
+      and snapshot.by_pid.get(process.parent_pid) is some(parent)
+      and parent.id.started <= process.id.started
+      and is_under_mark(parent, snapshot, marks, depth - 1))
+}
+
+pub spec fn can_wait(id: ProcessId, snapshot: Snapshot, marks: [Mark]) -> Bool {
+  any _, process in snapshot.by_pid {
+    process.id == id and is_under_mark(process, snapshot, marks, snapshot.by_pid.size)
+  }
+}
+
+// Returns the jobs, oldest first, so that a parent comes before its children. `own_pid` is the
+// process that pauses them.
+pub fn find(snapshot: Snapshot, marks: [Mark], own_pid: Int) -> List<Process> {
+  claim every job in result { can_wait(job.id, snapshot, marks) }
+  claim every job in result { job.id.pid != 1 and job.id.pid != own_pid }
+
+  own_line = snapshot.lineage(own_pid)
+  var found = List<Process>()
+  for _, process in snapshot.by_pid {
+    if is_job(process, snapshot, marks, own_pid, own_line) { found.push(process) }
+  }
+
+  found.sorted_by(job => job.id.started)
+}
+
+fn is_job(
+  process: Process,
+  snapshot: Snapshot,
+  marks: [Mark],
+  own_pid: Int,
+  own_line: Set<Int>,
+) -> Bool {
+  claim if result {
+    is_under_mark(process, snapshot, marks, snapshot.by_pid.size)
+  }
+
+  claim if result { not is_shielded(process, own_pid, own_line) }
+
+  var above = process
+  for climbed in 0..snapshot.by_pid.size {
+    invariant if is_under_mark(above, snapshot, marks, snapshot.by_pid.size - climbed) {
+      is_under_mark(process, snapshot, marks, snapshot.by_pid.size)
+    }
+
+    invariant above == process or not is_shielded(process, own_pid, own_line)
+
+    if is_shielded(above, own_pid, own_line) { return false }
+    if marks.any(mark => mark.matches(above, snapshot.meter.boot)) { return true }
+    above = snapshot.parent_of(above) else return false
+  }
+
+  false
+}
+
+// Pausing one of these could leave nothing to resume the rest, so a mark on one is ignored.
+fn is_shielded(process: Process, own_pid: Int, own_line: Set<Int>) -> Bool {
+  pid = process.id.pid
+  pid == 1 or pid == own_pid or process.parent_pid == own_pid or own_line.has(pid)
+}

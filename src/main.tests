@@ -2,6 +2,7 @@
 import server/scenarios {
   CommandResult, check_all_or_nothing, check_concurrent, read_file, run_command, write_file,
 }
+import ./machines { process, stat_line }
 
 const setup_file = "/state/credits/setup.json"
 
@@ -14,6 +15,10 @@ fn on_new_server(scene: fn()) {
   scenarios.run(main, autostart: false, settings: ["XDG_STATE_HOME=/state"], () => {
     write_file("/proc/sys/kernel/random/boot_id", "first\n")
     set_counters(1h, 0s)
+    for each in [process(1, 0, "init"), process(31, 1, "backup"), process(32, 31, "gzip")] {
+      write_file("/proc/{each.id.pid}/stat", stat_line(each))
+    }
+
     scene()
   })
 }
@@ -72,7 +77,7 @@ test "a new rate applies from now on, and a lower cap cuts the balance" with sce
 
 test "the first figures have to be complete" with scenarios {
   on_new_server(() => {
-    expect run_command(each("status", "set --rate 12 --cap 288"))
+    expect run_command(each("status", "mark backup", "set --rate 12 --cap 288"))
       == refused("first enter the figures, as in: credits set --rate 12 --cap 288 --balance 100")
   })
 }
@@ -99,7 +104,35 @@ test "a damaged file is reported, and isn't overwritten" with scenarios {
   })
 }
 
+test "marks are added once, kept by set, listed and removed" with scenarios {
+  on_server(() => {
+    for _ in 0..2 {
+      expect run_command("mark backup").stdout == "Marked   backup: 2 processes, 0 paused\n"
+    }
+
+    expect run_command("mark --pid 32").exit_code == 0
+    expect run_command("set --balance 5").exit_code == 0
+    expect status_line(4) == "Marked   pid 32: 1 process, 0 paused"
+    expect run_command("unmark backup") == CommandResult {}
+    expect run_command("unmark --pid 32") == CommandResult {}
+    expect run_command("unmark backup") == refused("that isn't marked")
+    expect status_line(3) == "Marked   nothing"
+  })
+}
+
+test "a name can be marked before it runs, but a pid can't" with scenarios {
+  on_server(() => {
+    expect run_command("mark reindex").stdout == "Marked   reindex: no process now\n"
+    expect run_command("mark --pid 99") == refused("no process that can be paused has that pid")
+    for mistake in ["mark", "mark backup --pid 31", "mark /bin/backup", "mark --pid 0"] {
+      expect run_command(mistake).exit_code == 2
+    }
+  })
+}
+
 table Concurrent | arguments: Str {
+  mark           | "mark backup"
+  unmark         | "unmark backup"
   rate           | "set --rate 6"
   balance        | "set --balance 50"
   status         | "status"

@@ -1,9 +1,12 @@
 // The text that `status` prints.
+import printf
 import unicode
 import zone
 import ./amounts { credits_text, rate_text }
+import ./jobs { Mark }
 import ./ledger { Account, Plan, Units }
 import ./outlook { Point }
+import ./processes { Snapshot }
 
 const bar_width = 36
 
@@ -14,6 +17,23 @@ pub fn account_lines(account: Account) -> Text {
     Earning  {rate_text(plan.rate)} an hour
     Reserve  {credits_text(plan.reserve)}
     """
+}
+
+pub fn mark_lines(marks: [Mark], snapshot: Snapshot, own_pid: Int) -> Text {
+  if marks.is_empty() { return "Marked   nothing" }
+  marks.map(mark => mark_line(mark, snapshot, own_pid)).join("\n")
+}
+
+fn mark_line(mark: Mark, snapshot: Snapshot, own_pid: Int) -> Text {
+  label = match mark {
+    :name(name) => printf.replace_control_chars(name)
+    :process(_, id) => "pid {id.pid}"
+  }
+
+  covered = jobs.find(snapshot, [mark], own_pid)
+  if covered.is_empty() { return "Marked   {label}: no process now" }
+  paused = covered.count(job => job.is_stopped)
+  "Marked   {label}: {covered.size.with_noun("process", "processes")}, {paused} paused"
 }
 
 pub fn outlook_lines(plan: Plan, points: [Point]) -> Text {

@@ -2,10 +2,12 @@
 import cli
 import json { Json }
 import ./amounts { Credits, CreditsPerHour, to_rate, to_units }
+import ./jobs { Mark }
 import ./ledger { Account, Meter, Plan }
+import ./processes { Pid, Snapshot }
 
 // `opening` is the account as it stood when she last changed a figure.
-pub data Setup { opening: Account }
+pub data Setup { opening: Account, marks: List<Mark> }
 
 pub Setup is Json { is_saved = true }
 
@@ -27,6 +29,9 @@ pub table Refusal   | message: LogLine {
   not_set_up        | "first enter the figures, as in: credits set --rate 12 --cap 288 --balance 100"
   balance_above_cap | "the balance can't be above the cap"
   reserve_above_cap | "the reserve can't be above the cap"
+  no_such_process   | "no process that can be paused has that pid"
+  marks_own_session | "this command runs under that process, so pausing it could lock you out"
+  not_marked        | "that isn't marked"
 }
 
 pub Refusal is Shown {
@@ -53,4 +58,45 @@ fn Figures.first_account(self, meter: Meter) -> Account {
   (some(rate), some(cap), some(_)) = (@rate, @cap, @balance) else fail Refusal.not_set_up
   plan = Plan { rate: to_rate(rate), cap: to_units(cap), reserve: to_units(cap) / 10 }
   Account { plan, balance: 0, meter }
+}
+
+pub type Name = Text where not it.is_empty() and not it.has('/'), "has to be a name, with no folder"
+
+pub data Target {
+  name: Name?,  // every process of this name, now and later
+  pid: Pid?,    // just this process
+} where (name is none) != (pid is none), "give either a name or --pid"
+
+pub Target is cli.Cli { name as "NAME", pid as "--pid PID" }
+
+pub fn Target.to_mark(self, snapshot: Snapshot, own_pid: Int) -> Mark {
+  boot = snapshot.meter.boot
+  mark: Mark = if @pid is some(pid) {
+    process = snapshot.by_pid.get(pid) else fail Refusal.no_such_process
+    :process(boot, process.id)
+  } else {
+    :name(@name else panic("a target has a name or a pid"))
+  }
+
+  for pid in snapshot.lineage(own_pid) {
+    if snapshot.by_pid.get(pid) is some(above) and mark.matches(above, boot) {
+      fail Refusal.marks_own_session
+    }
+  }
+
+  mark
+}
+
+pub fn Setup.add_mark(edit self, mark: Mark) { @marks.push_unique(mark) }
+
+pub fn Setup.remove_marks(edit self, target: Target) {
+  if not @marks.any(mark => target.names(mark)) { fail Refusal.not_marked }
+  @marks.retain(mark => not target.names(mark))
+}
+
+fn Target.names(self, mark: Mark) -> Bool {
+  match mark {
+    :name(name) => @name == name
+    :process(_, id) => @pid == id.pid
+  }
 }

@@ -1,0 +1,36 @@
+// Separates the foreground's use from the jobs'.
+import ./ledger { Usage }
+import ./processes { Process, Snapshot }
+
+// The foreground is charged with all use that can't be traced to a job, such as the kernel's. Any
+// error thus makes the forecast more cautious. `jobs` are those of the later snapshot.
+pub fn usage(earlier: Snapshot, later: Snapshot, jobs: [Process]) -> Usage {
+  whole = later.meter.since(earlier.meter)
+  Usage { ..whole, busy_ms: max(whole.busy_ms - jobs_ms(earlier, later, jobs), 0) }
+}
+
+fn jobs_ms(earlier: Snapshot, later: Snapshot, jobs: [Process]) -> Int {
+  inherited = old_time_of_ended(earlier, later)
+  jobs.sum(job => {
+    before = earlier.find(job.id) else return job.own_ms + job.reaped_ms
+    newly_reaped = job.reaped_ms - before.reaped_ms - (inherited.get(job.id.pid) else 0)
+    max(job.own_ms - before.own_ms, 0) + max(newly_reaped, 0)
+  })
+}
+
+// When a process ends, its whole life's time is added to its parent's `reaped_ms`, unless the
+// parent ignores its children. Returns how much of that is old, by the pid of the survivor that
+// gets it.
+fn old_time_of_ended(earlier: Snapshot, later: Snapshot) -> Map<Int, Int> {
+  var by_heir = Map<Int, Int>()
+  for pid, ended in earlier.by_pid {
+    if later.find(ended.id) is not none { continue }
+    for above in earlier.lineage(pid) {
+      if later.find(earlier.by_pid[above].id) is none { continue }
+      by_heir.get_or_insert(above, 0) += ended.own_ms + ended.reaped_ms
+      break
+    }
+  }
+
+  by_heir
+}

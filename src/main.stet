@@ -3,9 +3,9 @@ import cli
 import io
 import unix
 import ./outlook
-import ./pattern { Pattern }
 import ./procfs
 import ./report
+import ./runner
 import ./setup { Figures, Refusal, Setup, Target }
 import ./store
 
@@ -14,7 +14,12 @@ type Action =
   | set(Figures)    // enter the earning rate, the cap and the balance, or correct them
   | mark(Target)    // let a process and its descendants be paused
   | unmark(Target)  // take a mark back
+  | run(Pace)       // keep measuring and learning
   | status          // show the balance, and its projection for the next day
+
+data Pace {
+  interval: runner.Interval = 1s,  // the time between measurements
+}
 
 Action is cli.Cli
 
@@ -47,11 +52,14 @@ fn unmark(folder: Path, target: Target) {
 
 fn status(folder: Path) {
   entered = store.load_setup(folder)
+  var history = store.load_history(folder, entered)
   snapshot = procfs.read_snapshot()
-  account = entered.opening.settled(snapshot.meter)
+  history.settle(entered.opening, snapshot.meter)
+  account = history.account
   Console.print(report.account_lines(account))
   Console.print(report.mark_lines(entered.marks, snapshot, unix.Process.pid()))
-  points = outlook.project(account, Pattern(), Clock.now())
+  Console.print(report.watch_line(history.daily, store.is_locked(folder)))
+  points = outlook.project(account, history.daily, Clock.now())
   Console.print(report.outlook_lines(account.plan, points))
 }
 
@@ -61,6 +69,7 @@ fn perform(action: Action) {
     :set(figures) => set(folder, figures)
     :mark(target) => mark(folder, target)
     :unmark(target) => unmark(folder, target)
+    :run(pace) => runner.run(folder, pace.interval)
     :status => status(folder)
   }
 }

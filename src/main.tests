@@ -1,6 +1,7 @@
 // These tests run the real main on a simulated machine, whose /proc is a few plain files.
 import server/scenarios {
-  CommandResult, check_all_or_nothing, check_concurrent, read_file, run_command, write_file,
+  CommandResult, check_all_or_nothing, check_concurrent, read_file, run_command, start_command,
+  wait, write_file,
 }
 import ./machines { process, stat_line }
 
@@ -77,7 +78,7 @@ test "a new rate applies from now on, and a lower cap cuts the balance" with sce
 
 test "the first figures have to be complete" with scenarios {
   on_new_server(() => {
-    expect run_command(each("status", "mark backup", "set --rate 12 --cap 288"))
+    expect run_command(each("status", "mark backup", "run", "set --rate 12 --cap 288"))
       == refused("first enter the figures, as in: credits set --rate 12 --cap 288 --balance 100")
   })
 }
@@ -127,6 +128,37 @@ test "a name can be marked before it runs, but a pid can't" with scenarios {
     for mistake in ["mark", "mark backup --pid 31", "mark /bin/backup", "mark --pid 0"] {
       expect run_command(mistake).exit_code == 2
     }
+  })
+}
+
+test "run learns as it watches, keeps that when it ends, and runs only once" with scenarios {
+  on_server(() => {
+    watcher = start_command("run --interval 20s")
+    for minute in 1..=8 {
+      wait(1m)
+      set_counters(1h + 1m * minute, 30s * minute)
+    }
+
+    expect run_command("run") == refused("`credits run` is running")
+    expect status_line(4) == "Learned  1% of the day, and `credits run` is watching"
+    watcher.signal(:term)
+    expect watcher.wait_for_exit(1s) == 0
+    expect status_line(0) == "Balance  97.60 of 288.00 credits"
+    expect status_line(4) == "Learned  1% of the day, and `credits run` ISN'T RUNNING"
+  })
+}
+
+test "a balance that's entered during a run isn't lost, even to a kill" with scenarios {
+  on_server(() => {
+    watcher = start_command("run --interval 20s")
+    set_counters(2h, 0s)
+    wait(2m)
+    expect run_command("set --balance 40") == CommandResult {}
+    wait(each(0s, 2m))
+    watcher.signal(each(:term, :kill))
+    expect watcher.wait_for_exit(1s) is not none
+    set_counters(3h, 0s)
+    expect status_line(0) == "Balance  52.00 of 288.00 credits"
   })
 }
 

@@ -1,4 +1,5 @@
 // The foreground's daily pattern: how busy it has been in each quarter of an hour of the UTC day.
+import json { Json }
 import ./ledger { BusyMs, ElapsedMs, Usage, units_per_busy_ms }
 
 pub const slot_ms = 15 * 60_000
@@ -67,6 +68,8 @@ fn Sample.plus(self, other: Sample) -> Sample {
 }
 
 pub type Pattern { slots: List<Slot> } where slots.size == slots_per_day
+
+pub Pattern is Json
 
 pub fn Pattern.new() -> Pattern { Pattern { slots: List.filled(slots_per_day, Slot {}) } }
 

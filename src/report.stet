@@ -6,6 +6,7 @@ import ./amounts { credits_text, rate_text }
 import ./jobs { Mark }
 import ./ledger { Account, Plan, Units }
 import ./outlook { Point }
+import ./pattern { Pattern, slots_per_day }
 import ./processes { Snapshot }
 
 const bar_width = 36
@@ -34,6 +35,11 @@ fn mark_line(mark: Mark, snapshot: Snapshot, own_pid: Int) -> Text {
   if covered.is_empty() { return "Marked   {label}: no process now" }
   paused = covered.count(job => job.is_stopped)
   "Marked   {label}: {covered.size.with_noun("process", "processes")}, {paused} paused"
+}
+
+pub fn watch_line(daily: Pattern, is_running: Bool) -> Text {
+  state = if is_running { "is watching" } else { "ISN'T RUNNING" }
+  "Learned  {100 * daily.slots_learned() / slots_per_day}% of the day, and `credits run` {state}"
 }
 
 pub fn outlook_lines(plan: Plan, points: [Point]) -> Text {

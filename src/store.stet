@@ -3,6 +3,7 @@ import error
 import io
 import json { Json }
 import settings
+import ./history { History }
 import ./setup { Refusal, Setup }
 
 pub fn open() -> Path {
@@ -24,6 +25,34 @@ pub fn change_setup<E>(folder: Path, change: readonly fn(Setup?) -> Setup fails 
     current = if had is some(saved) { decode<Setup>(file, saved) } else { none }
     json.encode(change(current)).into_bytes()
   })
+}
+
+pub fn load_history(folder: Path, entered: Setup) -> History {
+  load<History>("{folder}/history.json") else History(entered.opening)
+}
+
+// Only the holder of the lock may call this.
+pub fn save_history(folder: Path, history: History) {
+  io.save("{folder}/history.json", json.encode(history))
+}
+
+pub data AlreadyRunning {}
+
+pub AlreadyRunning is Shown {
+  fn text(self) -> LogLine { "`credits run` is running" }
+}
+
+// It waits a little, since `is_locked` holds the lock for an instant.
+pub fn lock(folder: Path) -> io.Lock {
+  io.lock("{folder}/lock", 2s) catch io.Error { reason: :busy, .. } { fail AlreadyRunning {} }
+}
+
+pub fn is_locked(folder: Path) -> Bool {
+  _lock = io.lock("{folder}/lock", 0s, shared: true) catch io.Error { reason: :busy, .. } {
+    return true
+  }
+
+  false
 }
 
 fn load<T: Json + Owned>(file: Path) -> T? {

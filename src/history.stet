@@ -1,0 +1,30 @@
+// What has been measured and learned so far.
+import json { Json }
+import ./ledger { Account, Meter }
+import ./pattern { Pattern, Sample, quarter_at }
+
+// `account` carries on from `opening`, which is a copy of the Setup's.
+pub data History { opening: Account, account: Account, daily: Pattern }
+
+pub History is Json { is_saved = true }
+
+pub fn History.new(opening: Account) -> History {
+  History { opening, account: opening, daily: Pattern() }
+}
+
+// Brings the balance up to date. If the owner has entered new figures, it starts over from those.
+pub fn History.settle(edit self, opening: Account, meter: Meter) {
+  claim @account == (if opening == old @opening { old @account } else { opening }).settled(meter)
+
+  if opening != @opening {
+    @opening = opening
+    @account = opening
+  }
+
+  @account = @account.settled(meter)
+}
+
+// Learns from a sample that has just ended, in the quarter of an hour that has most of it.
+pub fn History.learn(edit self, sample: Sample, now: Moment) {
+  @daily.learn(quarter_at(now - Duration.from_ms(sample.watched_ms / 2)), sample)
+}

@@ -41,7 +41,7 @@ pub fn find(snapshot: Snapshot, marks: [Mark], own_pid: Int) -> List<Process> {
     if is_job(process, snapshot, marks, own_pid, own_line) { found.push(process) }
   }
 
-  found.sorted_by(job => job.id.started)
+  found.sorted_by(job => (job.id.started, job.id.pid))
 }
 
 fn is_job(

@@ -3,6 +3,7 @@ import cli
 import io
 import unix
 import ./outlook
+import ./pausing { Pauser }
 import ./procfs
 import ./report
 import ./runner
@@ -16,6 +17,7 @@ type Action =
   | unmark(Target)  // take a mark back
   | run(Pace)       // keep measuring and learning
   | status          // show the balance, and its projection for the next day
+  | resume          // resume the jobs that a killed run left paused
 
 data Pace {
   interval: runner.Interval = 1s,  // the time between measurements
@@ -63,6 +65,12 @@ fn status(folder: Path) {
   Console.print(report.outlook_lines(account.plan, points))
 }
 
+fn resume(folder: Path) {
+  _lock = store.lock(folder)
+  var pauser = Pauser.recover(folder, procfs.read_meter().boot)
+  pauser.resume_all()
+}
+
 fn perform(action: Action) {
   folder = store.open()
   match action {
@@ -70,6 +78,7 @@ fn perform(action: Action) {
     :mark(target) => mark(folder, target)
     :unmark(target) => unmark(folder, target)
     :run(pace) => runner.run(folder, pace.interval)
+    :resume => resume(folder)
     :status => status(folder)
   }
 }

@@ -55,7 +55,7 @@ pub fn is_locked(folder: Path) -> Bool {
   false
 }
 
-fn load<T: Json + Owned>(file: Path) -> T? {
+pub fn load<T: Json + Owned>(file: Path) -> T? {
   saved = io.read(file) catch io.Error { reason: :missing, .. } { return none }
   decode<T>(file, saved)
 }

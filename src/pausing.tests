@@ -1,0 +1,89 @@
+import system { FakeDisk, FakeLog }
+import unix { FakeProcess }
+import ./machines { id_of, process, stat_line }
+
+with Fs, Disk, FileInfo, FileControl = FakeDisk.new(),
+  ProcessControl = FakeProcess { live_pids: [30, 31, 32] },
+  Log = FakeLog.new()
+
+fn backup() -> List<Process> { [process(31, 30, "backup"), process(32, 31, "gzip")] }
+
+fn stopped(job: Process) -> Process { Process { ..job, is_stopped: true } }
+
+fn sent() -> Text {
+  ProcessControl.sent_signals.map(signal => "{signal.what.name} {signal.pid}").join(", ")
+}
+
+fn new_pauser(boot: Str = "first") -> Pauser { Pauser.recover("state", boot) }
+
+fn recover_and_resume(boot: Str = "first") {
+  var pauser = new_pauser(boot)
+  pauser.resume_all()
+}
+
+test "parents are paused first and resumed last, and each just once" {
+  var pauser = new_pauser()
+  pauser.pause_only(backup())
+  pauser.pause_only(backup().map(stopped))
+  pauser.resume_all()
+  recover_and_resume()
+  expect sent() == "stop 31, stop 32, cont 32, cont 31"
+}
+
+test "a process that's no longer a job is resumed, and one that was woken is paused again" {
+  var pauser = new_pauser()
+  pauser.pause_only(backup())
+  pauser.pause_only([backup()[0]])
+  expect sent() == "stop 31, stop 32, cont 32, stop 31"
+}
+
+test "a job that someone else stopped is left alone" {
+  var pauser = new_pauser()
+  pauser.pause_only(backup().map(stopped))
+  pauser.resume_all()
+  expect sent() == ""
+}
+
+test "a wrapper that stopped itself along with its job is woken with it" {
+  var pauser = new_pauser()
+  pauser.pause_only([backup()[0]])
+  Fs.write_file("/proc/30/stat", stat_line(stopped(process(30, 1, "su"))))
+  Fs.write_file("/proc/31/stat", stat_line(backup()[0]))
+  pauser.resume_all()
+  expect sent() == "stop 31, cont 31, cont 30"
+}
+
+test "after a crash the jobs are resumed, but after a reboot their pids are left alone" {
+  var crashed = new_pauser()
+  crashed.pause_only(backup())
+  (boot, then) = each(("first", ", cont 32, cont 31"), ("second", ""))
+  recover_and_resume(boot)
+  expect sent() == "stop 31, stop 32{then}"
+}
+
+test "on a full disk nothing is paused, and what was paused is still resumed" {
+  var pauser = new_pauser()
+  pauser.pause_only([backup()[0]])
+  Fs.free_bytes = 0
+  expect pauser.pause_only(backup()) fails io.Error { reason: :full, .. }
+  expect pauser.resume_all() fails io.Error { reason: :full, .. }
+  expect sent() == "stop 31, cont 31"
+}
+
+test "a job that can't be resumed stays on the list, and doesn't hold up the others" {
+  var pauser = new_pauser()
+  pauser.pause_only(backup())
+  ProcessControl.signal_exact.answer_next(:failed(:other))
+  expect pauser.resume_all() fails error.Error { .. }
+  expect sent() == "stop 31, stop 32, cont 31"
+  recover_and_resume()
+  expect sent().ends_with("cont 32, cont 31")
+}
+
+test "another user's process is reported, and the rest are paused" {
+  var pauser = new_pauser()
+  ProcessControl.signal_exact.answer_next(:failed(:denied))
+  pauser.pause_only(backup())
+  expect sent() == "stop 32" and Log.lines.size == 1
+  expect not pauser.can_pause(id_of(31)) and pauser.can_pause(id_of(32))
+}

@@ -15,15 +15,21 @@ spec fn level(start: Int, cap: Int, gains: [Gain], count: Int) -> Int {
 
 // Whether spending this much now leaves the balance after `count` stretches both below the reserve
 // and lower than it would have been.
-pub spec fn hurts(spent: Int, account: Account, gains: [Gain], count: Int) -> Bool {
+spec fn hurts(spent: Int, account: Account, gains: [Gain], count: Int) -> Bool {
   left = level(account.balance - spent, account.plan.cap, gains, count)
   left < account.plan.reserve and left < level(account.balance, account.plan.cap, gains, count)
 }
 
+pub spec fn is_harmless(spent: Int, account: Account, gains: [Gain]) -> Bool {
+  every count in 0..=gains.size { not hurts(spent, account, gains, count) }
+}
+
 // Returns the most that background work can spend now.
 pub fn spare(account: Account, gains: [Gain]) -> Units {
-  claim every count in 0..=gains.size { not hurts(result, account, gains, count) }
-  claim any count in 0..=gains.size { hurts(result + 1, account, gains, count) }
+  claim every spent: Int {
+    if spent >= 0 { (spent <= result) == is_harmless(spent, account, gains) }
+  }
+
   claim result == 0 or account.balance - result >= account.plan.reserve
 
   plan = account.plan
@@ -42,7 +48,10 @@ pub fn spare(account: Account, gains: [Gain]) -> Units {
       every count in 0..=at { not hurts(spent, account, gains, count) }
     }
 
-    invariant 0 <= tightest <= at and hurts(most + 1, account, gains, tightest)
+    invariant 0 <= tightest <= at
+    invariant every spent: Int {
+      if spent > most { hurts(spent, account, gains, tightest) }
+    }
 
     overflow += max(balance + gain - plan.cap, 0)
     balance = min(balance + gain, plan.cap)

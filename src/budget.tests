@@ -39,7 +39,7 @@ test "a rush that will run out anyway isn't made to run out sooner" {
 type Small = Int where 0 <= it <= 100
 
 // Plays the forecast twice, with and without the spending.
-fn is_harmless(spent: Int, balance: Int, reserve: Int, gains: [i8]) -> Bool {
+fn does_no_harm(spent: Int, balance: Int, reserve: Int, gains: [i8]) -> Bool {
   var with_jobs = balance - spent, without = balance
   if with_jobs < min(reserve, without) { return false }
   for gain in gains {
@@ -58,6 +58,6 @@ test "the spare amount is the largest harmless one" (
 ) {
   found = spare(account_of(balance, reserve), gains.map(gain => Int(gain)))
   for spent in 0..=101 {
-    expect is_harmless(spent, balance, reserve, gains) == (spent <= found)
+    expect does_no_harm(spent, balance, reserve, gains) == (spent <= found)
   }
 }

@@ -55,7 +55,9 @@ fn rest_of_quarter(daily: Pattern, rate: Rate, now: Moment, recent: Sample?) -> 
 
   due = load * left_ms + overdue
   current = recent else return [Stretch { ms: left_ms, used: due }]
-  first_ms = min(lead_ms, left_ms)
+
+  // A lull before this quarter began says nothing about a rush that's due in it.
+  first_ms = min(lead_ms, min(past_ms, left_ms))
   first = Stretch { ms: first_ms, used: current.load() * first_ms }
   rest_ms = left_ms - first_ms
   [first, Stretch { ms: rest_ms, used: max(due - first.used, load * rest_ms) }]

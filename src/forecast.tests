@@ -43,11 +43,15 @@ test "a rush that's late in its slot is still expected in full" {
   ]
 }
 
+test "the lull before a rush isn't expected to go on into it" {
+  expect gains(forecast(noon_rush(), rate, at(12h), idle, quarters: 0), rate).all(gain => gain <= 0)
+}
+
 test "a surprise is expected to go on for a minute" {
   busy = Sample { watched_ms: 1000, busy_ms: 2000 }
-  expect forecast(noon_rush(), rate, at(3h), busy, quarters: 0) == [
+  expect forecast(noon_rush(), rate, at(3h + 5m), busy, quarters: 0) == [
     Stretch { ms: minute_ms, used: 2 * one_processor * minute_ms },
-    Stretch { ms: 14 * minute_ms, used: 0 },
+    Stretch { ms: 9 * minute_ms, used: 0 },
   ]
 }
 

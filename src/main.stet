@@ -5,6 +5,7 @@ import unix
 import ./outlook
 import ./pausing { Pauser }
 import ./procfs
+import ./rationer { Interval }
 import ./report
 import ./runner
 import ./setup { Figures, Refusal, Setup, Target }
@@ -15,12 +16,12 @@ type Action =
   | set(Figures)    // enter the earning rate, the cap and the balance, or correct them
   | mark(Target)    // let a process and its descendants be paused
   | unmark(Target)  // take a mark back
-  | run(Pace)       // keep measuring and learning
+  | run(Pace)       // keep measuring and learning, and pause and resume the jobs
   | status          // show the balance, and its projection for the next day
   | resume          // resume the jobs that a killed run left paused
 
 data Pace {
-  interval: runner.Interval = 1s,  // the time between measurements
+  interval: Interval = 1s,  // the time between measurements
 }
 
 Action is cli.Cli

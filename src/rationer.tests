@@ -1,0 +1,117 @@
+// These tests play whole days on a server with two processors, which earns 12 credits an hour. It
+// has a job that takes all the processor time that it can get.
+import ./ledger { Plan, units_per_credit }
+import ./machines { process, snapshot_of }
+
+const step_ms = 30_000
+const steps_per_hour = 120
+
+// `credits` is the provider's own count, kept apart from the program's.
+data Server {
+  rationer: Rationer,
+  credits: F64,
+  cap: F64,
+  steps: Int = 0,
+  busy_ms: Int = 0,
+  job_ms: Int = 0,
+}
+
+// All of these are in credits.
+data Day { lowest: F64, job_got: F64 = 0.0, overflowed: F64 = 0.0 }
+
+fn new_server(balance: Int, cap: Int, reserve: Int) -> Server {
+  previous = snapshot_of([])
+  plan = Plan { rate: 1200, cap: cap * units_per_credit, reserve: reserve * units_per_credit }
+  opening = Account { plan, balance: balance * units_per_credit, meter: previous.meter }
+  rationer = Rationer { history: History(opening), previous, interval: Duration.from_ms(step_ms) }
+  Server { rationer, credits: F64(balance), cap: F64(cap) }
+}
+
+// `percent_at` gives the foreground's use of a processor in each hour.
+fn Server.play_day(edit self, percent_at: fn(Int) -> Int, has_job: Bool = true) -> Day {
+  var day = Day { lowest: @credits }
+  opening = @rationer.history.opening
+  for step in 0..24 * steps_per_hour {
+    jobs = [process(31, 1, "backup", @job_ms)]
+    snapshot = snapshot_of(jobs, @steps * step_ms, @busy_ms)
+    verdict = @rationer.round(opening, snapshot, jobs, Moment.from_ms(@steps * step_ms))
+    counted = F64(@rationer.history.account.balance) / F64(units_per_credit)
+    expect (counted - @credits).abs() < 0.000001
+
+    front_ms = percent_at(step / steps_per_hour) * step_ms / 100
+    turn_ms = if has_job and verdict is :run(granted) { granted } else { 0 }
+    back_ms = (2 * step_ms - front_ms) * turn_ms / step_ms
+    @steps += 1
+    @job_ms += back_ms
+    @busy_ms += front_ms + back_ms
+    uncapped = @credits + 12.0 / F64(steps_per_hour) - F64(front_ms + back_ms) / 60_000.0
+    @credits = uncapped.clamp(0.0, @cap)
+    day.lowest = min(day.lowest, @credits)
+    day.job_got += F64(back_ms) / 60_000.0
+    day.overflowed += max(uncapped - @cap, 0.0)
+  }
+
+  day
+}
+
+// This uses 2 * 60 + 22 * 3 = 186 of the 288 credits that a day earns.
+fn noon_rush(hour: Int) -> Int {
+  if 12 <= hour < 14 { 100 } else { 5 }
+}
+
+test "once the rush is known it keeps its reserve, and the job gets all the rest" {
+  var server = new_server(100, cap: 288, reserve: 20)
+  _ = server.play_day(noon_rush)
+  expect server.play_day(noon_rush).lowest >= 19.999
+  day = server.play_day(noon_rush)
+  expect 19.999 <= day.lowest <= 21.0
+  expect 101.0 <= day.job_got <= 103.0 and day.overflowed == 0.0
+}
+
+test "on the first day, credits are held back for a rush that hasn't been seen yet" {
+  var server = new_server(100, cap: 288, reserve: 20)
+  expect server.play_day(noon_rush).lowest >= 19.999
+}
+
+test "if the rush needs the whole cap, the job gets the overflow and the rush loses nothing" {
+  var server = new_server(100, cap: 100, reserve: 20)
+  _ = server.play_day(noon_rush)
+  _ = server.play_day(noon_rush)
+  day = server.play_day(noon_rush)
+  expect day.lowest >= 3.999
+  expect day.job_got >= 100.0 and day.overflowed <= 1.0
+}
+
+test "if the rush doesn't come, the job gets what would overflow in its place" {
+  var server = new_server(100, cap: 100, reserve: 20)
+  _ = server.play_day(_ => 100)
+  day = server.play_day(_ => 0)
+
+  // The rush could begin with any quarter of an hour, so the job sits out the first step of each.
+  expect day.overflowed <= 96.0 * 0.1 + 0.001
+}
+
+test "the job gets nothing while the foreground uses more than is earned" {
+  var server = new_server(200, cap: 288, reserve: 20)
+  expect server.play_day(_ => 40).job_got == 0.0
+}
+
+type Percent = Int where 0 <= it <= 200
+
+test "on a day like the last, the job never causes a shortage" (
+  quiet: Percent,
+  rush: Percent,
+  start: u8,
+  hours: u8,
+) {
+  set_time_limit(120s)
+  percents = List.filled_by(24, hour => {
+    if (hour - start).floor_mod(24) < hours % 6 { rush } else { quiet / 10 }
+  })
+
+  var server = new_server(100, cap: 144, reserve: 20)
+  _ = server.play_day(hour => percents[hour], has_job: false)
+  var twin = copy server
+  without_job = twin.play_day(hour => percents[hour], has_job: false).lowest
+  expect server.play_day(hour => percents[hour]).lowest >= min(without_job, 20.0) - 0.001
+}

@@ -4,12 +4,14 @@ import io
 import unix
 import ./outlook
 import ./pausing { Pauser }
+import ./processes { Pid }
 import ./procfs
 import ./rationer { Interval }
 import ./report
 import ./runner
 import ./setup { Figures, Refusal, Setup, Target }
 import ./store
+import ./watchdog
 
 // Rations background jobs, so that a server has processor credits left for its daily rush.
 type Action =
@@ -18,10 +20,14 @@ type Action =
   | unmark(Target)  // take a mark back
   | run(Pace)       // keep measuring and learning, and pause and resume the jobs
   | status          // show the balance, and its projection for the next day
-  | resume          // resume the jobs that a killed run left paused
+  | resume(When)    // resume the jobs that a killed run left paused
 
 data Pace {
   interval: Interval = 1s,  // the time between measurements
+}
+
+data When {
+  after: Pid?,  // first wait for the process with this pid to end
 }
 
 Action is cli.Cli
@@ -66,7 +72,8 @@ fn status(folder: Path) {
   Console.print(report.outlook_lines(account.plan, points))
 }
 
-fn resume(folder: Path) {
+fn resume(folder: Path, after: Pid?) {
+  if after is some(pid) { watchdog.wait_for_end(pid) }
   _lock = store.lock(folder)
   var pauser = Pauser.recover(folder, procfs.read_meter().boot)
   pauser.resume_all()
@@ -79,7 +86,7 @@ fn perform(action: Action) {
     :mark(target) => mark(folder, target)
     :unmark(target) => unmark(folder, target)
     :run(pace) => runner.run(folder, pace.interval)
-    :resume => resume(folder)
+    :resume(when) => resume(folder, when.after)
     :status => status(folder)
   }
 }

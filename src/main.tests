@@ -1,4 +1,5 @@
 // These tests run the real main on a simulated machine, whose /proc is a few plain files.
+import exec { Exec, Script }
 import server/scenarios {
   CommandResult, check_all_or_nothing, check_concurrent, read_file, run_command, start_command,
   wait, write_file,
@@ -133,6 +134,7 @@ test "a name can be marked before it runs, but a pid can't" with scenarios {
 
 test "run learns as it watches, keeps that when it ends, and runs only once" with scenarios {
   on_server(() => {
+    Exec.register("/proc/self/exe", Script {})  // test/pausing.py tries the real watchdog.
     watcher = start_command("run --interval 20s")
     for minute in 1..=8 {
       wait(1m)
@@ -150,6 +152,7 @@ test "run learns as it watches, keeps that when it ends, and runs only once" wit
 
 test "a balance that's entered during a run isn't lost, even to a kill" with scenarios {
   on_server(() => {
+    Exec.register("/proc/self/exe", Script {})  // test/pausing.py tries the real watchdog.
     watcher = start_command("run --interval 20s")
     set_counters(2h, 0s)
     wait(2m)

@@ -6,6 +6,7 @@ import ./pausing { Pauser }
 import ./procfs
 import ./rationer { Interval, Rationer }
 import ./store
+import ./watchdog
 
 // The kernel's counters make up the balance after a crash, so saving needn't be frequent.
 const save_every = 1m
@@ -20,6 +21,7 @@ pub fn run(folder: Path, interval: Interval) {
   previous = procfs.read_snapshot()
   pauser = Pauser.recover(folder, previous.meter.boot)
   var runner = Runner { folder, rationer: Rationer { history, previous, interval }, pauser }
+  watchdog.start()
 
   sockets.receive_signals([:int, :term, :hup, :quit, :tstp], signals => {
     runner.repeat(signals) catch e {

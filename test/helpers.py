@@ -1,5 +1,6 @@
 """Helpers for the scripts that try the built program, $PROGRAM, on real processes."""
 import atexit
+import contextlib
 import os
 import shutil
 import signal
@@ -38,9 +39,20 @@ def alias(program, suffix):
     return name
 
 
+def stat_fields(pid):
+    with open(f"/proc/{pid}/stat", errors="replace") as stat:
+        return stat.read().rpartition(")")[2].split()
+
+
 def is_stopped(pid):
-    with open(f"/proc/{pid}/stat") as stat:
-        return stat.read().rpartition(")")[2].split()[0] == "T"
+    return stat_fields(pid)[0] == "T"
+
+
+def children_of(parent):
+    for name in filter(str.isdigit, os.listdir("/proc")):
+        with contextlib.suppress(FileNotFoundError, ProcessLookupError):
+            if int(stat_fields(name)[1]) == parent:
+                yield int(name)
 
 
 def wait_for(what, condition):

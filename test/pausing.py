@@ -4,7 +4,7 @@ import os
 import signal
 import sys
 
-from helpers import alias, credits, is_stopped, pid_in, start, start_run, wait_for
+from helpers import alias, children_of, credits, is_stopped, pid_in, start, start_run, wait_for
 
 job_name = alias("sh", "job")
 job = start(f"./{job_name}", "-c", "sleep 120 & echo $! > child; wait")
@@ -57,6 +57,23 @@ for ending in [signal.SIGTERM, signal.SIGINT, signal.SIGHUP, signal.SIGQUIT]:
     assert not any(map(is_stopped, family))
     run = start_run()
     expect_paused()
+
+# The watchdog resumes the jobs of a run that's killed, even along with its process group.
+os.killpg(run.pid, signal.SIGKILL)
+expect_resumed()
+
+# If the watchdog is killed too, the list on disk still has them.
+run = start_run()
+expect_paused()
+[watchdog] = children_of(run.pid)
+os.kill(watchdog, signal.SIGKILL)
+run.kill()
+run.wait()
+assert all(map(is_stopped, family))
+credits("resume")
+assert not any(map(is_stopped, family))
+run = start_run()
+expect_paused()
 
 # A run that fails resumes the jobs too.
 with open("credits/setup.json", "w") as setup:

@@ -23,16 +23,18 @@ spec fn is_under_mark(process: Process, snapshot: Snapshot, marks: [Mark], depth
       and is_under_mark(parent, snapshot, marks, depth - 1))
 }
 
-pub spec fn can_wait(id: ProcessId, snapshot: Snapshot, marks: [Mark]) -> Bool {
+pub spec fn can_wait(pid: Int, started: Int, snapshot: Snapshot, marks: [Mark]) -> Bool {
   any _, process in snapshot.by_pid {
-    process.id == id and is_under_mark(process, snapshot, marks, snapshot.by_pid.size)
+    process.id.pid == pid
+      and process.id.started == started
+      and is_under_mark(process, snapshot, marks, snapshot.by_pid.size)
   }
 }
 
 // Returns the jobs, oldest first, so that a parent comes before its children. `own_pid` is the
 // process that pauses them.
 pub fn find(snapshot: Snapshot, marks: [Mark], own_pid: Int) -> List<Process> {
-  claim every job in result { can_wait(job.id, snapshot, marks) }
+  claim every job in result { can_wait(job.id.pid, job.id.started, snapshot, marks) }
   claim every job in result { job.id.pid != 1 and job.id.pid != own_pid }
 
   own_line = snapshot.lineage(own_pid)

@@ -1,7 +1,8 @@
 // The command line.
 import cli
 import io
-import unix
+import unix { ProcessControl }
+import ./jobs
 import ./outlook
 import ./pausing { Pauser }
 import ./processes { Pid }
@@ -12,6 +13,18 @@ import ./runner
 import ./setup { Figures, Refusal, Setup, Target }
 import ./store
 import ./watchdog
+
+// The foreground is never paused. Apart from SIGCONT, the only signal that's ever sent is SIGSTOP,
+// to a process that can wait according to the latest marks and the latest look at /proc.
+claim before ProcessControl.signal_exact(pid, started, what) {
+  what is :cont
+    or (what is :stop
+      and last store.load_setup returned entered
+      and last procfs.read_snapshot returned snapshot
+      and jobs.can_wait(pid, started, snapshot, entered.marks))
+}
+
+claim never uses ProcessControl except [ProcessControl.signal_exact, ProcessControl.wait_for_exit]
 
 // Rations background jobs, so that a server has processor credits left for its daily rush.
 type Action =

@@ -34,7 +34,7 @@ fn mark_line(mark: Mark, snapshot: Snapshot, own_pid: Int) -> Text {
   covered = jobs.find(snapshot, [mark], own_pid)
   if covered.is_empty() { return "Marked   {label}: no process now" }
   paused = covered.count(job => job.is_stopped)
-  "Marked   {label}: {covered.size.with_noun("process", "processes")}, {paused} paused"
+  "Marked   {label}: {covered.size.with_noun("process", "processes")}, {paused.with_commas()} paused"
 }
 
 pub fn watch_line(daily: Pattern, is_running: Bool) -> Text {

@@ -9,7 +9,7 @@ const lead_ms = 60_000
 
 // A time of day that hasn't been watched may hold the rush, so it's expected to use this many times
 // what it earns.
-const unknown_factor = 2
+pub const unknown_factor = 2
 
 // A period of time, and the units that the foreground is expected to use in it.
 pub data Stretch { ms: Int, used: Int }

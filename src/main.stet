@@ -80,7 +80,7 @@ fn status(folder: Path) {
   account = history.account
   Console.print(report.account_lines(account))
   Console.print(report.mark_lines(entered.marks, snapshot, unix.Process.pid()))
-  Console.print(report.watch_line(history.daily, store.is_locked(folder)))
+  Console.print(report.watch_lines(history.daily, store.is_locked(folder)))
   points = outlook.project(account, history.daily, Clock.now())
   Console.print(report.outlook_lines(account.plan, points))
 }

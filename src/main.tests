@@ -50,6 +50,7 @@ test "the balance follows measured use" with scenarios {
 test "status projects each hour of the next day, and warns of a shortage" with scenarios {
   on_server(() => {
     shown = run_command("status").stdout
+    expect shown.contains("The rest is a cautious guess: 2 times what the server earns")
     expect shown.contains("Lowest   0.00 at Mon 17:30 UTC: the credits run out even without jobs")
     expect shown.contains("now                 100.00     100.00  █████████████\n")
     expect shown.lines().count(line => line.contains(":00  ")) == 24

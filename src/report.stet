@@ -3,6 +3,7 @@ import printf
 import unicode
 import zone
 import ./amounts { credits_text, rate_text }
+import ./forecast { unknown_factor }
 import ./jobs { Mark }
 import ./ledger { Account, Plan, Units }
 import ./outlook { Point }
@@ -37,9 +38,12 @@ fn mark_line(mark: Mark, snapshot: Snapshot, own_pid: Int) -> Text {
   "Marked   {label}: {covered.size.with_noun("process", "processes")}, {paused.with_commas()} paused"
 }
 
-pub fn watch_line(daily: Pattern, is_running: Bool) -> Text {
+pub fn watch_lines(daily: Pattern, is_running: Bool) -> Text {
   state = if is_running { "is watching" } else { "ISN'T RUNNING" }
-  "Learned  {100 * daily.slots_learned() / slots_per_day}% of the day, and `credits run` {state}"
+  percent = 100 * daily.slots_learned() / slots_per_day
+  line = "Learned  {percent}% of the day, and `credits run` {state}"
+  if percent == 100 { return line }
+  "{line}\n         The rest is a cautious guess: {unknown_factor} times what the server earns"
 }
 
 pub fn outlook_lines(plan: Plan, points: [Point]) -> Text {

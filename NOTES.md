@@ -4,6 +4,7 @@
 - **May background work use overflow when the forecast falls below the reserve anyway?** Taken as yes. Credits that would overflow before the rush can't help it, so spending them costs it nothing.
 - **How big is a "whole unit"?** Taken as a fraction of a credit so small that a millisecond's earnings and a millisecond's use are both whole. Whole credits would be too coarse, since one is a minute of a processor.
 - **Who chooses the reserve?** The spec doesn't list it among what she enters. She may, and it's a tenth of the cap if she doesn't.
+- **How far ahead must credits last?** Taken as the next day. If the foreground alone uses more than the server earns, jobs may get credits that it would have used on a later day.
 
 ## Rules that must always hold
 1. My balance is what I entered, plus what was earned, less what was used, in whole units. It never exceeds the cap or goes below zero.
@@ -12,3 +13,20 @@
 4. A foreground process is never paused.
 5. A job that was paused is never forgotten, however the program ends.
 6. The forecast expects each time of day to be as busy as it has been in the last week, and doesn't count background work.
+
+## Other rules
+- The pattern is kept by quarters of an hour of the UTC day. A quarter counts once it has been watched for five minutes, and the "last week" is the latest day on which it was watched and the seven such days before.
+- A quarter that hasn't been learned is expected to use twice what it earns.
+- A run expects the foreground to go on as it is for up to a minute, within the current quarter. So jobs may borrow up to a minute's overflow, and a surprise pauses them sooner. `status` goes by the pattern alone.
+- What a quarter was expected to use and hasn't yet is still expected before it ends.
+- All jobs run or pause together, for a turn of `--interval`. At the cap, a turn may be as short as 50 ms.
+- A job pays only for its own processes' time. Work that it asks of a database, say, is foreground.
+- A descendant that's orphaned, as a daemon is, stops being a job unless it's marked itself.
+- A mark on a pid covers that one process, and not a later owner of the pid. It stays listed until it's unmarked.
+- `mark` refuses what the command itself runs under, such as her shell or sshd. A run ignores marks on its own ancestors.
+- A job that someone else stopped is left stopped, unless it's the parent of one that's being resumed. Such a parent is woken even if it isn't a job, since `su` and `sudo` need that.
+- A job that this user may not signal is reported once, and counts as foreground.
+- Time without a run is charged from the kernel's counters as if its use were spread evenly, and teaches the pattern nothing. Nothing is earned or charged between the last saved reading and a reboot. A run saves every minute.
+- Lowering the cap cuts the balance to it. A balance or a reserve above the cap is refused.
+- A rate has at most two decimal places and is at most 10,000. Other figures have at most six and are at most 1,000,000.
+- A run that can't read or save its files resumes the jobs and exits with 1. A damaged file is reported and never overwritten.

@@ -21,7 +21,7 @@ Build it with `stet release -o out/credits`, and put out/ on your PATH. Then, as
 
 *Foreground* is the use expected since the row above. *Balance* is what's left if no job runs, and *With jobs* if they take all that they may.
 
-- A name is a program's or a script's file name, as `top` shows it. `mark --pid PID` marks one process, and `unmark` takes either kind back.
+- A name is a program's or a script's file name, as `top` shows it but in full. `mark --pid PID` marks one process, and `unmark` takes either kind back.
 - `set`, `mark` and `unmark` take effect during a run. Your provider measures a little differently, so correct the balance now and then.
 - The first day is for learning, and jobs get little but overflow until much of it has passed.
 - When a run ends, its jobs are resumed, by a watchdog process if it was killed. If both were killed, `credits resume` or the next run takes them over.
@@ -36,6 +36,6 @@ Jobs are paused with SIGSTOP, perhaps for hours, and keep their locks and connec
 - A process is on the saved list of paused jobs before it's paused.
 
 ## What's only tested
-Reading /proc and taking the difference of two readings, separating the foreground's use, learning the pattern, making the forecast, that every job is found and paused when its turn ends, and that paused jobs are resumed. The tests play whole days on a simulated server, and the scripts in test/ and slow/ use real processes. Saved files are checked as they're read.
+Reading /proc and taking the difference of two readings, separating the foreground's use, learning the pattern, making the forecast, that every job is found, and that jobs are paused and resumed as was decided. The tests play whole days on a simulated server, and the scripts in test/ and slow/ use real processes. Saved files are checked as they're read.
 
 A forecast can be wrong, and a turn overruns by the time that a round takes, usually a few milliseconds. The reserve is the margin for both.

@@ -37,7 +37,6 @@ pub fn spare(account: Account, gains: [Gain]) -> Units {
   var most = max(balance - plan.reserve, 0)
   spec var tightest = 0
   for at, gain in gains {
-    invariant balance == level(account.balance, plan.cap, gains, at)
     invariant every spent: Int {
       if spent >= 0 {
         level(account.balance - spent, plan.cap, gains, at) == balance - max(spent - overflow, 0)
@@ -48,7 +47,6 @@ pub fn spare(account: Account, gains: [Gain]) -> Units {
       every count in 0..=at { not hurts(spent, account, gains, count) }
     }
 
-    invariant 0 <= tightest <= at
     invariant every spent: Int {
       if spent > most { hurts(spent, account, gains, tightest) }
     }

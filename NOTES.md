@@ -22,6 +22,7 @@
 - All jobs run or pause together, for a turn of `--interval`. At the cap, a turn may be as short as 50 ms.
 - A job pays only for its own processes' time. Work that it asks of a database, say, is foreground.
 - A descendant that's orphaned, as a daemon is, stops being a job unless it's marked itself.
+- A shell, Python, Perl, Ruby, Node or PHP whose first argument is a script goes by the script's name, and not its own.
 - A mark on a pid covers that one process, and not a later owner of the pid. It stays listed until it's unmarked.
 - `mark` refuses what the command itself runs under, such as her shell or sshd. A run ignores marks on its own ancestors.
 - A job that someone else stopped is left stopped, unless it's the parent of one that's being resumed. Such a parent is woken even if it isn't a job, since `su` and `sudo` need that.

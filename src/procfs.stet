@@ -10,6 +10,8 @@ const ms_per_tick = 10
 
 const kernel_thread_flag = 0x20_0000  // PF_KTHREAD
 const short_name_bytes = 15
+const interpreters = ["sh", "bash", "dash", "zsh", "python", "perl", "ruby", "node", "php"]
+const version_chars = ascii_set("0123456789.")
 
 pub fn read_meter() -> Meter {
   Meter {
@@ -38,9 +40,16 @@ pub fn read_process(pid: Pid) -> Process? {
   stat = try read_unless_gone("/proc/{pid}/stat")
   status = parse_status(pid, stat) else fail error.other("can't understand /proc/{pid}/stat")
   if status.is_kernel_thread { return none }
-  if status.short_name.size < short_name_bytes { return status.process }
+  is_interpreter = interpreters.has(status.process.name.trim_chars(version_chars))
+  if not is_interpreter and status.short_name.size < short_name_bytes { return status.process }
   arguments = try read_unless_gone("/proc/{pid}/cmdline")
-  Process { ..status.process, name: full_name(status.short_name, arguments) }
+  name = if is_interpreter {
+    script_name(arguments) else status.process.name
+  } else {
+    full_name(status.short_name, arguments)
+  }
+
+  Process { ..status.process, name }
 }
 
 fn read_unless_gone(file: Path) -> List<u8>? {
@@ -73,6 +82,15 @@ fn parse_status(pid: Pid, stat: [u8]) -> Status? {
 
   flags = try fields[6].to_int()
   Status { process, short_name, is_kernel_thread: (flags & kernel_thread_flag) != 0 }
+}
+
+// A script that's started through env or as `python3 job.py` has its interpreter's name. After an
+// option there's no telling which argument is the script, and a wrong guess could pause the
+// foreground.
+fn script_name(arguments: [u8]) -> Text? {
+  script = try arguments.split(0).get(1)
+  if script.is_empty() or script.starts_with("-") { return none }
+  (script.cut_last('/').1 else script).utf8_lossy()
 }
 
 // The kernel cuts a name short, so two programs could pass for each other. The whole name is in the

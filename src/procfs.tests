@@ -62,3 +62,18 @@ test "a snapshot leaves out kernel threads, and processes that are gone or hidde
   expect read_snapshot().by_pid.values()
     == [process(1, 0, "init"), process(5, 1, "backup-database-nightly")]
 }
+
+test "an interpreter goes by its script's name, and an editor doesn't"
+    with Fs, Disk, FileInfo, FileControl = FakeDisk.new() {
+  for (program, arguments, name) in [
+    ("bash", "./backup.sh --all", "backup.sh"),
+    ("python3.12", "/opt/reindex.py", "reindex.py"),
+    ("node", "-r backup.js server.js", "node"),
+    ("bash", "", "bash"),
+    ("vim", "backup.sh", "vim"),
+  ] {
+    Fs.write_file("/proc/7/stat", stat_line(process(7, 1, program)))
+    Fs.write_file("/proc/7/cmdline", "{program} {arguments}".bytes.replace(" ", [0]))
+    expect read_process(7) == process(7, 1, name)
+  }
+}

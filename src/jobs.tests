@@ -30,6 +30,14 @@ test "a mark covers a process and its descendants, and nothing else" {
   expect pids(server(), [:name("gzip"), :name("backup")]) == [31, 32, 33]
 }
 
+test "a process whose name isn't known is a job only by its pid or its ancestors" {
+  var snapshot = server()
+  snapshot.by_pid[32].name = none
+  expect pids(snapshot, [:name(each("tar", ""))]) == []
+  expect pids(snapshot, [:process("first", id_of(32))]) == [32, 33]
+  expect pids(snapshot, [:name("backup")]) == [31, 32, 33]
+}
+
 test "a mark on a pid doesn't pass to the pid's next owner" {
   expect pids(server(), [:process("first", ProcessId { pid: 20, started: 99 })]) == []
   expect pids(server(), [:process("an earlier boot", id_of(20))]) == []

@@ -57,7 +57,8 @@ pub fn Pauser.pause_only(edit self, jobs: [Process]) {
   for job in wanted {
     if job.is_stopped { continue }
     if not stop(job.id) {
-      Log.line("not allowed to pause {job.name} ({job.id.pid}), so it counts as foreground")
+      name = job.name else "a job"
+      Log.line("not allowed to pause {name} ({job.id.pid}), so it counts as foreground")
       @refused.add(job.id)
     } else if parents.has(job.id.pid) {
       wait_until_stopped(job.id.pid)

@@ -11,7 +11,7 @@ pub data ProcessId { pid: Pid, started: Int }
 pub data Process {
   id: ProcessId,
   parent_pid: Int,
-  name: Text,
+  name: Text?,  // none if the kernel may have cut it short, and the rest can't be found
   is_stopped: Bool = false,
   own_ms: BusyMs = 0,
   reaped_ms: BusyMs = 0,  // the time of the descendants that have ended and been waited for

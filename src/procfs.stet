@@ -40,13 +40,13 @@ pub fn read_process(pid: Pid) -> Process? {
   stat = try read_unless_gone("/proc/{pid}/stat")
   status = parse_status(pid, stat) else fail error.other("can't understand /proc/{pid}/stat")
   if status.is_kernel_thread { return none }
-  is_interpreter = interpreters.has(status.process.name.trim_chars(version_chars))
-  if not is_interpreter and status.short_name.size < short_name_bytes { return status.process }
+  short_name = status.short_name
+  if short_name.size < short_name_bytes and not is_interpreter(short_name) { return status.process }
   arguments = try read_unless_gone("/proc/{pid}/cmdline")
-  name = if is_interpreter {
+  name = if is_interpreter(short_name) {
     script_name(arguments) else status.process.name
   } else {
-    full_name(status.short_name, arguments)
+    full_name(short_name, arguments)
   }
 
   Process { ..status.process, name }
@@ -88,21 +88,36 @@ fn parse_status(pid: Pid, stat: [u8]) -> Status? {
 // option there's no telling which argument is the script, and a wrong guess could pause the
 // foreground.
 fn script_name(arguments: [u8]) -> Text? {
-  script = try arguments.split(0).get(1)
+  [program, script, ..] = arguments.split(0).list() else return none
+
+  // Since its name was read, a shell's child may have become `vim job.sh`.
+  if not is_interpreter(file_name(program)) { return none }
   if script.is_empty() or script.starts_with("-") { return none }
-  (script.cut_last('/').1 else script).utf8_lossy()
+  file_name(script).utf8_lossy()
 }
 
 // The kernel cuts a name short, so two programs could pass for each other. The whole name is in the
-// first argument, or for a script, after its interpreter and that one's option.
-fn full_name(short_name: [u8], arguments: [u8]) -> Text {
-  for argument in arguments.split(0).list().first_items(3) {
-    file_name = argument.cut_last('/').1 else argument
-    if file_name.starts_with(short_name) { return file_name.utf8_lossy() }
+// first argument, or for a script, after its interpreter's path and that one's option. Returns none
+// if it isn't there, as when a process has overwritten its arguments with a title.
+fn full_name(short_name: [u8], arguments: [u8]) -> Text? {
+  first = arguments.cut(0).0
+  is_path = first.starts_with("/")
+
+  // A path that's in a title, or follows one, could mean anything.
+  is_title = first.has(' ') and not is_path and not first.starts_with(".")
+  for argument in arguments.split(0).list().first_items(if is_path { 3 } else { 1 }) {
+    name = if is_title { argument } else { file_name(argument) }
+    if name.starts_with(short_name) { return name.utf8_lossy() }
   }
 
-  short_name.utf8_lossy()
+  none
 }
+
+fn is_interpreter(name: [u8]) -> Bool {
+  interpreters.any(known => known.bytes == name.trim_chars(version_chars))
+}
+
+fn file_name(path: [u8]) -> [u8] { path.cut_last('/').1 else path }
 
 fn parse_processors(stat: Str) -> Processors? {
   Processors.of(

@@ -38,13 +38,36 @@ test "a name can't pass for the fields after it" {
   expect parse_status(7, stat_line(tricky))?.process == tricky
 }
 
-test "a long name is completed from the command line" {
-  for arguments in ["/opt/backup-database-nightly --all", "/bin/sh -e ./backup-database-nightly"] {
-    expect full_name("backup-database", arguments.bytes.replace(" ", [0]))
-      == "backup-database-nightly"
-  }
+// The name of a process that the kernel calls backup-database. Its arguments are separated by "|".
+fn completed(arguments: Str) -> Text? {
+  full_name("backup-database", arguments.bytes.replace("|", [0]))
+}
 
-  expect full_name("backup-database", "") == "backup-database"
+test completed {
+  "/opt/backup-database-nightly|--all"   => "backup-database-nightly"
+  "/bin/sh|-e|./backup-database-nightly" => "backup-database-nightly"
+  "backup-database"                      => "backup-database"
+  "./my app/backup-database"             => "backup-database"
+  "backup-database for ann"              => "backup-database for ann"
+  "title: worker"                        => none
+  "worker|/srv/backup-database"          => none
+  "serving /srv/backup-database"         => none
+  ""                                     => none
+}
+
+test "a program with a title doesn't go by the first 15 bytes of its name"
+    with Fs, Disk, FileInfo, FileControl = FakeDisk.new() {
+  web = process(7, 1, "own-fifteen-abc-web")
+  Fs.write_file("/proc/7/stat", stat_line(web))
+  Fs.write_file("/proc/7/cmdline", "title: worker")
+  expect read_process(7) == Process { ..web, name: none }
+}
+
+test "a shell's child that becomes an editor between two reads doesn't go by the file's name"
+    with Fs, Disk, FileInfo, FileControl = FakeDisk.new() {
+  Fs.write_file("/proc/7/stat", stat_line(process(7, 1, "bash")))
+  Fs.write_file("/proc/7/cmdline", "vim backup.sh".bytes.replace(" ", [0]))
+  expect read_process(7) == process(7, 1, "bash")
 }
 
 test "a snapshot leaves out kernel threads, and processes that are gone or hidden"

@@ -15,9 +15,9 @@ def credits(*arguments):
     return subprocess.check_output([PROGRAM, *map(str, arguments)], text=True)
 
 
-def start(*command):
+def start(*command, **options):
     """Starts a process in a group of its own, which is killed when the script ends."""
-    process = subprocess.Popen(command, start_new_session=True)
+    process = subprocess.Popen(command, start_new_session=True, **options)
 
     def kill_group():
         if process.poll() is None:
@@ -46,6 +46,11 @@ def stat_fields(pid):
 
 def is_stopped(pid):
     return stat_fields(pid)[0] == "T"
+
+
+def was_ever_stopped(child):
+    """The kernel tells a parent if its child has been stopped or continued."""
+    return os.waitpid(child.pid, os.WNOHANG | os.WUNTRACED | os.WCONTINUED) != (0, 0)
 
 
 def children_of(parent):

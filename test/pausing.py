@@ -4,7 +4,9 @@ import os
 import signal
 import sys
 
-from helpers import alias, children_of, credits, is_stopped, pid_in, start, start_run, wait_for
+from helpers import (
+    alias, children_of, credits, is_stopped, pid_in, start, start_run, wait_for, was_ever_stopped,
+)
 
 job_name = alias("sh", "job")
 job = start(f"./{job_name}", "-c", "sleep 120 & echo $! > child; wait")
@@ -81,5 +83,4 @@ with open("credits/setup.json", "w") as setup:
 assert run.wait(30) == 1
 assert not any(map(is_stopped, family))
 
-# The kernel would report it here if the foreground had ever been stopped or continued.
-assert os.waitpid(web.pid, os.WNOHANG | os.WUNTRACED | os.WCONTINUED) == (0, 0)
+assert not was_ever_stopped(web)

@@ -14,6 +14,28 @@ pub const unknown_factor = 2
 // A period of time, and the units that the foreground is expected to use in it.
 pub data Stretch { ms: Int, used: Int }
 
+// Whether a stretch is this quarter of an hour at its busiest, or twice the earnings if it's
+// unknown.
+spec fn is_busiest(stretch: Stretch, daily: Pattern, rate: Rate, quarter: Int) -> Bool {
+  loads = daily.remembered(quarter)
+  stretch.ms == 900_000
+    and if loads.is_empty() {
+      stretch.used == 2 * rate * 900_000
+    } else {
+      (every load in loads { stretch.used >= load * 900_000 })
+        and (any load in loads { stretch.used == load * 900_000 })
+    }
+}
+
+// Whether the stretches last until the quarter ends, and together are as busy as it has ever been.
+spec fn finish_quarter(stretches: [Stretch], daily: Pattern, now: Moment) -> Bool {
+  left_ms = (quarter_at(now) + 1) * 900_000 - now.ms()
+  stretches.sum(stretch => stretch.ms) == left_ms
+    and every load in daily.remembered(quarter_at(now)) {
+      stretches.sum(stretch => stretch.used) >= load * left_ms
+    }
+}
+
 // Returns stretches for the rest of this quarter of an hour, and then one for each of `quarters`
 // more. `recent` is what the foreground has just been doing.
 pub fn forecast(
@@ -23,6 +45,15 @@ pub fn forecast(
   recent: Sample?,
   quarters: Size = slots_per_day,
 ) -> List<Stretch> {
+  spec later = result.size - quarters
+  claim later > 0 and finish_quarter(result[..later], daily, now)
+  claim later > 0 and every at in later..result.size {
+    is_busiest(result[at], daily, rate, quarter_at(now) + 1 + at - later)
+  }
+
+  claim every stretch in result { stretch.ms >= 0 and stretch.used >= 0 }
+  claim quarters * 900_000 < result.sum(stretch => stretch.ms) <= (quarters + 1) * 900_000
+
   var stretches = rest_of_quarter(daily, rate, now, recent)
   for ahead in 1..=quarters {
     load = expected_load(daily, rate, quarter_at(now) + ahead)
@@ -33,6 +64,9 @@ pub fn forecast(
 }
 
 pub fn gains(stretches: [Stretch], rate: Rate) -> List<Gain> {
+  claim result.size == stretches.size
+  claim every at, stretch in stretches { result[at] + stretch.used == rate * stretch.ms }
+
   stretches.map(stretch => rate * stretch.ms - stretch.used)
 }
 
@@ -41,6 +75,9 @@ fn expected_load(daily: Pattern, rate: Rate, quarter: Int) -> Int {
 }
 
 fn rest_of_quarter(daily: Pattern, rate: Rate, now: Moment, recent: Sample?) -> List<Stretch> {
+  claim result.size > 0 and finish_quarter(result, daily, now)
+  claim every stretch in result { stretch.ms >= 0 and stretch.used >= 0 }
+
   quarter = quarter_at(now)
   load = expected_load(daily, rate, quarter)
   past_ms = now.ms().floor_mod(slot_ms)

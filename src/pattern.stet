@@ -38,7 +38,11 @@ pub fn Sample.load(self) -> Load {
 }
 
 // Numbers the quarters of an hour since 1970.
-pub fn quarter_at(time: Moment) -> Int { time.ms().floor_div(slot_ms) }
+pub fn quarter_at(time: Moment) -> Int {
+  claim result * 900_000 <= time.ms() < (result + 1) * 900_000
+
+  time.ms().floor_div(slot_ms)
+}
 
 // What was seen of one slot on one day.
 data Visit { quarter: Int, sample: Sample }
@@ -73,12 +77,51 @@ pub Pattern is Json
 
 pub fn Pattern.new() -> Pattern { Pattern { slots: List.filled(slots_per_day, Slot {}) } }
 
+// The loads at this time of day, oldest first. The latest day counts after five minutes' watching.
+pub spec fn Pattern.remembered(self, quarter: Int) -> [Load] {
+  slot = @slots[quarter.floor_mod(96)]
+  visit = slot.latest else return slot.earlier
+  if visit.sample.watched_ms >= 300_000 {
+    slot.earlier + [visit.sample.load()]
+  } else {
+    slot.earlier
+  }
+}
+
+// The same, for the week before this very quarter of an hour.
+spec fn Pattern.week_before(self, quarter: Int) -> [Load] {
+  if @seen_in(quarter) is none { return @remembered(quarter).last_items(7) }
+  @slots[quarter.floor_mod(96)].earlier
+}
+
 pub fn Pattern.learn(edit self, quarter: Int, sample: Sample) {
+  // The sample is added to its quarter, and the week before that is still remembered.
+  spec before = (old self).seen_in(quarter)
+  spec week = (old self).week_before(quarter)
+  claim @seen_in(quarter) is some(seen)
+    and seen.watched_ms == (before?.watched_ms else 0) + sample.watched_ms
+    and seen.busy_ms == (before?.busy_ms else 0) + sample.busy_ms
+    and @remembered(quarter) == if seen.watched_ms >= 300_000 { week + [seen.load()] } else { week }
+
+  // No other time of day changes.
+  claim every other: Int {
+    if other.floor_mod(96) != quarter.floor_mod(96) {
+      @remembered(other) == (old self).remembered(other)
+        and @seen_in(other) == (old self).seen_in(other)
+    }
+  }
+
   @slots[quarter.floor_mod(slots_per_day)].learn(quarter, sample)
 }
 
 // The highest load that's remembered for this time of day, or none if it hasn't been learned yet.
 pub fn Pattern.expected(self, quarter: Int) -> Load? {
+  spec loads = @remembered(quarter)
+  claim (result is none) == loads.is_empty()
+  claim if result is some(highest) {
+    loads.has(highest) and every load in loads { load <= highest }
+  }
+
   @slots[quarter.floor_mod(slots_per_day)].loads().max()
 }
 

@@ -4,7 +4,7 @@ import ./forecast { forecast, gains }
 import ./foreground
 import ./history { History }
 import ./ledger { Account, units_per_busy_ms }
-import ./pattern { Sample }
+import ./pattern { Pattern, Sample }
 import ./processes { Process, Processors, Snapshot }
 
 // The time between rounds.
@@ -18,6 +18,19 @@ pub type Verdict = run(turn_ms: Int) | pause
 // A shorter turn would be lost in the time that a round itself takes.
 const shortest_turn_ms = 50
 
+// Whether keeping every processor busy for a turn does no harm to the forecast for the next day.
+spec fn affords(
+  turn_ms: Int,
+  processors: Int,
+  history: History,
+  now: Moment,
+  recent: Sample?,
+) -> Bool {
+  rate = history.account.plan.rate
+  next_day = forecast(history.daily, rate, now, recent, quarters: 96)
+  is_harmless(processors * 6000 * turn_ms, history.account, gains(next_day, rate))
+}
+
 pub fn Rationer.round(
   edit self,
   opening: Account,
@@ -25,6 +38,29 @@ pub fn Rationer.round(
   jobs: [Process],
   now: Moment,
 ) -> Verdict {
+  spec recent_use = Sample.from_usage(foreground.usage(old @previous, snapshot, jobs))
+  spec base = if opening == old @history.opening { old @history.account } else { opening }
+
+  // Jobs get no turn that the forecast can't afford, and a full one whenever it can.
+  claim if result is :run(turn_ms) {
+    0 < turn_ms <= @interval.ms()
+      and affords(turn_ms, snapshot.processors, @history, now, recent_use)
+  }
+
+  claim if affords(@interval.ms(), snapshot.processors, @history, now, recent_use) {
+    result == :run(@interval.ms())
+  }
+
+  // That's judged by the balance at this reading, which the next round carries on from.
+  claim @history.account == base.settled(snapshot.meter)
+  claim @history.opening == opening
+    and identical(@previous, snapshot)
+    and @interval == old @interval
+
+  // The pattern learns the foreground's use since the last round, once, and nothing else.
+  claim before Pattern.learn(_, _, sample) { sample == recent_use }
+  claim Pattern.learn.calls.size == if recent_use is none { 0 } else { 1 }
+
   // Jobs that run can't reach the reserve before the next round, even with every processor.
   claim if result is :run(turn_ms) {
     @history.account.balance - snapshot.processors * 6000 * turn_ms >= @history.account.plan.reserve
@@ -46,6 +82,8 @@ fn decide(account: Account, ahead: [Gain], processors: Processors, interval_ms: 
   claim if is_harmless(processors * 6000 * interval_ms, account, ahead) {
     result == :run(interval_ms)
   }
+
+  claim if result is :run(turn_ms) { min(interval_ms, 50) <= turn_ms <= interval_ms }
 
   paid_ms = budget.spare(account, ahead) / (processors * units_per_busy_ms)
   if paid_ms >= interval_ms { return :run(interval_ms) }

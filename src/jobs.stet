@@ -31,11 +31,43 @@ pub spec fn can_wait(pid: Int, started: Int, snapshot: Snapshot, marks: [Mark]) 
   }
 }
 
+// Whether it's init, the process that pauses the jobs, or an ancestor or a child of that one.
+spec fn is_needed(process: Process, snapshot: Snapshot, own_pid: Int) -> Bool {
+  process.id.pid == 1
+    or process.parent_pid == own_pid
+    or snapshot.descends(own_pid, process.id.pid, snapshot.by_pid.size)
+}
+
+// Whether a line of at most `length` processes leads down from a marked one to this one, with none
+// among them that's needed.
+spec fn is_reached(
+  process: Process,
+  snapshot: Snapshot,
+  marks: [Mark],
+  own_pid: Int,
+  length: Int,
+) -> Bool {
+  length > 0
+    and not is_needed(process, snapshot, own_pid)
+    and (is_under_mark(process, snapshot, marks, 0)
+      or (snapshot.by_pid.get(process.parent_pid) is some(parent)
+        and parent.id.started <= process.id.started
+        and is_reached(parent, snapshot, marks, own_pid, length - 1)))
+}
+
+pub spec fn has_to_wait(process: Process, snapshot: Snapshot, marks: [Mark], own_pid: Int) -> Bool {
+  is_reached(process, snapshot, marks, own_pid, snapshot.by_pid.size)
+}
+
 // Returns the jobs, oldest first, so that a parent comes before its children. `own_pid` is the
 // process that pauses them.
 pub fn find(snapshot: Snapshot, marks: [Mark], own_pid: Int) -> List<Process> {
   claim every job in result { can_wait(job.id.pid, job.id.started, snapshot, marks) }
   claim every job in result { job.id.pid != 1 and job.id.pid != own_pid }
+  claim every job in result { not is_needed(job, snapshot, own_pid) }
+  claim every _, process in snapshot.by_pid {
+    if has_to_wait(process, snapshot, marks, own_pid) { result.has(process) }
+  }
 
   own_line = snapshot.lineage(own_pid)
   var found = List<Process>()
@@ -53,11 +85,15 @@ fn is_job(
   own_pid: Int,
   own_line: Set<Int>,
 ) -> Bool {
+  proved require every pid: Int {
+    own_line.has(pid) == snapshot.descends(own_pid, pid, snapshot.by_pid.size)
+  }
+
   claim if result {
     is_under_mark(process, snapshot, marks, snapshot.by_pid.size)
   }
 
-  claim if result { not is_shielded(process, own_pid, own_line) }
+  claim result == has_to_wait(process, snapshot, marks, own_pid)
 
   var above = process
   for climbed in 0..snapshot.by_pid.size {
@@ -65,7 +101,8 @@ fn is_job(
       is_under_mark(process, snapshot, marks, snapshot.by_pid.size)
     }
 
-    invariant above == process or not is_shielded(process, own_pid, own_line)
+    invariant has_to_wait(process, snapshot, marks, own_pid)
+      == is_reached(above, snapshot, marks, own_pid, snapshot.by_pid.size - climbed)
 
     if is_shielded(above, own_pid, own_line) { return false }
     if marks.any(mark => mark.matches(above, snapshot.meter.boot)) { return true }

@@ -31,11 +31,30 @@ pub fn Snapshot.parent_of(self, child: Process) -> read Process? {
   if parent.id.started <= child.id.started { parent } else { none }
 }
 
+// Whether `above` is the pid itself, or an ancestor's that's at most `depth` generations up.
+pub spec fn Snapshot.descends(self, pid: Int, above: Int, depth: Int) -> Bool {
+  pid == above
+    or (depth > 0
+      and @by_pid.get(pid) is some(child)
+      and @by_pid.get(child.parent_pid) is some(parent)
+      and parent.id.started <= child.id.started
+      and @descends(child.parent_pid, above, depth - 1))
+}
+
 // Returns the pids of a process and of its ancestors, nearest first.
 pub fn Snapshot.lineage(self, pid: Int) -> Set<Int> {
+  claim every above: Int { result.has(above) == @descends(pid, above, @by_pid.size) }
+
   var pids = Set.of([pid]), at = pid
-  while @by_pid.get(at) is some(child) and @parent_of(child) is not none {
-    if pids.has(child.parent_pid) { break }
+  for climbed in 0..@by_pid.size {
+    invariant pids.has(at)
+    invariant every above: Int {
+      @descends(pid, above, @by_pid.size)
+        == (pids.has(above) or @descends(at, above, @by_pid.size - climbed))
+    }
+
+    child = @by_pid.get(at) else break
+    if @parent_of(child) is none { break }
     at = child.parent_pid
     pids.add(at)
   }

@@ -49,7 +49,7 @@ pub fn Pauser.pause_only(edit self, jobs: [Process]) {
 
   // The order matters: at every moment, the saved list has every process that we've left paused.
   staying = Set.of(ids)
-  resume_each(@held.filter(id => not staying.has(id)), was_held)
+  resume_each(@held.filter(id => not staying.has(id) and @can_pause(id)), was_held)
   record(@file, ids)
   @held = ids
 
@@ -121,7 +121,12 @@ fn resume(id: ProcessId) -> Bool {
   if id.pid == 1 { return false }
   match ProcessControl.signal_exact(id.pid, id.started, :cont) {
     :done => true
-    :failed(:missing | :denied) => false
+    :failed(:missing) => false
+    :failed(:denied) if not is_stopped_now(id) => false  // Otherwise root's run may have paused it.
     :failed(reason) => fail error.other("can't resume process {id.pid}: {reason}")
   }
+}
+
+fn is_stopped_now(id: ProcessId) -> Bool {
+  procfs.read_process(id.pid) is some(process) and process.id == id and process.is_stopped
 }

@@ -87,3 +87,27 @@ test "another user's process is reported, and the rest are paused" {
   expect sent() == "stop 32" and Log.lines.size == 1
   expect not pauser.can_pause(id_of(31)) and pauser.can_pause(id_of(32))
 }
+
+test "a user who may not resume a paused job doesn't take it off the list" {
+  var as_root = new_pauser()
+  as_root.pause_only([backup()[0]])
+  Fs.write_file("/proc/31/stat", stat_line(stopped(backup()[0])))
+  ProcessControl.signal_exact.answer_next(:failed(:denied))
+  expect recover_and_resume() fails error.Error { .. }
+  recover_and_resume()
+  expect sent() == "stop 31, cont 31"
+}
+
+test "another user's process that was never paused comes off the list" {
+  var pauser = new_pauser()
+  ProcessControl.signal_exact.answer_next(:failed(:denied))
+  pauser.pause_only([backup()[0]])
+
+  // Either this run knows that it was refused, or the next one sees that it's running.
+  has_crashed = each(false, true)
+  if has_crashed { pauser = new_pauser() }
+  Fs.write_file("/proc/31/stat", stat_line(Process { ..backup()[0], is_stopped: not has_crashed }))
+  ProcessControl.signal_exact.answer_next(:failed(:denied))
+  pauser.resume_all()
+  expect new_pauser().held == []
+}

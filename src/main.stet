@@ -26,6 +26,25 @@ claim before ProcessControl.signal_exact(pid, started, what) {
 
 claim never uses ProcessControl except [ProcessControl.signal_exact, ProcessControl.wait_for_exit]
 
+// A paused job is never forgotten: nothing else signals a process or changes the saved list, and
+// nothing is paused until there's a watchdog.
+claim never uses ProcessControl.signal_exact except [Pauser.pause_only]
+claim never uses pausing.record except [Pauser.pause_only]
+
+claim never uses files except [
+  files.read,
+  pausing.record,
+  Pauser.recover,
+  store.open,
+  store.change_setup,
+  store.save_history,
+  store.lock,
+  store.is_locked,
+  watchdog.start,
+]
+
+claim before pausing.stop(_) { watchdog.start returned _ }
+
 // Rations background jobs, so that a server has processor credits left for its daily rush.
 type Action =
   | set(Figures)    // enter the earning rate, the cap and the balance, or correct them

@@ -20,6 +20,13 @@ pub type Pauser {
 
 // Takes over whatever an earlier run left paused. The caller has to hold the store's lock.
 pub fn Pauser.recover(folder: Path, boot: Str) -> Pauser {
+  claim if succeeds {
+    last store.load<Paused>(from) returned saved
+      and from == result.file
+      and result.held == (saved?.ids else [])
+      and result.refused.is_empty()
+  }
+
   // Each boot has its own list. So a list needn't survive a power cut, and a pause never has to
   // wait for a sync behind a job's own writes.
   io.make_folders("{folder}/paused")
@@ -33,6 +40,14 @@ pub fn Pauser.recover(folder: Path, boot: Str) -> Pauser {
 
 pub fn Pauser.can_pause(self, id: ProcessId) -> Bool { not @refused.has(id) }
 
+// Whether the process has been sent SIGCONT, or turned out to be gone or running. Init can't stop.
+pub spec fn is_resumed(id: ProcessId) -> Bool {
+  id.pid == 1
+    or ProcessControl.signal_exact(id.pid, id.started, :cont) returned :done
+    or ProcessControl.signal_exact(id.pid, id.started, :cont) returned :failed(:missing)
+    or is_stopped_now(id) returned false
+}
+
 // Pauses these jobs, and resumes any other that we've paused. A job that someone else has stopped
 // is left for them to resume.
 pub fn Pauser.pause_only(edit self, jobs: [Process]) {
@@ -41,6 +56,38 @@ pub fn Pauser.pause_only(edit self, jobs: [Process]) {
   }
 
   claim before stop(id) { last record(_, ids) returned _ and ids.has(id) }
+
+  // A process stays on the saved list until it's resumed, unless we weren't allowed to pause it.
+  claim before record(file, ids) {
+    file == old @file
+      and every id in old @held { ids.has(id) or is_resumed(id) or (old @refused).has(id) }
+  }
+
+  claim every id in @refused {
+    (old @refused).has(id)
+      or ProcessControl.signal_exact(id.pid, id.started, :stop) returned :failed(:denied)
+  }
+
+  // Even after a failure, the next call starts from the list that was saved.
+  claim record.calls.size <= 1 and @file == old @file
+  claim if last record(_, ids) returned _ { @held == ids } else { @held == old @held }
+
+  // Every job is paused, and every other process is resumed.
+  claim before resume_with_wrappers(id, _) {
+    every job in jobs { job.id != id }
+  }
+
+  claim if succeeds {
+    every job in jobs {
+      job.is_stopped or ProcessControl.signal_exact(job.id.pid, job.id.started, :stop) called
+    }
+  }
+
+  claim if succeeds {
+    every id in old @held {
+      jobs.any(job => job.id == id) or is_resumed(id) or (old @refused).has(id)
+    }
+  }
 
   was_held = Set.of(@held)
   wanted = jobs.filter(job => not job.is_stopped or was_held.has(job.id))
@@ -69,6 +116,12 @@ pub fn Pauser.pause_only(edit self, jobs: [Process]) {
 pub fn Pauser.resume_all(edit self) { @pause_only([]) }
 
 fn record(file: Path, ids: [ProcessId]) {
+  claim if succeeds {
+    last io.save(path, contents, _) returned _
+      and path == file
+      and json.spells(contents, Paused { ids })
+  }
+
   io.save(file, json.encode(Paused { ids }), durable: false)
 }
 
@@ -92,8 +145,15 @@ fn wait_until_stopped(pid: Pid) {
 
 // Tries every one before it reports a failure.
 fn resume_each(ids: [ProcessId], held: Set<ProcessId>) {
+  claim if succeeds {
+    every id in ids { is_resumed(id) }
+  }
+
   var failures = 0
-  for id in reverse ids {
+  for at, id in reverse ids {
+    invariant failures >= 0
+    invariant failures > 0 or every done in ids[at..] { is_resumed(done) }
+
     resume_with_wrappers(id, held) catch e {
       Log.line("{e}")
       failures += 1
@@ -107,8 +167,12 @@ fn resume_each(ids: [ProcessId], held: Set<ProcessId>) {
 
 // A wrapper that isn't a job has stopped itself, and nothing else would wake it.
 fn resume_with_wrappers(id: ProcessId, held: Set<ProcessId>) {
+  claim if succeeds { is_resumed(id) }
+
   var next = id
   while resume(next) {
+    invariant next == id or is_resumed(id)
+
     child = procfs.read_process(next.pid) else return
     parent = procfs.read_process(Pid.of(child.parent_pid) else return) else return
     if not parent.is_stopped or held.has(parent.id) { return }

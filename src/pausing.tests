@@ -1,3 +1,4 @@
+import sim
 import system { FakeDisk, FakeLog }
 import unix { FakeProcess }
 import ./machines { id_of, process, stat_line }
@@ -110,4 +111,29 @@ test "another user's process that was never paused comes off the list" {
   ProcessControl.signal_exact.answer_next(:failed(:denied))
   pauser.resume_all()
   expect new_pauser().held == []
+}
+
+fn is_left_paused(pid: Int) -> Bool {
+  ProcessControl.sent_signals.last_where(signal => signal.pid == pid)?.what == :stop
+}
+
+type Rounds = List<[Bool; 3]> where it.size <= 5
+
+test "whatever crashes or fails as the jobs come and go, one resume wakes them all" (
+  rounds: Rounds,
+) {
+  pids = [30, 31, 32]
+  simulate(() => sim.with_crashes(() => {
+    var pauser = new_pauser() catch _ { return }
+    for is_job in rounds {
+      jobs = pids.filter(pid => is_job[pid - 30]).map(pid => {
+        Process { ..process(pid, 1, "backup"), is_stopped: is_left_paused(pid) }
+      })
+
+      pauser.pause_only(jobs) catch _ {}
+    }
+  }))
+
+  recover_and_resume()
+  expect not pids.any(pid => is_left_paused(pid))
 }

@@ -1,8 +1,8 @@
 // These tests run the real main on a simulated machine, whose /proc is a few plain files.
 import exec { Exec, Script }
 import server/scenarios {
-  CommandResult, check_all_or_nothing, check_concurrent, read_file, run_command, start_command,
-  wait, write_file,
+  CommandResult, check_all_or_nothing, check_concurrent, read_file, run_command, set_disk_fault,
+  start_command, wait, write_file,
 }
 import ./machines { process, stat_line }
 
@@ -163,6 +163,24 @@ test "a balance that's entered during a run isn't lost, even to a kill" with sce
     expect watcher.wait_for_exit(1s) is not none
     set_counters(3h, 0s)
     expect status_line(0) == "Balance  52.00 of 288.00 credits"
+  })
+}
+
+test "a slow save doesn't make a turn longer" with scenarios {
+  on_server(() => {
+    Exec.register("/proc/self/exe", Script {})  // test/pausing.py tries the real watchdog.
+    expect run_command("set --rate 0") == CommandResult {}
+    expect run_command("mark backup").exit_code == 0
+    _watcher = start_command("run --interval 20s")
+
+    // The save that's due at 120s takes until 135s, and the credits run out at 110s.
+    wait(110s)
+    set_disk_fault(:stalled("/state/credits/history.json"))
+    set_counters(2h, 2h)
+    wait(15s)
+    expect read_file("/state/credits/paused/first")?.contains(`"pid":31`) == true
+    wait(10s)
+    set_disk_fault(:ok)
   })
 }
 

@@ -41,7 +41,7 @@ pub fn Pauser.recover(folder: Path, boot: Str) -> Pauser {
 pub fn Pauser.can_pause(self, id: ProcessId) -> Bool { not @refused.has(id) }
 
 // Whether the process has been sent SIGCONT, or turned out to be gone or running. Init can't stop.
-pub spec fn is_resumed(id: ProcessId) -> Bool {
+spec fn is_resumed(id: ProcessId) -> Bool {
   id.pid == 1
     or ProcessControl.signal_exact(id.pid, id.started, :cont) returned :done
     or ProcessControl.signal_exact(id.pid, id.started, :cont) returned :failed(:missing)
@@ -113,7 +113,17 @@ pub fn Pauser.pause_only(edit self, jobs: [Process]) {
   }
 }
 
-pub fn Pauser.resume_all(edit self) { @pause_only([]) }
+// Whether each process that it held has been resumed since, apart from any that it couldn't pause.
+pub spec fn Pauser.has_resumed_all(self) -> Bool {
+  every id in @held { is_resumed(id) or @refused.has(id) }
+}
+
+pub fn Pauser.resume_all(edit self) {
+  claim if succeeds { (old self).has_resumed_all() }
+  claim stop never called
+
+  @pause_only([])
+}
 
 fn record(file: Path, ids: [ProcessId]) {
   claim if succeeds {

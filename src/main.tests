@@ -173,11 +173,11 @@ test "a slow save doesn't make a turn longer" with scenarios {
     expect run_command("mark backup").exit_code == 0
     _watcher = start_command("run --interval 20s")
 
-    // The save that's due at 120s takes until 135s, and the credits run out at 110s.
+    // The credits run out at 110s. At 120s, the turn ends and a save is due.
     wait(110s)
-    set_disk_fault(:stalled("/state/credits/history.json"))
+    set_disk_fault(:slow(5s))
     set_counters(2h, 2h)
-    wait(15s)
+    wait(12s)
     expect read_file("/state/credits/paused/first")?.contains(`"pid":31`) == true
     wait(10s)
     set_disk_fault(:ok)

@@ -20,6 +20,8 @@
 - A run expects the foreground to go on as it is for up to a minute, within the current quarter. So jobs may borrow up to a minute's overflow, and a surprise pauses them sooner. `status` goes by the pattern alone.
 - What a quarter was expected to use and hasn't yet is still expected before it ends.
 - All jobs run or pause together, for a turn of `--interval`. At the cap, a turn may be as short as 50 ms.
+- While jobs are paused, a run also looks for new ones every 40 ms. It does so for 15 seconds, rounded up to whole rounds, after it starts, and after a round finds a new job, or a process whose children have ended with 40 ms of use or more.
+- What a job uses after the last round that sees it counts as foreground, unless its parent is a job too.
 - A job pays only for its own processes' time. Work that it asks of a database, say, is foreground.
 - A descendant that's orphaned, as a daemon is, stops being a job unless it's marked itself.
 - A shell, Python, Perl, Ruby, Node or PHP whose first argument is a script goes by the script's name, and not its own.

@@ -38,4 +38,9 @@ Jobs are paused with SIGSTOP, perhaps for hours, and keep their locks and connec
 ## What's only tested
 Reading /proc and taking the difference of two readings, separating the foreground's use, learning the pattern, making the forecast, that every job is found, and that jobs are paused and resumed as was decided. The tests play whole days on a simulated server, and the scripts in test/ and slow/ use real processes. Saved files are checked as they're read.
 
-A forecast can be wrong, and a turn overruns by the time that a round takes, usually a few milliseconds. The reserve is the margin for both.
+## Limits
+The reserve is the margin for these, and a balance that's at the reserve can fall below it.
+- **A job runs until it's noticed, even when nothing is spare.** That takes up to one `--interval` of `run`, a second by default, so a lone short job may run to its end. While short-lived processes keep coming, it takes about 40 ms, and the run costs 1 to 2% of a processor in place of 0.25%. In one trial, 40 jobs of a tenth of a second were all paused, and had cost 0.03 credits.
+- A job that ends unnoticed is learned as foreground, unless its parent is a job. So if something starts many short jobs and nothing else, mark that instead, which closes both gaps.
+- A turn overruns by the time that a round takes, usually a few milliseconds, or by more if the disk takes longer than the turn to save a file.
+- A forecast can be wrong.

@@ -16,6 +16,7 @@ fn set_counters(uptime: Duration, busy: Duration) {
 fn on_new_server(scene: fn()) {
   scenarios.run(main, autostart: false, settings: ["XDG_STATE_HOME=/state"], () => {
     write_file("/proc/sys/kernel/random/boot_id", "first\n")
+    write_file("/proc/loadavg", "0.00 0.00 0.00 1/3 32\n")
     set_counters(1h, 0s)
     for each in [process(1, 0, "init"), process(31, 1, "backup"), process(32, 31, "gzip")] {
       write_file("/proc/{each.id.pid}/stat", stat_line(each))

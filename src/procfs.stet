@@ -35,6 +35,12 @@ pub fn read_snapshot() -> Snapshot {
   Snapshot { meter: read_meter(), processors, by_pid }
 }
 
+// Returns the pid that was last given to a process or a thread. Some sandboxes always say 0.
+pub fn read_latest_pid() -> Int {
+  parse_latest_pid(io.read_text("/proc/loadavg"))
+    else fail error.other("can't understand /proc/loadavg")
+}
+
 // Returns none for a kernel thread, and for a process that has ended or is hidden from this user.
 pub fn read_process(pid: Pid) -> Process? {
   stat = try read_unless_gone("/proc/{pid}/stat")
@@ -123,6 +129,11 @@ fn parse_processors(stat: Str) -> Processors? {
   Processors.of(
     stat.lines().count(line => line.starts_with("cpu") and not line.starts_with("cpu "))
   )
+}
+
+fn parse_latest_pid(loadavg: Str) -> Int? {
+  pid = try (try loadavg.words().get(4)).to_int()
+  if pid == 0 or Pid.of(pid) is not none { pid } else { none }
 }
 
 type Seconds = Decimal(3)

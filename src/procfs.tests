@@ -19,6 +19,13 @@ test parse_processors {
   "cpu  1\n"                         => none
 }
 
+test parse_latest_pid {
+  "1.48 0.85 0.33 2/154 3954\n"  => 3954
+  "0.00 0.00 0.00 0/0 0\n"       => 0
+  "0.00 0.00 0.00 0/0 4194305\n" => none
+  "1.48 0.85 0.33 2/154\n"       => none
+}
+
 test "a real line from the kernel is understood" {
   line = "1974 (cat) T 1949 1949 1420 0 -1 4194304 101 0 0 0 1 2 4 8 20 0 1 0 6125 3133440 409\n"
   expect parse_status(1974, line)?.process == Process {

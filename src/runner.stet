@@ -1,8 +1,10 @@
 // The loop behind `run`.
 import sockets
 import unix { ProcessControl }
-import ./jobs
+import ./jobs { Mark }
+import ./lookout { Lookout, glance_every }
 import ./pausing { Pauser }
+import ./processes { Process, Snapshot }
 import ./procfs
 import ./rationer { Interval, Rationer }
 import ./store
@@ -11,7 +13,10 @@ import ./watchdog
 // The kernel's counters make up the balance after a crash, so saving needn't be frequent.
 const save_every = 1m
 
-type Runner { folder: Path, rationer: Rationer, pauser: Pauser }
+type Runner { folder: Path, rationer: Rationer, pauser: Pauser, lookout: Lookout }
+
+// The time until the next round. `barred` has the marks of the jobs to look out for in it.
+data Period { end: MonotonicTime, barred: List<Mark> }
 
 // Runs until a signal asks it to end, or something fails. Either way, it resumes the jobs.
 pub fn run(folder: Path, interval: Interval) {
@@ -23,7 +28,8 @@ pub fn run(folder: Path, interval: Interval) {
   history = store.load_history(folder, entered)
   previous = procfs.read_snapshot()
   pauser = Pauser.recover(folder, previous.meter.boot)
-  var runner = Runner { folder, rationer: Rationer { history, previous, interval }, pauser }
+  rationer = Rationer { history, previous, interval }
+  var runner = Runner { folder, rationer, pauser, lookout: Lookout() }
   watchdog.start()
 
   sockets.receive_signals([:int, :term, :hup, :quit, :tstp], signals => {
@@ -38,16 +44,19 @@ pub fn run(folder: Path, interval: Interval) {
 }
 
 fn Runner.repeat(edit self, signals: sockets.SignalQueue) {
-  // It waits just until the next round is due.
+  // It never waits past the time when the next round is due.
   claim before sockets.SignalQueue.next(_, wait) {
-    last Runner.round returned due
+    last Runner.round returned period
       and last Clock.monotonic returned now
-      and wait == max(due - now, 0s)
+      and wait <= max(period.end - now, 0s)
   }
+
+  // A job is never paused during a turn.
+  claim before pausing.stop(_) { last Rationer.round returned :pause }
 
   var last_save = Clock.monotonic()
   loop {
-    due = @round()
+    period = @round()
 
     // A save can be slow, so it's made during a turn. Between two, the jobs would run unpaid.
     if Clock.monotonic() - last_save >= save_every {
@@ -56,9 +65,37 @@ fn Runner.repeat(edit self, signals: sockets.SignalQueue) {
     }
 
     // Ctrl-Z is ignored, since it would leave the jobs paused with nobody to resume them.
-    left = max(due - Clock.monotonic(), 0s)
-    if signals.next(wait: left) is some(signal) and signal != :tstp { return }
+    if @wait_out(period, signals) is some(signal) and signal != :tstp { return }
   }
+}
+
+// Waits for the end of the period or for a signal, and pauses the barred jobs that start meanwhile.
+fn Runner.wait_out(edit self, period: Period, signals: sockets.SignalQueue) -> unix.SignalKind? {
+  loop {
+    left = max(period.end - Clock.monotonic(), 0s)
+    if period.barred.is_empty() or left <= glance_every { return signals.next(wait: left) }
+    if signals.next(wait: glance_every) is some(signal) { return signal }
+
+    boot = @rationer.previous.meter.boot
+    is_sighted = @lookout.glance(process => {
+      period.barred.any(mark => mark.matches(process, boot)) or @pauser.holds(process.parent_pid)
+    })
+
+    if is_sighted { @pause_newcomers() }
+  }
+}
+
+// A sighting is only a hint. What's paused is decided from a full look, as in a round.
+fn Runner.pause_newcomers(edit self) {
+  claim if succeeds { has_paused_all(old @pauser) }
+
+  entered = store.load_setup(@folder)
+  found = @find_jobs(procfs.read_snapshot(), entered.marks)
+  @pauser.pause_only(found)
+}
+
+fn Runner.find_jobs(self, snapshot: Snapshot, marks: [Mark]) -> List<Process> {
+  jobs.find(snapshot, marks, unix.Process.pid()).filter(job => @pauser.can_pause(job.id))
 }
 
 // Whether each job that was running at the latest look has been sent SIGSTOP, if that's allowed.
@@ -74,8 +111,7 @@ spec fn has_paused_all(pauser: Pauser) -> Bool {
     }
 }
 
-// Returns when the next round is due.
-fn Runner.round(edit self) -> MonotonicTime {
+fn Runner.round(edit self) -> Period {
   // The verdict is reached from the latest figures, the latest look at /proc and the time now.
   claim before Rationer.round(_, opening, seen, _, now) {
     last store.load_setup returned entered
@@ -89,28 +125,30 @@ fn Runner.round(edit self) -> MonotonicTime {
   // The jobs are resumed for just the turn that was granted, or else paused for one interval.
   claim if succeeds {
     last Rationer.round returned verdict and last Clock.monotonic returned now and match verdict {
-      :run(turn_ms) => (old @pauser).has_resumed_all() and result == now + Duration.from_ms(turn_ms)
-      :pause => has_paused_all(old @pauser) and result == now + @rationer.interval
+      :run(turn_ms) => (old @pauser).has_resumed_all()
+        and result.end == now + Duration.from_ms(turn_ms)
+        and result.barred.is_empty()
+      :pause => has_paused_all(old @pauser) and result.end == now + @rationer.interval
     }
   }
 
-  claim before pausing.stop(_) { last Rationer.round returned :pause }
   claim if succeeds { Rationer.round.calls.size == 1 }
 
   // The setup is read first, so that its meter reading is never newer than the snapshot's.
   entered = store.load_setup(@folder)
   snapshot = procfs.read_snapshot()
-  found =
-    jobs.find(snapshot, entered.marks, unix.Process.pid()).filter(job => @pauser.can_pause(job.id))
+  found = @find_jobs(snapshot, entered.marks)
+  is_alert = @lookout.review(@rationer.previous, snapshot, found)
   match @rationer.round(entered.opening, snapshot, found, Clock.now()) {
     :run(turn_ms) => {
       began = Clock.monotonic()
       @pauser.resume_all()
-      began + Duration.from_ms(turn_ms)
+      Period { end: began + Duration.from_ms(turn_ms), barred: [] }
     }
     :pause => {
       @pauser.pause_only(found)
-      Clock.monotonic() + @rationer.interval
+      barred = if is_alert { entered.marks } else { [] }
+      Period { end: Clock.monotonic() + @rationer.interval, barred }
     }
   }
 }

@@ -8,7 +8,6 @@ import tasks
 import unix { FakeProcess }
 import ./ledger { Account, Plan, units_per_busy_ms }
 import ./machines { process, stat_line }
-import ./processes { Process }
 import ./setup { Setup }
 
 with Fs, Disk, FileInfo, FileControl = FakeDisk.new(),
@@ -24,6 +23,7 @@ fn set_counters(uptime_ms: Int, busy_ms: Int) {
 
 fn show(shown: Process) {
   Fs.write_file("/proc/{shown.id.pid}/stat", stat_line(shown))
+  Fs.write_file("/proc/loadavg", "0.00 0.00 0.00 1/3 {shown.id.pid}\n")
   ProcessControl.live_pids.push_unique(shown.id.pid)
 }
 
@@ -39,6 +39,8 @@ fn set_up(spare_ms: Int) {
   io.make_folders("state")
   store.change_setup("state", _ => Setup { opening, marks: [:name("backup")] })
 }
+
+fn show_stopped(shown: Process) { show(Process { ..shown, is_stopped: true }) }
 
 fn during_run(scene: fn()) {
   sim.set_max_delay(0ms)  // A round takes no time, so that the times are exact.
@@ -87,4 +89,54 @@ test "a paused job is resumed at the first round that has credits for it" {
     pass(200ms)
     expect sent() == "stop 31, cont 31"
   })
+}
+
+test "between two rounds, a new job or a paused job's new child is paused at once" {
+  set_up(0)
+  newcomer = each(process(41, 1, "backup"), process(41, 31, "gzip"))
+  during_run(() => {
+    pass(250ms)
+    show_stopped(process(31, 1, "backup"))
+    show(process(40, 20, "web"))
+    show(newcomer)
+    pass(40ms)
+    expect sent().ends_with("stop 41") and not sent().contains("40")
+  })
+
+  expect sent().ends_with("cont 41, cont 31")
+}
+
+type Sign = nothing | job_started | child_ended
+
+test "it only looks between rounds for 15 seconds after a sign of short jobs" {
+  set_up(0)
+  sign = each(Sign.all)
+  delay = each(1s, 15s, 16s)
+  during_run(() => {
+    pass(20.5s)
+    show_stopped(process(31, 1, "backup"))
+    match sign {
+      :nothing => {}
+      :job_started => show_stopped(process(40, 1, "backup"))
+      :child_ended => show(process(20, 1, "web", reaped_ms: 40))
+    }
+
+    pass(delay)
+    show(process(41, 1, "backup"))
+    pass(40ms)
+    expect sent().ends_with("stop 41") == (sign != :nothing and delay <= 15s)
+    pass(500ms)
+    expect sent().ends_with("stop 41")
+  })
+}
+
+test "a job that starts during a turn is left to run" {
+  set_up(10_000)
+  during_run(() => {
+    pass(250ms)
+    show(process(41, 1, "backup"))
+    pass(2s)
+  })
+
+  expect sent() == ""
 }

@@ -1,4 +1,4 @@
-import ./machines { process, snapshot_of }
+import ./machines { id_of, process, snapshot_of }
 import ./processes { ProcessId }
 
 // The foreground's part of a second in which the machine was busy for 1,500 ms.
@@ -34,4 +34,41 @@ test "a reused pid starts from zero" {
 
 test "a job's count that runs ahead of the machine's leaves the foreground at zero" {
   expect foreground_ms([process(3, 1, "job")], [process(3, 1, "job", 1510)]) == 0
+}
+
+type Event = work(ms: u8) | fork | exit | reading
+
+// The model keeps a process's time as the kernel does. Pids 2 and 3 never end, and neither does a
+// process that has children.
+test "as processes start, work and end, the foreground is charged just what it used" (
+  events: List<(u8, Event)>,
+) {
+  var live: List<Process> = [process(2, 1, "web"), process(3, 1, "job")]
+  var earlier = snapshot_of(live), busy_ms = 0, web_ms = 0
+  for step, (choice, event) in events {
+    at = choice % live.size
+    chosen = live[at]
+    match event {
+      :work(ms) => {
+        live[at].own_ms += ms
+        busy_ms += ms
+        if chosen.name == "web" { web_ms += ms }
+      }
+      :fork =>
+        live.push(Process { id: id_of(4 + step), parent_pid: chosen.id.pid, name: chosen.name })
+      :exit => if at >= 2 and live.all(other => other.parent_pid != chosen.id.pid) {
+        edit parent = live.first_where(other => other.id.pid == chosen.parent_pid)
+          else panic("a parent outlives its children")
+        parent.reaped_ms += chosen.own_ms + chosen.reaped_ms
+        live.remove(at)
+      }
+      :reading => {
+        earlier = snapshot_of(live, step, busy_ms)
+        web_ms = 0
+      }
+    }
+
+    jobs = live.filter(each => each.name == "job")
+    expect usage(earlier, snapshot_of(live, step, busy_ms), jobs).busy_ms == web_ms
+  }
 }

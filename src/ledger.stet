@@ -28,6 +28,11 @@ pub data Meter { boot: Text, uptime_ms: ElapsedMs, busy_ms: BusyMs }
 pub data Usage { elapsed_ms: ElapsedMs, busy_ms: BusyMs }
 
 pub fn Meter.since(self, earlier: Meter) -> Usage {
+  spec is_same_boot = @boot == earlier.boot
+  claim result.elapsed_ms
+    == @uptime_ms - if is_same_boot { min(earlier.uptime_ms, @uptime_ms) } else { 0 }
+  claim result.busy_ms == @busy_ms - if is_same_boot { min(earlier.busy_ms, @busy_ms) } else { 0 }
+
   if @boot != earlier.boot { return Usage { elapsed_ms: @uptime_ms, busy_ms: @busy_ms } }
 
   // Within a boot, the counters go back if the machine is restored from a snapshot.

@@ -8,6 +8,7 @@ import tasks
 import unix { FakeProcess }
 import ./ledger { Account, Plan, units_per_busy_ms }
 import ./machines { process, stat_line }
+import ./pattern { Sample, quarter_at }
 import ./setup { Setup }
 
 with Fs, Disk, FileInfo, FileControl = FakeDisk.new(),
@@ -139,4 +140,17 @@ test "a job that starts during a turn is left to run" {
   })
 
   expect sent() == ""
+}
+
+test "a run learns the foreground's use, and not the jobs'" {
+  set_up(10_000)
+  during_run(() => {
+    pass(500ms)
+    set_counters(1000, 1300)
+    show(process(31, 1, "backup", 1000))
+    pass(1s)
+  })
+
+  daily = store.load_history("state", store.load_setup("state")).daily
+  expect daily.seen_in(quarter_at(Clock.now())) == Sample { watched_ms: 1000, busy_ms: 300 }
 }

@@ -40,6 +40,22 @@ pub Refusal is Shown {
 
 // Returns the account that begins now. A figure that's left out keeps its current value.
 pub fn Figures.open_account(self, current: Account?, meter: Meter) -> Account {
+  claim if succeeds {
+    result.meter == meter
+      and (@rate is not some(rate) or result.plan.rate == to_rate(rate))
+      and (@cap is not some(cap) or result.plan.cap == to_units(cap))
+      and (@balance is not some(balance) or result.balance == to_units(balance))
+      and (@reserve is not some(reserve) or result.plan.reserve == to_units(reserve))
+  }
+
+  claim if succeeds and current is some(was) {
+    (@rate is not none or result.plan.rate == was.plan.rate)
+      and (@cap is not none or result.plan.cap == was.plan.cap)
+      and (@reserve is not none or result.plan.reserve == was.plan.reserve)
+      and (@balance is not none
+        or result.balance == min(was.settled(meter).balance, result.plan.cap))
+  }
+
   base = if current is some(account) { account.settled(meter) } else { @first_account(meter) }
   cap = @cap.map(to_units) else base.plan.cap
   reserve = @reserve.map(to_units) else base.plan.reserve

@@ -35,7 +35,7 @@ The proofs start from what was read from /proc and from the saved files, and end
 - **The balance.** `set` opens the account with the figures that you entered. Between two readings of the kernel's counters, the balance changes by exactly what was earned and used, in whole units, and stops at the cap and at zero. The projected balances stay in that range too.
 - **The forecast** covers at least a day. It expects each later quarter of an hour to be as busy as on the busiest day that's remembered, or to use twice what it earns if none is. The rest of this quarter is expected to be at least as busy as it's remembered. Learning a sample keeps the seven days before it, and changes no other time of day.
 - **The verdict.** Each round judges by the latest figures, reading and forecast. Jobs get a turn only if keeping every processor busy throughout it would leave each point of the forecast at or above the reserve, or else no lower than it would have been. Whenever that's true of a full turn, they're granted one.
-- **Carrying it out.** Unless a round fails, it resumes every job that the run has paused if it grants a turn, and otherwise sends SIGSTOP to every running job that it may signal. Nothing is paused during a turn, and the run never asks to wait past the end of a turn or of the interval.
+- **Carrying it out.** Unless a round fails, it resumes every job that the run has paused if it grants a turn, and otherwise sends SIGSTOP to every running job that it may signal. Nothing is paused during a turn. While a run goes on, a job is let go only for a turn, though a stopped parent may be woken along with its child. The run never asks to wait past the end of a turn or of the interval.
 - **The jobs** are all the processes in a reading that are marked or descend from one that is. Init, the run, its ancestors and its children are never jobs, and a mark needn't reach through them.
 - **The foreground.** The only signals sent to other processes are SIGCONT and SIGSTOP. SIGSTOP goes only to a process that, at the latest reading, is marked or descends from one that is. This trusts the names in that reading.
 - **The saved list.** A process is on it before it's paused, and comes off only once it has been sent SIGCONT, or has turned out to be gone, running or beyond this user's right to pause. A new run starts from the list that it reads. Nothing is paused until the watchdog has been started, and whether a run's loop ends or fails, it tries to resume every job.

@@ -43,6 +43,7 @@ pub fn spare(account: Account, gains: [Gain]) -> Units {
       }
     }
 
+    // So far, spending up to `most` is harmless, and spending more isn't.
     invariant every spent in 0..=most {
       every count in 0..=at { not hurts(spent, account, gains, count) }
     }

@@ -13,6 +13,7 @@ pub data Point {
 
 // Returns a point for now, and one for the end of each quarter of an hour in the next day.
 pub fn project(account: Account, daily: Pattern, now: Moment) -> List<Point> {
+  claim result.size == 97
   claim every point in result { 0 <= point.with_jobs <= point.balance <= account.plan.cap }
 
   // What's spare at the end of the day depends on the day after it.

@@ -38,7 +38,11 @@ pub fn Pauser.recover(folder: Path, boot: Str) -> Pauser {
   Pauser { file, held: store.load<Paused>(file)?.ids else [] }
 }
 
-pub fn Pauser.can_pause(self, id: ProcessId) -> Bool { not @refused.has(id) }
+pub fn Pauser.can_pause(self, id: ProcessId) -> Bool {
+  claim result != @refused.has(id)  // The runner's claims excuse whatever this rules out.
+
+  not @refused.has(id)
+}
 
 pub fn Pauser.holds(self, pid: Int) -> Bool { @held.any(id => id.pid == pid) }
 
@@ -76,7 +80,7 @@ pub fn Pauser.pause_only(edit self, jobs: [Process]) {
 
   // Every job is paused, and every other process is resumed.
   claim before resume_with_wrappers(id, _) {
-    every job in jobs { job.id != id }
+    not (old @refused).has(id) and every job in jobs { job.id != id }
   }
 
   claim if succeeds {
@@ -204,5 +208,10 @@ fn resume(id: ProcessId) -> Bool {
 }
 
 fn is_stopped_now(id: ProcessId) -> Bool {
+  claim if succeeds and not result {
+    last procfs.read_process(id.pid) returned found
+      and (found is not some(process) or process.id != id or not process.is_stopped)
+  }
+
   procfs.read_process(id.pid) is some(process) and process.id == id and process.is_stopped
 }

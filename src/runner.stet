@@ -4,7 +4,7 @@ import unix { ProcessControl }
 import ./jobs { Mark }
 import ./lookout { Lookout, glance_every }
 import ./pausing { Pauser }
-import ./processes { Process, Snapshot }
+import ./processes { Process, ProcessId, Snapshot }
 import ./procfs
 import ./rationer { Interval, Rationer }
 import ./store
@@ -43,6 +43,15 @@ pub fn run(folder: Path, interval: Interval) {
   })
 }
 
+spec fn is_no_longer_job(id: ProcessId) -> Bool {
+  last store.load_setup returned entered
+    and last procfs.read_snapshot returned snapshot
+    and last unix.Process.pid returned own_pid
+    and every _, process in snapshot.by_pid {
+      process.id != id or not jobs.has_to_wait(process, snapshot, entered.marks, own_pid)
+    }
+}
+
 fn Runner.repeat(edit self, signals: sockets.SignalQueue) {
   // It never waits past the time when the next round is due.
   claim before sockets.SignalQueue.next(_, wait) {
@@ -51,8 +60,11 @@ fn Runner.repeat(edit self, signals: sockets.SignalQueue) {
       and wait <= max(period.end - now, 0s)
   }
 
-  // A job is never paused during a turn.
+  // A job is never paused during a turn, and isn't let go at any other time.
   claim before pausing.stop(_) { last Rationer.round returned :pause }
+  claim before pausing.resume_with_wrappers(id, _) {
+    last Rationer.round returned :run(_) or is_no_longer_job(id)
+  }
 
   var last_save = Clock.monotonic()
   loop {

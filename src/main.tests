@@ -167,6 +167,22 @@ test "a balance that's entered during a run isn't lost, even to a kill" with sce
   })
 }
 
+test "changing the reserve doesn't bring back credits that overflowed" with scenarios {
+  on_server(() => {
+    Exec.register("/proc/self/exe", Script {})  // test/pausing.py tries the real watchdog.
+    _watcher = start_command("run --interval 20s")
+
+    // Two quiet days reach the cap, and then a rush of two hours uses 216 more than it earns.
+    set_counters(49h, 0s)
+    wait(2m)
+    set_counters(51h, 4h)
+    wait(2m)
+    expect status_line(0) == "Balance  72.00 of 288.00 credits"
+    expect run_command("set --reserve 40") == CommandResult {}
+    expect status_line(0) == "Balance  72.00 of 288.00 credits"
+  })
+}
+
 test "a slow save doesn't make a turn longer" with scenarios {
   on_server(() => {
     Exec.register("/proc/self/exe", Script {})  // test/pausing.py tries the real watchdog.

@@ -183,6 +183,63 @@ test "changing the reserve doesn't bring back credits that overflowed" with scen
   })
 }
 
+type Event = quiet_day | rush | reboot | new_rate | new_cap | new_reserve | new_balance | new_mark
+type Events = List<Event> where it.size <= 6
+
+// The provider's own count, in credits, and the counters of the machine that it's for.
+data Provider { balance: Int = 100, rate: Int = 12, cap: Int = 288, hours: Int = 1, used: Int = 0 }
+
+fn Provider.pass(edit self, hours: Int, used: Int) {
+  @balance = (@balance + @rate * hours - used).clamp(0, @cap)
+  @hours += hours
+  @used += used
+  set_counters(1h * @hours, 1m * @used)
+  wait(2m)  // The run saves what it has measured.
+}
+
+test "whatever happens and whatever she enters, the balance is the provider's" (events: Events)
+    with scenarios {
+  set_time_limit(120s)
+  on_server(() => {
+    Exec.register("/proc/self/exe", Script {})  // test/pausing.py tries the real watchdog.
+    var provider = Provider {}, watcher = start_command("run --interval 1m")
+
+    // Each history begins with some overflow, which the counters alone don't show.
+    provider.pass(hours: 48, used: 0)
+    for at, event in events {
+      match event {
+        :quiet_day => provider.pass(hours: 24, used: 10)
+        :rush => provider.pass(hours: 2, used: 200)
+        :reboot => {
+          watcher.signal(:kill)
+          expect watcher.wait_for_exit(1s) is not none
+          write_file("/proc/sys/kernel/random/boot_id", "boot-{at}\n")
+          provider = Provider { ..provider, hours: 0, used: 0 }
+          set_counters(0s, 0s)
+          watcher = start_command("run --interval 1m")
+        }
+        :new_rate => {
+          provider.rate = 6 + at
+          expect run_command("set --rate {provider.rate}") == CommandResult {}
+        }
+        :new_cap => {
+          provider.cap = 144 + 50 * at
+          provider.balance = min(provider.balance, provider.cap)
+          expect run_command("set --cap {provider.cap}") == CommandResult {}
+        }
+        :new_reserve => expect run_command("set --reserve {at}") == CommandResult {}
+        :new_balance => {
+          provider.balance = 50 + at
+          expect run_command("set --balance {provider.balance}") == CommandResult {}
+        }
+        :new_mark => expect run_command("mark reindex-{at}").exit_code == 0
+      }
+
+      expect status_line(0) == "Balance  {provider.balance}.00 of {provider.cap}.00 credits"
+    }
+  })
+}
+
 test "a slow save doesn't make a turn longer" with scenarios {
   on_server(() => {
     Exec.register("/proc/self/exe", Script {})  // test/pausing.py tries the real watchdog.

@@ -2,6 +2,7 @@
 import cli
 import io
 import unix { ProcessControl }
+import ./history { History }
 import ./jobs
 import ./outlook
 import ./pausing { Pauser }
@@ -64,9 +65,21 @@ data When {
 
 Action is cli.Cli
 
+fn history_until_now(folder: Path, entered: Setup) -> History {
+  var history = store.load_history(folder, entered)
+  history.settle(entered.opening, procfs.read_meter())
+  history
+}
+
 fn set(folder: Path, figures: Figures) {
   store.change_setup(folder, current => {
-    opening = figures.open_account(current?.opening, procfs.read_meter())
+    account = if current is some(entered) {
+      history_until_now(folder, entered).account
+    } else {
+      none
+    }
+
+    opening = figures.open_account(account, procfs.read_meter())
     Setup { opening, marks: current?.marks else [] }
   })
 }
@@ -93,9 +106,8 @@ fn unmark(folder: Path, target: Target) {
 
 fn status(folder: Path) {
   entered = store.load_setup(folder)
-  var history = store.load_history(folder, entered)
+  history = history_until_now(folder, entered)
   snapshot = procfs.read_snapshot()
-  history.settle(entered.opening, snapshot.meter)
   account = history.account
   Console.print(report.account_lines(account))
   Console.print(report.mark_lines(entered.marks, snapshot, unix.Process.pid()))

@@ -12,6 +12,7 @@ for name in [marked, f"{marked}-web"]:
 
 web = start(f"./{marked}-web", "120")
 web_with_title = start("title: worker", "120", executable=f"./{marked}-web")
+web_with_path = start(f"/opt/{marked}-web --data /srv/{marked}", "120", executable=f"./{marked}-web")
 job = start(f"./{marked}", "120")
 
 credits("set", "--rate", 0, "--cap", 1000, "--balance", 0)
@@ -20,4 +21,4 @@ run = start_run()
 wait_for("the job is paused", lambda: is_stopped(job.pid))
 run.terminate()
 assert run.wait(30) == 0
-assert not was_ever_stopped(web) and not was_ever_stopped(web_with_title)
+assert not any(map(was_ever_stopped, [web, web_with_title, web_with_path]))

@@ -62,6 +62,29 @@ test completed {
   ""                                     => none
 }
 
+table Word | text: Str {
+  option   | "--data"
+  verb     | "serving"
+  bare     | "backup-database"
+  absolute | "/srv/backup-database"
+  relative | "srv/backup-database"
+  other    | "/srv/www"
+}
+
+test "whatever its arguments or its title mention, a program doesn't pass for another" (
+  words: List<Word>,
+  joined: u8,
+) {
+  folder = each("", "./", "/opt/", "/opt/backup-database/", "/opt/backup-database old/")
+  program = each("backup-database-web", "web: worker")
+  all = ["{folder}{program}"] + words.map(word => copy word.text)
+
+  // A title is some or all of the words in one argument.
+  in_title = 1 + joined % all.size
+  arguments = ([all[..in_title].join(" ")] + all[in_title..]).join("|")
+  expect completed(arguments) != "backup-database"
+}
+
 test "a program with a title doesn't go by the first 15 bytes of its name"
     with Fs, Disk, FileInfo, FileControl = FakeDisk.new() {
   web = process(7, 1, "own-fifteen-abc-web")

@@ -25,7 +25,7 @@
 - A job pays only for its own processes' time. Work that it asks of a database, say, is foreground.
 - A descendant that's orphaned, as a daemon is, stops being a job unless it's marked itself.
 - A shell, Python, Perl, Ruby, Node or PHP whose first argument is a script goes by the script's name, and not its own.
-- The kernel keeps only 15 bytes of a name, so one of that length or more is taken from the process's arguments. If it isn't there, as when they've been replaced by a title, the process matches no name. It can still be marked by its pid or through an ancestor.
+- The kernel keeps only 15 bytes of a name, so one of that length or more is taken from the process's arguments. If it isn't there, as when they've been replaced by a title, the process matches no name. A first argument with a slash after a space is taken for a title. The process can still be marked by its pid or through an ancestor.
 - A mark on a pid covers that one process, and not a later owner of the pid. It stays listed until it's unmarked.
 - `mark` refuses what the command itself runs under, such as her shell or sshd. A run ignores marks on its own ancestors.
 - A job that someone else stopped is left stopped, unless it's the parent of one that's being resumed. Such a parent is woken even if it isn't a job, since `su` and `sudo` need that.

@@ -22,7 +22,7 @@ Build it with `stet release -o out/credits`, and put out/ on your PATH. Then, as
 *Foreground* is the use expected since the row above. *Balance* is what's left if no job runs, and *With jobs* if they take all that they may.
 
 - A name is a program's or a script's file name, and `mark` says how many processes it covers now. `mark --pid PID` marks one process, and `unmark` takes either kind back.
-- A process is believed about its name. If that has 15 bytes or more and its arguments don't show it, as when they're replaced by a title, mark its pid or its parent.
+- A process is believed about its name. If that has 15 bytes or more and its arguments don't show it, as when they're replaced by a title, mark its pid or its parent. Do the same for such a program, other than a script, if it's started by a path with a space in a folder's name.
 - `set`, `mark` and `unmark` take effect during a run. Your provider measures a little differently, so correct the balance now and then.
 - The first day is for learning, and jobs get little but overflow until much of it has passed.
 - When a run ends, its jobs are resumed, by a watchdog process if it was killed. If both were killed, `credits resume` or the next run takes them over.

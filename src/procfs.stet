@@ -107,12 +107,14 @@ fn script_name(arguments: [u8]) -> Text? {
 // if it isn't there, as when a process has overwritten its arguments with a title.
 fn full_name(short_name: [u8], arguments: [u8]) -> Text? {
   first = arguments.cut(0).0
-  is_path = first.starts_with("/")
+  after_space = first.cut(' ').1
 
-  // A path that's in a title, or follows one, could mean anything.
-  is_title = first.has(' ') and not is_path and not first.starts_with(".")
-  for argument in arguments.split(0).list().first_items(if is_path { 3 } else { 1 }) {
-    name = if is_title { argument } else { file_name(argument) }
+  // A path that's in a title, or follows one, could mean anything. A folder with a space in its
+  // name looks just the same.
+  if after_space is some(rest) and rest.has('/') { return none }
+  may_run_script = first.starts_with("/") and after_space is none
+  for argument in arguments.split(0).list().first_items(if may_run_script { 3 } else { 1 }) {
+    name = file_name(argument)
     if name.starts_with(short_name) { return name.utf8_lossy() }
   }
 

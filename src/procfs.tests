@@ -54,7 +54,9 @@ test completed {
   "/opt/backup-database-nightly|--all"   => "backup-database-nightly"
   "/bin/sh|-e|./backup-database-nightly" => "backup-database-nightly"
   "backup-database"                      => "backup-database"
-  "./my app/backup-database"             => "backup-database"
+  "/bin/sh|./my app/backup-database"     => "backup-database"
+  "/opt/backup-database for ann"         => "backup-database for ann"
+  "./my app/backup-database"             => none
   "backup-database for ann"              => "backup-database for ann"
   "title: worker"                        => none
   "worker|/srv/backup-database"          => none

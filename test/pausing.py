@@ -53,6 +53,13 @@ wait_for("the wrapper has stopped itself", lambda: is_stopped(wrapper.pid))
 credits("unmark", wrapped_name)
 wait_for("the wrapper is woken", lambda: not is_stopped(wrapper.pid))
 
+# It's woken even if its job is killed during the pause.
+credits("mark", wrapped_name)
+wait_for("the wrapper has stopped itself again", lambda: is_stopped(wrapper.pid))
+[wrapped] = children_of(wrapper.pid)
+os.kill(wrapped, signal.SIGKILL)
+wait_for("the wrapper has seen its job end", lambda: wrapper.poll() is not None)
+
 for ending in [signal.SIGTERM, signal.SIGINT, signal.SIGHUP, signal.SIGQUIT]:
     run.send_signal(ending)
     assert run.wait(30) == 0

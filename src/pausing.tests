@@ -54,6 +54,40 @@ test "a wrapper that stopped itself along with its job is woken with it" {
   expect sent() == "stop 31, cont 31, cont 30"
 }
 
+// An ended process stays in /proc until its parent waits for it, which a stopped one can't.
+fn end(job: Process) {
+  Fs.write_file("/proc/{job.id.pid}/stat", stat_line(job).replace(") S ", ") Z "))
+  ProcessControl.live_pids.retain(pid => pid != job.id.pid)
+}
+
+type Fate = lives | ends_in_pause | ended_before | pid_is_reused
+
+test "whatever becomes of a job, just the ancestors that stopped along with it are woken" {
+  fate = each(Fate.all)
+  stopped_above = each(0..=2)
+  job = process(32, 31, "backup")
+  Fs.write_file("/proc/32/stat", stat_line(job))
+  if fate == :ended_before { end(job) }
+  var pauser = new_pauser()
+  pauser.pause_only([procfs.read_process(32) else panic("it's in /proc")])
+
+  for at, above in [process(31, 30, "su"), process(30, 1, "sudo")] {
+    shown = Process { ..above, is_stopped: at < stopped_above }
+    Fs.write_file("/proc/{above.id.pid}/stat", stat_line(shown))
+  }
+
+  if fate == :ends_in_pause { end(job) }
+  if fate == :pid_is_reused {
+    end(Process { ..job, id: ProcessId { pid: 32, started: 101 } })
+  }
+
+  if each(false, true) { pauser.resume_all() } else { recover_and_resume() }
+
+  // If we never paused their child, then someone else has stopped them.
+  woken = if fate is :lives | :ends_in_pause { stopped_above } else { 0 }
+  expect sent().contains("cont 31") == (woken >= 1) and sent().contains("cont 30") == (woken == 2)
+}
+
 test "after a crash the jobs are resumed, but after a reboot their pids are left alone" {
   var crashed = new_pauser()
   crashed.pause_only(backup())

@@ -47,7 +47,7 @@ pub fn Lookout.glance(edit self, is_job: fn(Process) -> Bool) -> Bool {
   for edit newcomer in @newcomers {
     newcomer.glances_left -= 1
     match procfs.read_process(newcomer.pid) {
-      some(process) => if not process.is_stopped and is_job(process) { is_sighted = true }
+      some(process) => if process.is_running() and is_job(process) { is_sighted = true }
       none => newcomer.glances_left = 0
     }
   }

@@ -85,7 +85,9 @@ pub fn Pauser.pause_only(edit self, jobs: [Process]) {
 
   claim if succeeds {
     every job in jobs {
-      job.is_stopped or ProcessControl.signal_exact(job.id.pid, job.id.started, :stop) called
+      job.is_stopped
+        or job.has_ended
+        or ProcessControl.signal_exact(job.id.pid, job.id.started, :stop) called
     }
   }
 
@@ -96,9 +98,9 @@ pub fn Pauser.pause_only(edit self, jobs: [Process]) {
   }
 
   was_held = Set.of(@held)
-  wanted = jobs.filter(job => not job.is_stopped or was_held.has(job.id))
+  wanted = jobs.filter(job => job.is_running() or was_held.has(job.id))
   ids = wanted.map(job => job.id)
-  if ids == @held and wanted.all(job => job.is_stopped) { return }
+  if ids == @held and wanted.all(job => not job.is_running()) { return }
 
   // The order matters: at every moment, the saved list has every process that we've left paused.
   staying = Set.of(ids)
@@ -108,7 +110,7 @@ pub fn Pauser.pause_only(edit self, jobs: [Process]) {
 
   parents = Set.of(wanted.map(job => job.parent_pid))
   for job in wanted {
-    if job.is_stopped { continue }
+    if not job.is_running() { continue }
     if not stop(job.id) {
       name = job.name else "a job"
       Log.line("not allowed to pause {name} ({job.id.pid}), so it counts as foreground")
@@ -154,7 +156,7 @@ fn stop(id: ProcessId) -> Bool {
 // moment to stop before its children do, and is resumed after them.
 fn wait_until_stopped(pid: Pid) {
   for _ in 0..20 {
-    if procfs.read_process(pid) is not some(process) or process.is_stopped { return }
+    if procfs.read_process(pid) is not some(process) or not process.is_running() { return }
     _ = tasks.sleep(1ms)
   }
 }
@@ -181,7 +183,8 @@ fn resume_each(ids: [ProcessId], held: Set<ProcessId>) {
   }
 }
 
-// A wrapper that isn't a job has stopped itself, and nothing else would wake it.
+// A wrapper that isn't a job has stopped itself, and nothing else would wake it, even if the job
+// has been killed since.
 fn resume_with_wrappers(id: ProcessId, held: Set<ProcessId>) {
   claim if succeeds { is_resumed(id) }
 
@@ -190,18 +193,18 @@ fn resume_with_wrappers(id: ProcessId, held: Set<ProcessId>) {
     invariant next == id or is_resumed(id)
 
     child = procfs.read_process(next.pid) else return
+    if child.id != next { return }
     parent = procfs.read_process(Pid.of(child.parent_pid) else return) else return
     if not parent.is_stopped or held.has(parent.id) { return }
     next = parent.id
   }
 }
 
-// Returns false if the process is gone, or is one that we can't have paused.
+// Returns false if the process is one that we can't have paused.
 fn resume(id: ProcessId) -> Bool {
   if id.pid == 1 { return false }
   match ProcessControl.signal_exact(id.pid, id.started, :cont) {
-    :done => true
-    :failed(:missing) => false
+    :done | :failed(:missing) => true
     :failed(:denied) if not is_stopped_now(id) => false  // Otherwise root's run may have paused it.
     :failed(reason) => fail error.other("can't resume process {id.pid}: {reason}")
   }

@@ -38,6 +38,14 @@ test "a process that's no longer a job is resumed, and one that was woken is pau
   expect sent() == "stop 31, stop 32, cont 32, stop 31"
 }
 
+test "a job that ends during a pause doesn't have the list saved at every round" {
+  var pauser = new_pauser()
+  pauser.pause_only(backup())
+  Fs.free_bytes = 0
+  pauser.pause_only([stopped(backup()[0]), Process { ..backup()[1], has_ended: true }])
+  expect sent() == "stop 31, stop 32"
+}
+
 test "a job that someone else stopped is left alone" {
   var pauser = new_pauser()
   pauser.pause_only(backup().map(stopped))

@@ -13,9 +13,12 @@ pub data Process {
   parent_pid: Int,
   name: Text?,  // none if the kernel may have cut it short, and the rest can't be found
   is_stopped: Bool = false,
+  has_ended: Bool = false,  // it stays in /proc until its parent waits for it
   own_ms: BusyMs = 0,
   reaped_ms: BusyMs = 0,  // the time of the descendants that have ended and been waited for
 }
+
+pub fn Process.is_running(self) -> Bool { not @is_stopped and not @has_ended }
 
 pub data Snapshot { meter: Meter, processors: Processors, by_pid: Map<Int, Process> }
 

@@ -77,11 +77,15 @@ fn parse_status(pid: Pid, stat: [u8]) -> Status? {
   short_name = try head.cut('(').1
   fields = (try tail.utf8()).words().list()
   if fields.size < 20 { return none }
+
+  // The state is the first thread's, and others may outlive that one.
+  has_ended = fields[0] is "Z" | "X" and (try fields[17].to_int()) <= 1
   process = Process {
     id: ProcessId { pid, started: try fields[19].to_int() },
     parent_pid: try fields[1].to_int(),
     name: short_name.utf8_lossy(),
     is_stopped: fields[0] is "T" | "t",
+    has_ended,
     own_ms: try total_ms(fields[11..13]),
     reaped_ms: try total_ms(fields[13..15]),
   }

@@ -40,6 +40,12 @@ test "a real line from the kernel is understood" {
   expect parse_status(1974, "1974 (cat) R 1949") is none
 }
 
+test "a process has ended only once all its threads have" {
+  threads = each(1, 2)
+  line = "1974 (cat) Z 1949 1949 1420 0 -1 4227084 101 0 0 0 1 2 4 8 20 0 {threads} 0 6125 0 0\n"
+  expect parse_status(1974, line)?.process.has_ended == (threads == 1)
+}
+
 test "a name can't pass for the fields after it" {
   tricky = process(7, 3, each("a) S 99 (b", ")", "", "two\nlines"))
   expect parse_status(7, stat_line(tricky))?.process == tricky

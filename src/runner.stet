@@ -118,6 +118,7 @@ spec fn has_paused_all(pauser: Pauser) -> Bool {
     and every _, job in snapshot.by_pid {
       not jobs.has_to_wait(job, snapshot, entered.marks, own_pid)
         or job.is_stopped
+        or job.has_ended
         or not pauser.can_pause(job.id)
         or ProcessControl.signal_exact(job.id.pid, job.id.started, :stop) called
     }

@@ -33,7 +33,7 @@ fn set_up(spare_ms: Int) {
   Fs.write_file("/proc/sys/kernel/random/boot_id", "first\n")
   set_counters(0, 0)
   show(process(20, 1, "web"))
-  show(process(31, 1, "backup"))
+  show(process(31, 30, "backup"))
   Exec.register("/proc/self/exe", Script {})
   plan = Plan { rate: 0, cap: 1_000_000 * units_per_busy_ms, reserve: 0 }
   opening = Account { plan, balance: spare_ms * units_per_busy_ms, meter: procfs.read_meter() }
@@ -90,6 +90,25 @@ test "a paused job is resumed at the first round that has credits for it" {
     pass(200ms)
     expect sent() == "stop 31, cont 31"
   })
+}
+
+test "a run goes on if a wrapper has stopped that it isn't allowed to wake" {
+  set_up(0)
+  during_run(() => {
+    pass(500ms)
+    show_stopped(process(30, 1, "su"))
+    for _ in 0..2 {
+      ProcessControl.signal_exact.answer_next(:done)
+      ProcessControl.signal_exact.answer_next(:failed(:denied))
+      set_up(10_000) catch e { panic("{e}") }
+      pass(1s)
+      set_up(0) catch e { panic("{e}") }
+      pass(1s)
+    }
+  })
+
+  expect sent().starts_with("stop 31, stop 31, stop 31")
+  expect Log.lines.count(line => line.contains("su (30)")) == 1
 }
 
 test "between two rounds, a new job or a paused job's new child is paused at once" {

@@ -188,6 +188,11 @@ fn resume_each(ids: [ProcessId], held: Set<ProcessId>) {
 fn resume_with_wrappers(id: ProcessId, held: Set<ProcessId>) {
   claim if succeeds { is_resumed(id) }
 
+  // A failure ends the run, which isn't worth it for another user's process that we never paused.
+  claim if fails and last ProcessControl.signal_exact(pid, _, _) returned :failed(:denied) {
+    pid == id.pid
+  }
+
   var next = id
   while resume(next) {
     invariant next == id or is_resumed(id)

@@ -28,7 +28,7 @@
 - The kernel keeps only 15 bytes of a name, so one of that length or more is taken from the process's arguments. If it isn't there, as when they've been replaced by a title, the process matches no name. A first argument with a slash after a space is taken for a title. The process can still be marked by its pid or through an ancestor.
 - A mark on a pid covers that one process, and not a later owner of the pid. It stays listed until it's unmarked.
 - `mark` refuses what the command itself runs under, such as her shell or sshd. A run ignores marks on its own ancestors.
-- A job that someone else stopped is left stopped, unless it's the parent of one that's being resumed. Such a parent is woken even if it isn't a job, since `su` and `sudo` need that, and even if its child was killed during the pause.
+- A job that someone else stopped is left stopped, unless it's the parent of one that's being resumed. Such a parent is woken even if it isn't a job, since `su` and `sudo` need that, and even if its child was killed during the pause. If this user may not wake it, that's reported once, and the run goes on.
 - A job that this user may not signal is reported once, and counts as foreground. If another user's run left it paused, it stays on the list, and `resume` or `run` exits with 1.
 - Time without a run is charged from the kernel's counters as if its use were spread evenly, and teaches the pattern nothing. Nothing is earned or charged between the last saved reading and a reboot. A run saves every minute.
 - Lowering the cap cuts the balance to it. A balance or a reserve above the cap is refused.

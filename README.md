@@ -28,7 +28,7 @@ Build it with `stet release -o out/credits`, and put out/ on your PATH. Then, as
 - When a run ends, its jobs are resumed, by a watchdog process if it was killed. If both were killed, `credits resume` or the next run takes them over.
 - Files are kept in `$XDG_STATE_HOME/credits`, or else `~/.local/state/credits`.
 
-Jobs are paused with SIGSTOP, perhaps for hours, and keep their locks and connections meanwhile. Mark only work that the foreground never waits for, and mark the outermost script, since `su` and `sudo` stop themselves along with their child. Start jobs from cron, a service or `setsid`, since closing a terminal kills its stopped jobs.
+Jobs are paused with SIGSTOP, perhaps for hours, and keep their locks and connections meanwhile. Mark only work that the foreground never waits for, and mark the outermost script, since `su` and `sudo` stop themselves along with their child. If that script is root's, run `credits` as root, or it can't wake them. Start jobs from cron, a service or `setsid`, since closing a terminal kills its stopped jobs.
 
 ## What's proved
 The proofs start from what was read from /proc and from the saved files, and end at the calls that send a signal or save a file.

@@ -16,6 +16,7 @@ pub type Pauser {
   file: Path,
   held: List<ProcessId>,            // the processes that we may have paused, parents first
   refused: Set<ProcessId> = Set(),  // those that this user isn't allowed to signal
+  unwoken: Set<ProcessId> = Set(),  // the stopped wrappers that have been reported
 }
 
 // Takes over whatever an earlier run left paused. The caller has to hold the store's lock.
@@ -79,7 +80,7 @@ pub fn Pauser.pause_only(edit self, jobs: [Process]) {
   claim if last record(_, ids) returned _ { @held == ids } else { @held == old @held }
 
   // Every job is paused, and every other process is resumed.
-  claim before resume_with_wrappers(id, _) {
+  claim before resume_with_wrappers(id, _, _) {
     not (old @refused).has(id) and every job in jobs { job.id != id }
   }
 
@@ -104,7 +105,8 @@ pub fn Pauser.pause_only(edit self, jobs: [Process]) {
 
   // The order matters: at every moment, the saved list has every process that we've left paused.
   staying = Set.of(ids)
-  resume_each(@held.filter(id => not staying.has(id) and @can_pause(id)), was_held)
+  leaving = @held.filter(id => not staying.has(id) and @can_pause(id))
+  resume_each(leaving, was_held, edit @unwoken)
   record(@file, ids)
   @held = ids
 
@@ -162,7 +164,7 @@ fn wait_until_stopped(pid: Pid) {
 }
 
 // Tries every one before it reports a failure.
-fn resume_each(ids: [ProcessId], held: Set<ProcessId>) {
+fn resume_each(ids: [ProcessId], held: Set<ProcessId>, edit reported: Set<ProcessId>) {
   claim if succeeds {
     every id in ids { is_resumed(id) }
   }
@@ -172,7 +174,7 @@ fn resume_each(ids: [ProcessId], held: Set<ProcessId>) {
     invariant failures >= 0
     invariant failures > 0 or every done in ids[at..] { is_resumed(done) }
 
-    resume_with_wrappers(id, held) catch e {
+    resume_with_wrappers(id, held, edit reported) catch e {
       Log.line("{e}")
       failures += 1
     }
@@ -185,7 +187,7 @@ fn resume_each(ids: [ProcessId], held: Set<ProcessId>) {
 
 // A wrapper that isn't a job has stopped itself, and nothing else would wake it, even if the job
 // has been killed since.
-fn resume_with_wrappers(id: ProcessId, held: Set<ProcessId>) {
+fn resume_with_wrappers(id: ProcessId, held: Set<ProcessId>, edit reported: Set<ProcessId>) {
   claim if succeeds { is_resumed(id) }
 
   // A failure ends the run, which isn't worth it for another user's process that we never paused.
@@ -193,16 +195,29 @@ fn resume_with_wrappers(id: ProcessId, held: Set<ProcessId>) {
     pid == id.pid
   }
 
-  var next = id
-  while resume(next) {
-    invariant next == id or is_resumed(id)
+  if not resume(id) { return }
+  var below = id
+  while stopped_parent(below) is some(parent) and parent.id.pid != 1 and not held.has(parent.id) {
+    match ProcessControl.signal_exact(parent.id.pid, parent.id.started, :cont) {
+      :done | :failed(:missing) => below = parent.id
+      :failed(:denied) => {
+        name = parent.name else "a process"
+        if reported.add(parent.id) {
+          Log.line("not allowed to wake {name} ({parent.id.pid}), which stopped along with a job")
+        }
 
-    child = procfs.read_process(next.pid) else return
-    if child.id != next { return }
-    parent = procfs.read_process(Pid.of(child.parent_pid) else return) else return
-    if not parent.is_stopped or held.has(parent.id) { return }
-    next = parent.id
+        return
+      }
+      :failed(reason) => fail error.other("can't wake process {parent.id.pid}: {reason}")
+    }
   }
+}
+
+fn stopped_parent(id: ProcessId) -> Process? {
+  child = try procfs.read_process(id.pid)
+  if child.id != id { return none }
+  parent = try procfs.read_process(try Pid.of(child.parent_pid))
+  if parent.is_stopped { parent } else { none }
 }
 
 // Returns false if the process is one that we can't have paused.

@@ -62,7 +62,7 @@ fn Runner.repeat(edit self, signals: sockets.SignalQueue) {
 
   // A job is never paused during a turn, and isn't let go at any other time.
   claim before pausing.stop(_) { last Rationer.round returned :pause }
-  claim before pausing.resume_with_wrappers(id, _) {
+  claim before pausing.resume_with_wrappers(id, _, _) {
     last Rationer.round returned :run(_) or is_no_longer_job(id)
   }
 

@@ -1,4 +1,5 @@
 // These tests play a whole run in simulated time, on a machine with two processors.
+import error
 import exec { Exec, FakeExec, Script }
 import io
 import sim
@@ -109,6 +110,22 @@ test "a run goes on if a wrapper has stopped that it isn't allowed to wake" {
 
   expect sent().starts_with("stop 31, stop 31, stop 31")
   expect Log.lines.count(line => line.contains("su (30)")) == 1
+}
+
+type Obstacle = damaged_setup | damaged_history | no_watchdog
+
+test "a run that can't start resumes the jobs that a killed one left paused" {
+  set_up(0)
+  var killed = Pauser.recover("state", "first")
+  killed.pause_only([process(31, 30, "backup")])
+  match each(Obstacle.all) {
+    :damaged_setup => Fs.write_file("state/setup.json", "[")
+    :damaged_history => Fs.write_file("state/history.json", "[")
+    :no_watchdog => Exec.spawn.answer_next(:not_runnable)
+  }
+
+  expect run("state", 1s) fails error.Error { .. }
+  expect sent() == "stop 31, cont 31"
 }
 
 test "between two rounds, a new job or a paused job's new child is paused at once" {

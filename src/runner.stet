@@ -23,6 +23,12 @@ pub fn run(folder: Path, interval: Interval) {
   claim after Runner.repeat returned _ { Pauser.resume_all called }
   claim after Runner.repeat failed _ { Pauser.resume_all called }
 
+  // Only another run, or not being able to read the list of paused jobs, excuses it from that.
+  claim Pauser.resume_all called
+    or store.lock failed _
+    or procfs.read_meter failed _
+    or Pauser.recover failed _
+
   entered = store.load_setup(folder)
   _lock = store.lock(folder)
   history = store.load_history(folder, entered)

@@ -29,14 +29,12 @@ pub fn run(folder: Path, interval: Interval) {
     or procfs.read_meter failed _
     or Pauser.recover failed _
 
-  entered = store.load_setup(folder)
   _lock = store.lock(folder)
-  history = store.load_history(folder, entered)
-  previous = procfs.read_snapshot()
-  pauser = Pauser.recover(folder, previous.meter.boot)
-  rationer = Rationer { history, previous, interval }
-  var runner = Runner { folder, rationer, pauser, lookout: Lookout() }
-  watchdog.start()
+  var pauser = Pauser.recover(folder, procfs.read_meter().boot)
+  var runner = Runner.start(folder, interval, pauser) catch e {
+    pauser.resume_all() catch also { Log.line("credits: {also}") }
+    fail e
+  }
 
   sockets.receive_signals([:int, :term, :hup, :quit, :tstp], signals => {
     runner.repeat(signals) catch e {
@@ -47,6 +45,14 @@ pub fn run(folder: Path, interval: Interval) {
     runner.pauser.resume_all()
     store.save_history(folder, runner.rationer.history)
   })
+}
+
+fn Runner.start(folder: Path, interval: Interval, pauser: Pauser) -> Runner {
+  history = store.load_history(folder, store.load_setup(folder))
+  rationer = Rationer { history, previous: procfs.read_snapshot(), interval }
+  runner = Runner { folder, rationer, pauser, lookout: Lookout() }
+  watchdog.start()
+  runner
 }
 
 spec fn is_no_longer_job(id: ProcessId) -> Bool {

@@ -48,6 +48,10 @@ pub fn run(folder: Path, interval: Interval) {
 }
 
 fn Runner.start(folder: Path, interval: Interval, pauser: Pauser) -> Runner {
+  claim if succeeds {
+    identical(result.pauser, pauser) and result.rationer.interval == interval
+  }
+
   history = store.load_history(folder, store.load_setup(folder))
   rationer = Rationer { history, previous: procfs.read_snapshot(), interval }
   runner = Runner { folder, rationer, pauser, lookout: Lookout() }

@@ -7,6 +7,8 @@ import ./processes { Pid }
 import ./procfs
 
 pub fn start() {
+  claim if succeeds { exec.start_detached returned :started(_) }
+
   command: Command = "/proc/self/exe resume --after {unix.Process.pid()}"
   match exec.start_detached(command, exec.Start { group: :new_session }) {
     :started(_) => {}

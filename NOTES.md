@@ -3,8 +3,13 @@
 ## Open questions about the spec
 - **May background work use overflow when the forecast falls below the reserve anyway?** Taken as yes. Credits that would overflow before the rush can't help it, so spending them costs it nothing.
 - **How big is a "whole unit"?** Taken as a fraction of a credit so small that a millisecond's earnings and a millisecond's use are both whole. Whole credits would be too coarse, since one is a minute of a processor.
-- **Who chooses the reserve?** The spec doesn't list it among what she enters. She may, and it's a tenth of the cap if she doesn't.
+- **Who chooses the reserve?** The spec doesn't list it among what she enters. She may, and it's a tenth of the first cap that she enters if she doesn't.
 - **How far ahead must credits last?** Taken as the next day. If the foreground alone uses more than the server earns, jobs may get credits that it would have used on a later day.
+- **May a job run until it's noticed?** Taken as yes, so rule 2 has the limits that README.md lists. Looking every 40 ms all the time would catch most lone short jobs, for 1 to 2% of a processor. Catching all of them needs control groups.
+- **May the reserve be too small to absorb the forecast's error?** Taken as yes, even 0. The alternative is to refuse a reserve below what half an hour earns, or to expect each quarter's use at its start. A reserve that equals the cap is accepted too, and leaves jobs nothing, not even overflow.
+- **Is it still a job once its name or its marked parent is gone?** Taken as no, after an `exec` or when it's orphaned, and a script after an interpreter's option has no name at all. These run freely and are learned as foreground. Remembering jobs would ration them, but could pause a server that a job had restarted.
+- **May a marked child of the run be paused?** Taken as no, which protects the watchdog. So after `backup.sh & exec credits run`, the backup runs freely. The alternative is to protect the watchdog alone.
+- **When were credits used while no run was watching?** Taken as evenly, which is too hopeful after a recent rush. The alternative is to ask her for the balance after a long gap.
 
 ## Rules that must always hold
 1. My balance is what I entered, plus what was earned, less what was used, in whole units. It never exceeds the cap or goes below zero.
@@ -31,6 +36,7 @@
 - A job that someone else stopped is left stopped, unless it's the parent of one that's being resumed. Such a parent is woken even if it isn't a job, since `su` and `sudo` need that, and even if its child was killed during the pause. If this user may not wake it, that's reported once, and the run goes on.
 - A job that this user may not signal is reported once, and counts as foreground. If another user's run left it paused, it stays on the list, and `resume` or `run` exits with 1.
 - Time without a run is charged from the kernel's counters as if its use were spread evenly, and teaches the pattern nothing. Nothing is earned or charged between the last saved reading and a reboot. A run saves every minute.
+- `set` without `--balance` carries on from the balance that `status` shows.
 - Lowering the cap cuts the balance to it. A balance or a reserve above the cap is refused.
 - A rate has at most two decimal places and is at most 10,000. Other figures have at most six and are at most 1,000,000.
 - A run that can't read or save its files resumes the jobs and exits with 1. A damaged file is reported and never overwritten.

@@ -6,7 +6,7 @@
 Build it with `stet release -o out/credits`, and put out/ on your PATH. Then, as the user who owns the jobs or as root:
 
     credits set --rate 12 --cap 288 --balance 150   # from your provider; the rate is per hour
-    credits set --reserve 40                        # optional: a tenth of the cap otherwise
+    credits set --reserve 40                        # optional: a tenth of the first cap otherwise
     credits mark backup.sh                          # this can wait, and so can its descendants
     credits run &                                   # measure, learn, pause and resume
     credits status
@@ -22,26 +22,27 @@ Build it with `stet release -o out/credits`, and put out/ on your PATH. Then, as
 *Foreground* is the use expected since the row above. *Balance* is what's left if no job runs, and *With jobs* if they take all that they may.
 
 - A name is a program's or a script's file name, and `mark` says how many processes it covers now. `mark --pid PID` marks one process, and `unmark` takes either kind back.
+- A script that's started with an option before it, as in `python3 -u job.py`, doesn't go by its name, and nor does one that has replaced itself by `exec`. Mark a script that calls it.
 - A process is believed about its name. If that has 15 bytes or more and its arguments don't show it, as when they're replaced by a title, mark its pid or its parent. Do the same for such a program, other than a script, if it's started by a path with a space in a folder's name.
 - `set`, `mark` and `unmark` take effect during a run. Your provider measures a little differently, so correct the balance now and then.
 - The first day is for learning, and jobs get little but overflow until much of it has passed.
 - When a run ends, its jobs are resumed, by a watchdog process if it was killed. If both were killed, `credits resume` or the next run takes them over.
 - Files are kept in `$XDG_STATE_HOME/credits`, or else `~/.local/state/credits`.
 
-Jobs are paused with SIGSTOP, perhaps for hours, and keep their locks and connections meanwhile. Mark only work that the foreground never waits for, and mark the outermost script, since `su` and `sudo` stop themselves along with their child. If that script is root's, run `credits` as root, or it can't wake them. Start jobs from cron, a service or `setsid`, since closing a terminal kills its stopped jobs.
+Jobs are paused with SIGSTOP, perhaps for hours, and keep their locks and connections meanwhile. Mark only work that the foreground never waits for, and mark the outermost script, since `su` and `sudo` stop themselves along with their child. If root started them, run `credits` as root too, or it can't wake them. Start jobs from cron, a service or `setsid`, since a paused job that was started from a terminal is killed when that closes, or when the script that started it ends.
 
 ## What's proved
 The proofs start from what was read from /proc and from the saved files, and end at the calls that send a signal or save a file.
-- **The balance.** `set` opens the account with the figures that you entered. Between two readings of the kernel's counters, the balance changes by exactly what was earned and used, in whole units, and stops at the cap and at zero. The projected balances stay in that range too.
+- **The balance.** The account that `set` works out has the figures that you entered. Between two readings of the kernel's counters, the balance changes by exactly what was earned and used, in whole units, and stops at the cap and at zero. The projected balances stay in that range too.
 - **The forecast** covers at least a day. It expects each later quarter of an hour to be as busy as on the busiest day that's remembered, or to use twice what it earns if none is. The rest of this quarter is expected to be at least as busy as it's remembered. Learning a sample keeps the seven days before it, and changes no other time of day.
 - **The verdict.** Each round judges by the latest figures, reading and forecast. Jobs get a turn only if keeping every processor busy throughout it would leave each point of the forecast at or above the reserve, or else no lower than it would have been. Whenever that's true of a full turn, they're granted one.
 - **Carrying it out.** Unless a round fails, it resumes every job that the run has paused if it grants a turn, and otherwise sends SIGSTOP to every running job that it may signal. Nothing is paused during a turn. While a run goes on, a job is let go only for a turn, though a stopped parent may be woken along with its child. The run never asks to wait past the end of a turn or of the interval.
 - **The jobs** are all the processes in a reading that are marked or descend from one that is. Init, the run, its ancestors and its children are never jobs, and a mark needn't reach through them.
 - **The foreground.** The only signals sent to other processes are SIGCONT and SIGSTOP. SIGSTOP goes only to a process that, at the latest reading, is marked or descends from one that is. This trusts the names in that reading.
-- **The saved list.** A process is on it before it's paused, and comes off only once it has been sent SIGCONT, or has turned out to be gone, running or beyond this user's right to pause. A new run starts from the list that it reads. Nothing is paused until the watchdog has been started, and whether a run's loop ends or fails, it tries to resume every job.
+- **The saved list.** A process is on it before it's paused, and comes off only once it has been sent SIGCONT, or has turned out to be gone, running or beyond this user's right to pause. A new run starts from the list that it reads. Nothing is paused until the watchdog has been started, and once a run has read the list, it tries to resume every job whether it ends or fails.
 
 ## What's only tested
-Reading /proc, including each process's name; separating the foreground's use from the jobs', and which quarter it's learned in; the allowance for a rush that's late; short turns at the cap; noticing jobs between rounds; that the list survives a crash, and that the watchdog resumes it; and what `status` prints. The tests play whole days on a simulated server, and crash the program as it pauses and resumes. The scripts in test/ and slow/ use real processes. Saved files are checked as they're read.
+Reading /proc, including each process's name; that `set` and `status` carry on from the balance that a run has saved; saving the figures and marks; separating the foreground's use from the jobs', and whether and in which quarter it's learned; the allowance for a rush that's late; short turns at the cap; noticing jobs between rounds; waking `su` and `sudo`; that the list survives a crash, and that the watchdog resumes it; and what `status` prints. The tests play whole days on a simulated server, and crash the program as it pauses and resumes. The scripts in test/ and slow/ use real processes. Saved files are checked as they're read.
 
 Outside the balance's arithmetic, an overflow or a bad index is checked at run time. It would end the run, and leave the jobs to the watchdog.
 
@@ -50,4 +51,5 @@ The reserve is the margin for these, and a balance that's at the reserve can fal
 - **A job runs until it's noticed, even when nothing is spare.** That takes up to one `--interval` of `run`, a second by default, so a lone short job may run to its end. While short-lived processes keep coming, it takes about 40 ms, and the run costs 1 to 2% of a processor in place of 0.25%. In one trial, 40 jobs of a tenth of a second were all paused, and had cost 0.03 credits.
 - A job that ends unnoticed is learned as foreground, unless its parent is a job. If something starts many short jobs and nothing else, mark that instead, so that none starts during a pause.
 - A turn overruns by the time that a round takes, usually a few milliseconds, or by more if the disk takes longer than the turn to save a file.
-- A forecast can be wrong.
+- The forecast spreads each quarter of an hour's use evenly, so a rush that ends within one dips below it. In one trial, jobs left the balance 1.3 credits under the reserve, on a day just like the last. With a reserve of 0, the rush ran out.
+- A forecast can be wrong, as when the clocks change and the rush comes an hour earlier.

@@ -1,13 +1,7 @@
 # Notes
 
 ## Open questions about the spec
-- **May background work use overflow when the forecast falls below the reserve anyway?** Taken as yes. Credits that would overflow before the rush can't help it, so spending them costs it nothing.
-- **How big is a "whole unit"?** Taken as a fraction of a credit so small that a millisecond's earnings and a millisecond's use are both whole. Whole credits would be too coarse, since one is a minute of a processor.
-- **Who chooses the reserve?** The spec doesn't list it among what she enters. She may, and it's a tenth of the first cap that she enters if she doesn't.
-- **How far ahead must credits last?** Taken as the next day. If the foreground alone uses more than the server earns, jobs may get credits that it would have used on a later day.
-- **May a job run until it's noticed?** Taken as yes, so rule 2 has the limits that README.md lists. Looking every 40 ms all the time would catch most lone short jobs, for 1 to 2% of a processor. Catching all of them needs control groups.
 - **May the reserve be too small to absorb the forecast's error?** Taken as yes, even 0. The alternative is to refuse a reserve below what half an hour earns, or to expect each quarter's use at its start. A reserve that equals the cap is accepted too, and leaves jobs nothing, not even overflow.
-- **Is it still a job once its name or its marked parent is gone?** Taken as no, after an `exec` or when it's orphaned, and a script after an interpreter's option has no name at all. These run freely and are learned as foreground. Remembering jobs would ration them, but could pause a server that a job had restarted.
 - **May a marked child of the run be paused?** Taken as no, which protects the watchdog. So after `backup.sh & exec credits run`, the backup runs freely. The alternative is to protect the watchdog alone.
 - **When were credits used while no run was watching?** Taken as evenly, which is too hopeful after a recent rush. The alternative is to ask her for the balance after a long gap.
 
@@ -20,6 +14,11 @@
 6. The forecast expects each time of day to be as busy as it has been in the last week, and doesn't count background work.
 
 ## Other rules
+- A unit is a fraction of a credit so small that a millisecond's earnings and a millisecond's use are both whole.
+- Background work may use credits that would overflow before the rush, even if the forecast falls below the reserve anyway.
+- Credits have to last for the next day. If the foreground alone uses more than the server earns, jobs may get credits that it would have used on a later day.
+- The reserve is a tenth of the first cap that she enters, until she sets it.
+- A job runs until it's noticed, so rule 2 has the limits that README.md lists.
 - The pattern is kept by quarters of an hour of the UTC day. A quarter counts once it has been watched for five minutes, and the "last week" is the latest day on which it was watched and the seven such days before.
 - A quarter that hasn't been learned is expected to use twice what it earns.
 - A run expects the foreground to go on as it is for up to a minute, within the current quarter. So jobs may borrow up to a minute's overflow, and a surprise pauses them sooner. `status` goes by the pattern alone.
@@ -28,7 +27,7 @@
 - While jobs are paused, a run also looks for new ones every 40 ms. It does so for 15 seconds, rounded up to whole rounds, after it starts, and after a round finds a new job, or a process whose children have ended with 40 ms of use or more.
 - What a job uses after the last round that sees it counts as foreground, unless its parent is a job too.
 - A job pays only for its own processes' time. Work that it asks of a database, say, is foreground.
-- A descendant that's orphaned, as a daemon is, stops being a job unless it's marked itself.
+- A process stops being a job once its marked name or its marked ancestor is gone: after an `exec`, or when it's orphaned, as a daemon is. Unless another mark covers it, it then runs freely and is learned as foreground.
 - A shell, Python, Perl, Ruby, Node or PHP whose first argument is a script goes by the script's name, and not its own.
 - The kernel keeps only 15 bytes of a name, so one of that length or more is taken from the process's arguments. If it isn't there, as when they've been replaced by a title, the process matches no name. A first argument with a slash after a space is taken for a title. The process can still be marked by its pid or through an ancestor.
 - A mark on a pid covers that one process, and not a later owner of the pid. It stays listed until it's unmarked.

@@ -183,6 +183,46 @@ test "changing the reserve doesn't bring back credits that overflowed" with scen
   })
 }
 
+// Enters a balance, and lets time pass with no run.
+fn leave_unwatched(balance: Int, time: Duration, busy: Duration) {
+  expect run_command("set --balance {balance}") == CommandResult {}
+  set_counters(1h + time, busy)
+}
+
+test "after more than five minutes unwatched, the use is taken to have come last" with scenarios {
+  on_server(() => {
+    (entered, time, busy, balance) = each(
+      (288, 12h, 162m, "126.00"),
+      (100, 10h, 50m, "170.00"),
+      (288, 5m, 30s, "288.00"),
+      (288, 6m, 30s, "287.50"),
+      (288, 7 * 24h, 336m, "0.00"),
+    )
+
+    leave_unwatched(entered, time, busy)
+    expect status_line(0) == "Balance  {balance} of 288.00 credits"
+  })
+}
+
+test "set and run carry on from the cautious balance, after a reboot too" with scenarios {
+  on_server(() => {
+    Exec.register("/proc/self/exe", Script {})  // test/pausing.py tries the real watchdog.
+    leave_unwatched(288, 12h, 162m)
+    if each(false, true) { write_file("/proc/sys/kernel/random/boot_id", "second\n") }
+    if each(false, true) {
+      expect run_command("set --reserve 40") == CommandResult {}
+    } else {
+      watcher = start_command("run --interval 20s")
+      wait(1s)
+      watcher.signal(:term)
+      expect watcher.wait_for_exit(1s) == 0
+    }
+
+    set_counters(14h, 162m)
+    expect status_line(0) == "Balance  138.00 of 288.00 credits"
+  })
+}
+
 type Event = quiet_day | rush | reboot | new_rate | new_cap | new_reserve | new_balance | new_mark
 type Events = List<Event> where it.size <= 6
 

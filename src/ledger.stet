@@ -60,3 +60,24 @@ pub fn Account.settled(self, meter: Meter) -> Account {
   used = units_per_busy_ms * usage.busy_ms
   Account { plan: @plan, balance: (@balance + earned - used).clamp(0, @plan.cap), meter }
 }
+
+// The provider's own count after these stretches of time, each with its use spread evenly.
+spec fn real_balance(account: Account, stretches: [Usage]) -> Int {
+  claim 0 <= result <= account.plan.cap
+  claim result + 6000 * stretches.sum(each => each.busy_ms) >= min(
+    account.balance + account.plan.rate * stretches.sum(each => each.elapsed_ms),
+    account.plan.cap,
+  )
+
+  last = stretches.last() else return account.balance
+  before = real_balance(account, stretches[..stretches.size - 1])
+  max(min(before + account.plan.rate * last.elapsed_ms - 6000 * last.busy_ms, account.plan.cap), 0)
+}
+
+// After more than five minutes unwatched, the balance is never too high, whenever the use came.
+pub proof fn is_never_hopeful(account: Account, meter: Meter, stretches: [Usage]) {
+  require stretches.sum(each => each.elapsed_ms) == meter.since(account.meter).elapsed_ms > 300_000
+  require stretches.sum(each => each.busy_ms) == meter.since(account.meter).busy_ms
+
+  claim account.settled(meter).balance <= real_balance(account, stretches)
+}

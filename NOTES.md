@@ -3,10 +3,9 @@
 ## Open questions about the spec
 - **May the reserve be too small to absorb the forecast's error?** Taken as yes, even 0. The alternative is to refuse a reserve below what half an hour earns, or to expect each quarter's use at its start. A reserve that equals the cap is accepted too, and leaves jobs nothing, not even overflow.
 - **May a marked child of the run be paused?** Taken as no, which protects the watchdog. So after `backup.sh & exec credits run`, the backup runs freely. The alternative is to protect the watchdog alone.
-- **When were credits used while no run was watching?** Taken as evenly, which is too hopeful after a recent rush. The alternative is to ask her for the balance after a long gap.
 
 ## Rules that must always hold
-1. My balance is what I entered, plus what was earned, less what was used, in whole units. It never exceeds the cap or goes below zero.
+1. My balance is what I entered, plus what was earned, less what was used, in whole units. It never exceeds the cap or goes below zero. After more than five minutes unwatched, it's never higher than the same use would have left it, whenever in that time it came.
 2. Background work gets only credits that the forecast leaves above my reserve, or that would overflow unused. It never makes the rush run short.
 3. Background work isn't kept waiting while there are such credits to pay for it.
 4. A foreground process is never paused.
@@ -34,7 +33,8 @@
 - `mark` refuses what the command itself runs under, such as her shell or sshd. A run ignores marks on its own ancestors.
 - A job that someone else stopped is left stopped, unless it's the parent of one that's being resumed. Such a parent is woken even if it isn't a job, since `su` and `sudo` need that, and even if its child was killed during the pause. If this user may not wake it, that's reported once, and the run goes on.
 - A job that this user may not signal is reported once, and counts as foreground. If another user's run left it paused, it stays on the list, and `resume` or `run` exits with 1.
-- Time without a run is charged from the kernel's counters as if its use were spread evenly, and teaches the pattern nothing. Nothing is earned or charged between the last saved reading and a reboot. A run saves every minute.
+- When two readings of the kernel's counters are more than five minutes apart, the earnings are added first, up to the cap, and then all the use is taken off, down to zero. Over a shorter gap, the use is spread evenly. After a reboot, the gap is the time since the boot.
+- Time without a run teaches the pattern nothing. Nothing is earned or charged between the last saved reading and a reboot. A run saves every minute.
 - `set` without `--balance` carries on from the balance that `status` shows.
 - Lowering the cap cuts the balance to it. A balance or a reserve above the cap is refused.
 - A rate has at most two decimal places and is at most 10,000. Other figures have at most six and are at most 1,000,000.

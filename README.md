@@ -33,7 +33,7 @@ Jobs are paused with SIGSTOP, perhaps for hours, and keep their locks and connec
 
 ## What's proved
 The proofs start from what was read from /proc and from the saved files, and end at the calls that send a signal or save a file.
-- **The balance.** The account that `set` works out has the figures that you entered. Between two readings of the kernel's counters, the balance changes by exactly what was earned and used, in whole units, and stops at the cap and at zero. The projected balances stay in that range too.
+- **The balance.** The account that `set` works out has the figures that you entered. Between two readings of the kernel's counters, the balance changes by exactly what was earned and used, in whole units, and stops at the cap and at zero. If the readings are more than five minutes apart, the earnings come first and the use last, and the balance is never higher than the same use would have left it, whenever in that time it came. The projected balances stay between zero and the cap too.
 - **The forecast** covers at least a day. It expects each later quarter of an hour to be as busy as on the busiest day that's remembered, or to use twice what it earns if none is. The rest of this quarter is expected to be at least as busy as it's remembered. Learning a sample keeps the seven days before it, and changes no other time of day.
 - **The verdict.** Each round judges by the latest figures, reading and forecast. Jobs get a turn only if keeping every processor busy throughout it would leave each point of the forecast at or above the reserve, or else no lower than it would have been. Whenever that's true of a full turn, they're granted one.
 - **Carrying it out.** Unless a round fails, it resumes every job that the run has paused if it grants a turn, and otherwise sends SIGSTOP to every running job that it may signal. Nothing is paused during a turn. While a run goes on, a job is let go only for a turn, though a stopped parent may be woken along with its child. The run never asks to wait past the end of a turn or of the interval.
@@ -47,6 +47,8 @@ Reading /proc, including each process's name; that `set` and `status` carry on f
 Outside the balance's arithmetic, an overflow or a bad index is checked at run time. It would end the run, and leave the jobs to the watchdog.
 
 ## Limits
+**After a long gap with no run, the balance may be far too low until you correct it** with `credits set --balance`. The counters can't tell when the use came, so after more than five minutes it's all taken to have come last. A week that used 336 credits leaves 0, even if the server is really at its cap.
+
 The reserve is the margin for these, and a balance that's at the reserve can fall below it.
 - **A job runs until it's noticed, even when nothing is spare.** That takes up to one `--interval` of `run`, a second by default, so a lone short job may run to its end. While short-lived processes keep coming, it takes about 40 ms, and the run costs 1 to 2% of a processor in place of 0.25%. In one trial, 40 jobs of a tenth of a second were all paused, and had cost 0.03 credits.
 - A job that ends unnoticed is learned as foreground, unless its parent is a job. If something starts many short jobs and nothing else, mark that instead, so that none starts during a pause.

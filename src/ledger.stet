@@ -46,19 +46,35 @@ pub fn Meter.since(self, earlier: Meter) -> Usage {
 pub data Account { plan: Plan, balance: Units, meter: Meter }
   where balance <= plan.cap, "the balance is above the cap"
 
+// Over a longer gap between readings, the use may have come after the earnings had overflowed.
+const longest_even_ms = 5 * 60_000
+
 // Returns the account as it stands at a later reading of the meter.
 pub fn Account.settled(self, meter: Meter) -> Account {
   spec change = meter.since(@meter)
-  spec exact = @balance + @plan.rate * change.elapsed_ms - 6000 * change.busy_ms
+  spec gross = @balance + @plan.rate * change.elapsed_ms
+  spec kept = if change.elapsed_ms > 300_000 { min(gross, @plan.cap) } else { gross }
+  spec exact = kept - 6000 * change.busy_ms
   claim never panics
   claim 0 <= result.balance <= @plan.cap
   claim result.balance == if exact < 0 { 0 } else if exact > @plan.cap { @plan.cap } else { exact }
   claim result.plan == @plan and result.meter == meter
 
   usage = meter.since(@meter)
+  balance = if usage.elapsed_ms > longest_even_ms { @if_used_last(usage) } else { @if_even(usage) }
+  Account { plan: @plan, balance, meter }
+}
+
+// The balance if the use was spread evenly over the time.
+fn Account.if_even(self, usage: Usage) -> Units {
   earned = @plan.rate * usage.elapsed_ms
-  used = units_per_busy_ms * usage.busy_ms
-  Account { plan: @plan, balance: (@balance + earned - used).clamp(0, @plan.cap), meter }
+  (@balance + earned - units_per_busy_ms * usage.busy_ms).clamp(0, @plan.cap)
+}
+
+// The balance if all the use came at the end, which is the lowest that it can be.
+fn Account.if_used_last(self, usage: Usage) -> Units {
+  earned = @plan.rate * usage.elapsed_ms
+  max(min(@balance + earned, @plan.cap) - units_per_busy_ms * usage.busy_ms, 0)
 }
 
 // The provider's own count after these stretches of time, each with its use spread evenly.

@@ -24,6 +24,18 @@ test "the balance stops at the cap and at zero" {
   expect account_with(5).settled(later(hour_ms, hour_ms)).balance == 0
 }
 
+test "over five minutes the use is spread evenly, and over any longer it comes last" {
+  is_rebooted = each(false, true)
+  (elapsed_ms, credits) = each((300_000, 287), (300_001, 286))
+  meter = if is_rebooted {
+    Meter { boot: "second", uptime_ms: elapsed_ms, busy_ms: 2 * minute_ms }
+  } else {
+    later(elapsed_ms, 2 * minute_ms)
+  }
+
+  expect account_with(288).settled(meter).balance == credits * units_per_credit
+}
+
 test "after a reboot, everything since the boot is counted" {
   rebooted = Meter { boot: "second", uptime_ms: 2 * hour_ms, busy_ms: 4 * minute_ms }
   expect account_with(100).settled(rebooted).balance == 120 * units_per_credit

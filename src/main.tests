@@ -175,7 +175,11 @@ test "changing the reserve doesn't bring back credits that overflowed" with scen
     // Two quiet days reach the cap, and then a rush of two hours uses 216 more than it earns.
     set_counters(49h, 0s)
     wait(2m)
-    set_counters(51h, 4h)
+    for step in 1..=24 {
+      set_counters(49h + 5m * step, 10m * step)
+      wait(20s)
+    }
+
     wait(2m)
     expect status_line(0) == "Balance  72.00 of 288.00 credits"
     expect run_command("set --reserve 40") == CommandResult {}
@@ -229,8 +233,9 @@ type Events = List<Event> where it.size <= 6
 // The provider's own count, in credits, and the counters of the machine that it's for.
 data Provider { balance: Int = 100, rate: Int = 12, cap: Int = 288, hours: Int = 1, used: Int = 0 }
 
+// The hours pass between two readings, and the use comes at their end.
 fn Provider.pass(edit self, hours: Int, used: Int) {
-  @balance = (@balance + @rate * hours - used).clamp(0, @cap)
+  @balance = max(min(@balance + @rate * hours, @cap) - used, 0)
   @hours += hours
   @used += used
   set_counters(1h * @hours, 1m * @used)

@@ -1,6 +1,7 @@
 # Notes
 
 ## Open questions about the spec
+- **Should `status` keep saying that the balance may be too low until she corrects it?** Taken as no. After `set --reserve 40`, or once a run has started, the cautious balance stays and the line goes. Keeping it would need a new saved field.
 - **May the reserve be too small to absorb the forecast's error?** Taken as yes, even 0. The alternative is to refuse a reserve below what half an hour earns, or to expect each quarter's use at its start. A reserve that equals the cap is accepted too, and leaves jobs nothing, not even overflow.
 - **May a marked child of the run be paused?** Taken as no, which protects the watchdog. So after `backup.sh & exec credits run`, the backup runs freely. The alternative is to protect the watchdog alone.
 
@@ -36,6 +37,7 @@
 - When two readings of the kernel's counters are more than five minutes apart, the earnings are added first, up to the cap, and then all the use is taken off, down to zero. Over a shorter gap, the use is spread evenly. After a reboot, the gap is the time since the boot.
 - Time without a run teaches the pattern nothing. Nothing is earned or charged between the last saved reading and a reboot. A run saves every minute.
 - `set` without `--balance` carries on from the balance that `status` shows.
+- The line that says that the balance may be too low is about the gap since the last saved reading. So it goes once any `set` or a run has saved that balance.
 - Lowering the cap cuts the balance to it. A balance or a reserve above the cap is refused.
 - A rate has at most two decimal places and is at most 10,000. Other figures have at most six and are at most 1,000,000.
 - A run that can't read or save its files resumes the jobs and exits with 1. A damaged file is reported and never overwritten.

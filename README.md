@@ -42,12 +42,12 @@ The proofs start from what was read from /proc and from the saved files, and end
 - **The saved list.** A process is on it before it's paused, and comes off only once it has been sent SIGCONT, or has turned out to be gone, running or beyond this user's right to pause. A new run starts from the list that it reads. Nothing is paused until the watchdog has been started, and once a run has read the list, it tries to resume every job whether it ends or fails.
 
 ## What's only tested
-Reading /proc, including each process's name; that `set` and `status` carry on from the balance that a run has saved; saving the figures and marks; separating the foreground's use from the jobs', and whether and in which quarter it's learned; the allowance for a rush that's late; short turns at the cap; noticing jobs between rounds; waking `su` and `sudo`; that the list survives a crash, and that the watchdog resumes it; and what `status` prints. The tests play whole days on a simulated server, and crash the program as it pauses and resumes. The scripts in test/ and slow/ use real processes. Saved files are checked as they're read.
+Reading /proc, including each process's name; that `set` and `status` carry on from the balance that a run has saved; saving the figures and marks; separating the foreground's use from the jobs', and whether and in which quarter it's learned; the allowance for a rush that's late; short turns at the cap; noticing jobs between rounds; waking `su` and `sudo`; that the list survives a crash, and that the watchdog resumes it; what `status` prints; and the warnings. The tests play whole days on a simulated server, and crash the program as it pauses and resumes. The scripts in test/ and slow/ use real processes. Saved files are checked as they're read.
 
 Outside the balance's arithmetic, an overflow or a bad index is checked at run time. It would end the run, and leave the jobs to the watchdog.
 
 ## Limits
-**After a long gap with no run, the balance may be far too low until you correct it** with `credits set --balance`. The counters can't tell when the use came, so after more than five minutes it's all taken to have come last. A week that used 336 credits leaves 0, even if the server is really at its cap.
+**After a long gap with no run, the balance may be far too low until you correct it** with `credits set --balance`. The counters can't tell when the use came, so after more than five minutes it's all taken to have come last. A week that used 336 credits leaves 0, even if the server is really at its cap. If that leaves a credit or more below what an even spread gives, `status` says so under the balance, and a starting run says so once on standard error.
 
 The reserve is the margin for these, and a balance that's at the reserve can fall below it.
 - **A job runs until it's noticed, even when nothing is spare.** That takes up to one `--interval` of `run`, a second by default, so a lone short job may run to its end. While short-lived processes keep coming, it takes about 40 ms, and the run costs 1 to 2% of a processor in place of 0.25%. In one trial, 40 jobs of a tenth of a second were all paused, and had cost 0.03 credits.

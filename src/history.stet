@@ -13,7 +13,8 @@ pub fn History.new(opening: Account) -> History {
 }
 
 // Brings the balance up to date. If the owner has entered new figures, it starts over from those.
-pub fn History.settle(edit self, opening: Account, meter: Meter) {
+// Returns true if so long has passed unwatched that the balance may now be too low.
+pub fn History.settle(edit self, opening: Account, meter: Meter) -> Bool {
   claim @account == (if opening == old @opening { old @account } else { opening }).settled(meter)
 
   if opening != @opening {
@@ -21,7 +22,9 @@ pub fn History.settle(edit self, opening: Account, meter: Meter) {
     @account = opening
   }
 
+  may_be_low = @account.may_settle_low(meter)
   @account = @account.settled(meter)
+  may_be_low
 }
 
 // Learns from a sample that has just ended, in the quarter of an hour that has most of it.

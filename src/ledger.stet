@@ -65,6 +65,11 @@ pub fn Account.settled(self, meter: Meter) -> Account {
   Account { plan: @plan, balance, meter }
 }
 
+// Whether settling at this reading leaves a credit or more below what an even spread gives.
+pub fn Account.may_settle_low(self, meter: Meter) -> Bool {
+  @if_even(meter.since(@meter)) - @settled(meter).balance >= units_per_credit
+}
+
 // The balance if the use was spread evenly over the time.
 fn Account.if_even(self, usage: Usage) -> Units {
   earned = @plan.rate * usage.elapsed_ms

@@ -36,6 +36,16 @@ test "over five minutes the use is spread evenly, and over any longer it comes l
   expect account_with(288).settled(meter).balance == credits * units_per_credit
 }
 
+test "the balance may be too low once caution has cost it a whole credit" {
+  expect not account_with(288).may_settle_low(later(hour_ms, minute_ms - 1))
+  expect account_with(288).may_settle_low(later(hour_ms, minute_ms))
+
+  // It cost nothing if the gap was short, nothing overflowed, or the credits ran out either way.
+  expect not account_with(288).may_settle_low(later(5 * minute_ms, 10 * minute_ms))
+  expect not account_with(276).may_settle_low(later(hour_ms, hour_ms))
+  expect not account_with(288).may_settle_low(later(hour_ms, 5 * hour_ms))
+}
+
 test "after a reboot, everything since the boot is counted" {
   rebooted = Meter { boot: "second", uptime_ms: 2 * hour_ms, busy_ms: 4 * minute_ms }
   expect account_with(100).settled(rebooted).balance == 120 * units_per_credit

@@ -65,16 +65,17 @@ data When {
 
 Action is cli.Cli
 
-fn history_until_now(folder: Path, entered: Setup) -> History {
+// Also returns whether its balance may be too low.
+fn history_until_now(folder: Path, entered: Setup) -> (History, Bool) {
   var history = store.load_history(folder, entered)
-  history.settle(entered.opening, procfs.read_meter())
-  history
+  may_be_low = history.settle(entered.opening, procfs.read_meter())
+  (history, may_be_low)
 }
 
 fn set(folder: Path, figures: Figures) {
   store.change_setup(folder, current => {
     account = if current is some(entered) {
-      history_until_now(folder, entered).account
+      history_until_now(folder, entered).0.account
     } else {
       none
     }
@@ -106,10 +107,10 @@ fn unmark(folder: Path, target: Target) {
 
 fn status(folder: Path) {
   entered = store.load_setup(folder)
-  history = history_until_now(folder, entered)
+  (history, may_be_low) = history_until_now(folder, entered)
   snapshot = procfs.read_snapshot()
   account = history.account
-  Console.print(report.account_lines(account))
+  Console.print(report.account_lines(account, may_be_low))
   Console.print(report.mark_lines(entered.marks, snapshot, unix.Process.pid()))
   Console.print(report.watch_lines(history.daily, store.is_locked(folder)))
   points = outlook.project(account, history.daily, Clock.now())

@@ -187,6 +187,15 @@ test "changing the reserve doesn't bring back credits that overflowed" with scen
   })
 }
 
+const doubt =
+  "Nothing was watching, so this balance may be too low. Correct it with `credits set --balance`.\n"
+
+fn expect_balance(balance: Str, is_doubted: Bool) {
+  under = if is_doubted { doubt } else { "" }
+  expect run_command("status").stdout.cut_text("Earning").0
+    == "Balance  {balance} of 288.00 credits\n{under}"
+}
+
 // Enters a balance, and lets time pass with no run.
 fn leave_unwatched(balance: Int, time: Duration, busy: Duration) {
   expect run_command("set --balance {balance}") == CommandResult {}
@@ -195,16 +204,18 @@ fn leave_unwatched(balance: Int, time: Duration, busy: Duration) {
 
 test "after more than five minutes unwatched, the use is taken to have come last" with scenarios {
   on_server(() => {
-    (entered, time, busy, balance) = each(
-      (288, 12h, 162m, "126.00"),
-      (100, 10h, 50m, "170.00"),
-      (288, 5m, 30s, "288.00"),
-      (288, 6m, 30s, "287.50"),
-      (288, 7 * 24h, 336m, "0.00"),
+    (entered, time, busy, balance, is_doubted) = each(
+      (288, 12h, 162m, "126.00", true),
+      (100, 10h, 50m, "170.00", false),
+      (288, 5m, 30s, "288.00", false),
+      (288, 6m, 30s, "287.50", false),
+      (288, 7 * 24h, 336m, "0.00", true),
     )
 
     leave_unwatched(entered, time, busy)
-    expect status_line(0) == "Balance  {balance} of 288.00 credits"
+    expect_balance(balance, is_doubted)
+    expect run_command("set --balance 280") == CommandResult {}
+    expect_balance("280.00", is_doubted: false)
   })
 }
 
@@ -217,13 +228,23 @@ test "set and run carry on from the cautious balance, after a reboot too" with s
       expect run_command("set --reserve 40") == CommandResult {}
     } else {
       watcher = start_command("run --interval 20s")
-      wait(1s)
+      wait(2m)
       watcher.signal(:term)
-      expect watcher.wait_for_exit(1s) == 0
+      expect watcher.wait_for_exit(1s) == 0 and watcher.stderr() == doubt
     }
 
     set_counters(14h, 162m)
-    expect status_line(0) == "Balance  138.00 of 288.00 credits"
+    expect_balance("138.00", is_doubted: false)
+  })
+}
+
+test "a run says nothing of a gap that has cost less than a credit" with scenarios {
+  on_server(() => {
+    Exec.register("/proc/self/exe", Script {})  // test/pausing.py tries the real watchdog.
+    leave_unwatched(288, 6m, 30s)
+    watcher = start_command("run --interval 20s")
+    wait(2m)
+    expect watcher.exit_code() is none and watcher.stderr() == ""
   })
 }
 

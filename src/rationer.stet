@@ -66,7 +66,7 @@ pub fn Rationer.round(
     @history.account.balance - snapshot.processors * 6000 * turn_ms >= @history.account.plan.reserve
   }
 
-  @history.settle(opening, snapshot.meter)
+  _ = @history.settle(opening, snapshot.meter)
   recent = Sample.from_usage(foreground.usage(@previous, snapshot, jobs))
   if recent is some(sample) { @history.learn(sample, now) }
   @previous = snapshot

@@ -1,4 +1,4 @@
-// The text that `status` prints.
+// The text that `status` prints, and the warnings of the other commands.
 import printf
 import unicode
 import zone
@@ -12,10 +12,14 @@ import ./processes { Snapshot }
 
 const bar_width = 36
 
-pub fn account_lines(account: Account) -> Text {
+pub const low_balance_line: LogLine =
+  "Nothing was watching, so this balance may be too low. Correct it with `credits set --balance`."
+
+pub fn account_lines(account: Account, may_be_low: Bool) -> Text {
   plan = account.plan
+  doubt = if may_be_low { "\n{low_balance_line.unquoted()}" } else { "" }
   """
-    Balance  {credits_text(account.balance)} of {credits_text(plan.cap)} credits
+    Balance  {credits_text(account.balance)} of {credits_text(plan.cap)} credits{doubt}
     Earning  {rate_text(plan.rate)} an hour
     Reserve  {credits_text(plan.reserve)}
     """

@@ -7,6 +7,7 @@ import ./pausing { Pauser }
 import ./processes { Process, ProcessId, Snapshot }
 import ./procfs
 import ./rationer { Interval, Rationer }
+import ./report
 import ./store
 import ./watchdog
 
@@ -52,8 +53,11 @@ fn Runner.start(folder: Path, interval: Interval, pauser: Pauser) -> Runner {
     identical(result.pauser, pauser) and result.rationer.interval == interval
   }
 
-  history = store.load_history(folder, store.load_setup(folder))
-  rationer = Rationer { history, previous: procfs.read_snapshot(), interval }
+  entered = store.load_setup(folder)
+  var history = store.load_history(folder, entered)
+  previous = procfs.read_snapshot()
+  if history.settle(entered.opening, previous.meter) { Log.line(report.low_balance_line) }
+  rationer = Rationer { history, previous, interval }
   runner = Runner { folder, rationer, pauser, lookout: Lookout() }
   watchdog.start()
   runner

@@ -35,7 +35,7 @@
 - A job that someone else stopped is left stopped, unless it's the parent of one that's being resumed. Such a parent is woken even if it isn't a job, since `su` and `sudo` need that, and even if its child was killed during the pause. If this user may not wake it, that's reported once, and the run goes on.
 - A job that this user may not signal is reported once, and counts as foreground. If another user's run left it paused, it stays on the list, and `resume` or `run` exits with 1.
 - When two readings of the kernel's counters are more than five minutes apart, the earnings are added first, up to the cap, and then all the use is taken off, down to zero. Over a shorter gap, the use is spread evenly. After a reboot, the gap is the time since the boot.
-- Time without a run teaches the pattern nothing. Nothing is earned or charged between the last saved reading and a reboot. A run saves every minute.
+- Time without a run teaches the pattern nothing. Nothing is earned or charged between the last saved reading and a reboot. A run saves after its first round, and then every minute.
 - `set` without `--balance` carries on from the balance that `status` shows.
 - The line that says that the balance may be too low is about the gap since the last saved reading. So it goes once any `set` or a run has saved that balance.
 - Lowering the cap cuts the balance to it. A balance or a reserve above the cap is refused.

@@ -238,6 +238,18 @@ test "set and run carry on from the cautious balance, after a reboot too" with s
   })
 }
 
+test "the time since a run started doesn't count as unwatched, even in its first minute"
+    with scenarios {
+  on_server(() => {
+    Exec.register("/proc/self/exe", Script {})  // test/pausing.py tries the real watchdog.
+    leave_unwatched(288, 12h, 162m)
+    _watcher = start_command("run --interval 20s")
+    wait(30s)
+    set_counters(13h + 30s, 162m)
+    expect_balance("126.10", is_doubted: false)
+  })
+}
+
 test "a run says nothing of a gap that has cost less than a credit" with scenarios {
   on_server(() => {
     Exec.register("/proc/self/exe", Script {})  // test/pausing.py tries the real watchdog.
@@ -321,6 +333,7 @@ test "a slow save doesn't make a turn longer" with scenarios {
     expect read_file("/state/credits/paused/first")?.contains(`"pid":31`) == true
     wait(10s)
     set_disk_fault(:ok)
+    expect read_file("/state/credits/history.json")?.contains(`"busy_ms":7200000`) == true
   })
 }
 

@@ -86,14 +86,15 @@ fn Runner.repeat(edit self, signals: sockets.SignalQueue) {
     last Rationer.round returned :run(_) or is_no_longer_job(id)
   }
 
-  var last_save = Clock.monotonic()
+  // The first round is saved, or `status` and `set` would add this run's time to the gap before it.
+  var next_save = Clock.monotonic()
   loop {
     period = @round()
 
     // A save can be slow, so it's made during a turn. Between two, the jobs would run unpaid.
-    if Clock.monotonic() - last_save >= save_every {
+    if Clock.monotonic() >= next_save {
       store.save_history(@folder, @rationer.history)
-      last_save = Clock.monotonic()
+      next_save = Clock.monotonic() + save_every
     }
 
     // Ctrl-Z is ignored, since it would leave the jobs paused with nobody to resume them.

@@ -138,3 +138,25 @@ test "an interpreter goes by its script's name, and an editor doesn't"
     expect read_process(7) == process(7, 1, name)
   }
 }
+
+// The name of a process that has these arguments, separated by "|".
+fn name_of(arguments: Str) -> Text? {
+  with Fs, Disk, FileInfo, FileControl = FakeDisk.new() {
+    program = file_name(arguments.cut('|').0).utf8_lossy()
+    Fs.write_file("/proc/7/stat", stat_line(process(7, 1, program)))
+    Fs.write_file("/proc/7/cmdline", "{arguments}|".bytes.replace("|", [0]))
+    read_process(7)?.name
+  }
+}
+
+test name_of {
+  "python3|-u|job.py"              => "job.py"
+  "python3|-uB|-O|./job.py"        => "job.py"
+  "/bin/bash|-eu|job.sh"           => "job.sh"
+  "perl|-w|/opt/job.pl|-x"         => "job.pl"
+  "python3|-u|web.py|job.py"       => "web.py"
+  "python3|-W|job.py|web.py"       => "python3"
+  "bash|-ec|sleep 60; true|job.sh" => "bash"
+  "bash|-s|job.sh"                 => "bash"
+  "python3|-u"                     => "python3"
+}

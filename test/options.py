@@ -1,0 +1,34 @@
+#!/usr/bin/env python3
+"""Checks which real scripts go by their names when their interpreters are given options."""
+import os
+import subprocess
+import sys
+
+from helpers import credits, is_stopped, start, start_run, wait_for, was_ever_stopped
+
+job_py, job_sh = f"job-{os.getpid()}.py", f"job-{os.getpid()}.sh"
+sleeper = "import time\ntime.sleep(120)\n"
+for name, text in [(job_py, sleeper), ("web.py", sleeper), (job_sh, "sleep 120\ntrue\n")]:
+    with open(name, "w") as script:
+        script.write(text)
+
+foreground = [
+    start(sys.executable, "-u", "web.py", job_py),
+    start(sys.executable, "-W", job_py, "web.py", stderr=subprocess.DEVNULL),
+    start("bash", "-ec", "sleep 60; true", job_sh),
+    start("bash", "-s", job_sh, stdin=subprocess.PIPE),
+]
+jobs = [
+    start(sys.executable, "-u", job_py),
+    start(sys.executable, "-uB", "-O", f"./{job_py}"),
+    start("bash", "-eu", job_sh),
+]
+
+credits("set", "--rate", 0, "--cap", 1000, "--balance", 0)
+credits("mark", job_py)
+credits("mark", job_sh)
+run = start_run()
+wait_for("every job is paused", lambda: all(is_stopped(job.pid) for job in jobs))
+run.terminate()
+assert run.wait(30) == 0
+assert not any(map(was_ever_stopped, foreground))

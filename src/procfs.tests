@@ -160,3 +160,62 @@ test name_of {
   "bash|-s|job.sh"                 => "bash"
   "python3|-u"                     => "python3"
 }
+
+// `letters` are the options that its script may follow.
+table Program | path: Str             | letters: Str {
+  python      | "/usr/bin/python3.12" | "uBOEIs"
+  sh          | "/bin/sh"             | "euxv"
+  bash        | "bash"                | "euxv"
+  dash        | "dash"                | "euxv"
+  zsh         | "zsh"                 | "euxv"
+  perl        | "perl"                | "w"
+  ruby        | "ruby3.1"             | "w"
+  node        | "node"                | ""
+  php         | "php8.2"              | ""
+}
+
+fn Program.own_name(self) -> Text { file_name(@path).utf8_lossy() }
+
+test "a script may follow its interpreter's own letters, and no other character" {
+  program = each(Program.all)
+  for byte in '!'..='z' {
+    letter = "{Char(byte)}"
+    name = if program.letters.contains(letter) { copy "job" } else { program.own_name() }
+    expect name_of("{program.path}|-{letter}|job") == name
+  }
+}
+
+table Argument | text: Str {
+  script       | "./job"
+  folder       | "/srv/job"
+  letter       | "-u"
+  value        | "-uW"
+  code         | "-c"
+  dash         | "-"
+  dashes       | "--"
+  long         | "--u"
+  empty        | ""
+}
+
+type Letters = List<u8> where 1 <= it.size <= 4
+
+test "a process goes by the script that follows plain options, and never by a later argument" (
+  program: Program,
+  options: List<Letters>,
+  later: List<Argument>,
+) {
+  var words: List<Text> = [program.path]
+  for picks in options {
+    if program.letters.is_empty() { break }
+    letters = picks.map(pick => "{Char(program.letters[pick % program.letters.size])}")
+    words.push("-{letters.join("")}")
+  }
+
+  before = words.join("|")
+  after = later.map(argument => "|{argument.text}").join("")
+  expect name_of("{before}|/opt/web{after}") == "web"
+  expect name_of(before) == program.own_name()
+  for other in ["-", "--", "-c", "-uW", "-Wu", "--u", "-u-", ""] {
+    expect name_of("{before}|{other}{after}") == program.own_name()
+  }
+}

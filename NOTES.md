@@ -9,7 +9,7 @@
 1. My balance is what I entered, plus what was earned, less what was used, in whole units. It never exceeds the cap or goes below zero. After more than five minutes unwatched, it's never higher than the same use would have left it, whenever in that time it came.
 2. Background work gets only credits that the forecast leaves above my reserve, or that would overflow unused. It never makes the rush run short.
 3. Background work isn't kept waiting while there are such credits to pay for it.
-4. A foreground process is never paused.
+4. A foreground process is never paused, even if its arguments mention a marked script.
 5. A job that was paused is never forgotten, however the program ends.
 6. The forecast expects each time of day to be as busy as it has been in the last week, and doesn't count background work.
 
@@ -28,7 +28,7 @@
 - What a job uses after the last round that sees it counts as foreground, unless its parent is a job too.
 - A job pays only for its own processes' time. Work that it asks of a database, say, is foreground.
 - A process stops being a job once its marked name or its marked ancestor is gone: after an `exec`, or when it's orphaned, as a daemon is. Unless another mark covers it, it then runs freely and is learned as foreground.
-- A shell, Python, Perl, Ruby, Node or PHP whose first argument is a script goes by the script's name, and not its own.
+- A shell, Python, Perl, Ruby, Node or PHP that runs a script goes by the script's name, and not its own, if nothing comes before the script but the options that README.md lists.
 - The kernel keeps only 15 bytes of a name, so one of that length or more is taken from the process's arguments. If it isn't there, as when they've been replaced by a title, the process matches no name. A first argument with a slash after a space is taken for a title. The process can still be marked by its pid or through an ancestor.
 - A mark on a pid covers that one process, and not a later owner of the pid. It stays listed until it's unmarked.
 - `mark` refuses what the command itself runs under, such as her shell or sshd. A run ignores marks on its own ancestors.

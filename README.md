@@ -22,7 +22,11 @@ Build it with `stet release -o out/credits`, and put out/ on your PATH. Then, as
 *Foreground* is the use expected since the row above. *Balance* is what's left if no job runs, and *With jobs* if they take all that they may.
 
 - A name is a program's or a script's file name, and `mark` says how many processes it covers now. `mark --pid PID` marks one process, and `unmark` takes either kind back.
-- A script that's started with an option before it, as in `python3 -u job.py`, doesn't go by its name, and nor does one that has replaced itself by `exec`. Mark a script that calls it.
+- A script also goes by its name after options, as in `python3 -u job.py` or `bash -eu job.sh`, if each is one dash followed by one or more of these letters:
+  - for Python: `u B O E I s`
+  - for a shell (sh, bash, dash or zsh): `e u x v`
+  - for Perl or Ruby: `w`
+- After any other option it doesn't go by its name, and nor does a script that has replaced itself by `exec`. Mark a script that calls it.
 - A process is believed about its name. If that has 15 bytes or more and its arguments don't show it, as when they're replaced by a title, mark its pid or its parent. Do the same for such a program, other than a script, if it's started by a path with a space in a folder's name.
 - `set`, `mark` and `unmark` take effect during a run. Your provider measures a little differently, so correct the balance now and then.
 - The first day is for learning, and jobs get little but overflow until much of it has passed.

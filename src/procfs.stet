@@ -10,8 +10,20 @@ const ms_per_tick = 10
 
 const kernel_thread_flag = 0x20_0000  // PF_KTHREAD
 const short_name_bytes = 15
-const interpreters = ["sh", "bash", "dash", "zsh", "python", "perl", "ruby", "node", "php"]
 const version_chars = ascii_set("0123456789.")
+
+// A plain option takes no value, and leaves the interpreter to run the script that follows it.
+table Interpreter | plain_letters: Str | is_shell: Bool {
+  sh              | "euxv"             | true
+  bash            | "euxv"             | true
+  dash            | "euxv"             | true
+  zsh             | "euxv"             | true
+  python          | "uBOEIs"           | false
+  perl            | "w"                | false
+  ruby            | "w"                | false
+  node            | ""                 | false
+  php             | ""                 | false
+}
 
 pub fn read_meter() -> Meter {
   Meter {
@@ -47,10 +59,11 @@ pub fn read_process(pid: Pid) -> Process? {
   status = parse_status(pid, stat) else fail error.other("can't understand /proc/{pid}/stat")
   if status.is_kernel_thread { return none }
   short_name = status.short_name
-  if short_name.size < short_name_bytes and not is_interpreter(short_name) { return status.process }
+  interpreter = interpreter_named(short_name)
+  if short_name.size < short_name_bytes and interpreter is none { return status.process }
   arguments = try read_unless_gone("/proc/{pid}/cmdline")
-  name = if is_interpreter(short_name) {
-    script_name(arguments) else status.process.name
+  name = if interpreter is some(running) {
+    script_name(running, arguments) else status.process.name
   } else {
     full_name(short_name, arguments)
   }
@@ -94,16 +107,27 @@ fn parse_status(pid: Pid, stat: [u8]) -> Status? {
   Status { process, short_name, is_kernel_thread: (flags & kernel_thread_flag) != 0 }
 }
 
-// A script that's started through env or as `python3 job.py` has its interpreter's name. After an
-// option there's no telling which argument is the script, and a wrong guess could pause the
-// foreground.
-fn script_name(arguments: [u8]) -> Text? {
-  [program, script, ..] = arguments.split(0).list() else return none
+// A script that's started through env or as `python3 job.py` has its interpreter's name. After any
+// but a plain option there's no telling which argument is the script, and a wrong guess could pause
+// the foreground.
+fn script_name(running: Interpreter, arguments: [u8]) -> Text? {
+  words = arguments.split(0).list()
 
-  // Since its name was read, a shell's child may have become `vim job.sh`.
-  if not is_interpreter(file_name(program)) { return none }
+  // Since its name was read, a shell's child may have become `vim job.sh`, or another interpreter.
+  started = try interpreter_named(file_name(try words.first()))
+  options =
+    try words[1..].find_where(word => not (running.is_plain(word) and started.is_plain(word)))
+  script = words[1 + options]
   if script.is_empty() or script.starts_with("-") { return none }
+
+  // A shell's options may go on with a plus, as in `bash -e +x job.sh`.
+  if running.is_shell and options > 0 and script.starts_with("+") { return none }
   file_name(script).utf8_lossy()
+}
+
+fn Interpreter.is_plain(self, option: [u8]) -> Bool {
+  letters = option.strip_prefix("-") else return false
+  not letters.is_empty() and letters.all(letter => @plain_letters.bytes.has(letter))
 }
 
 // The kernel cuts a name short, so two programs could pass for each other. The whole name is in the
@@ -125,8 +149,8 @@ fn full_name(short_name: [u8], arguments: [u8]) -> Text? {
   none
 }
 
-fn is_interpreter(name: [u8]) -> Bool {
-  interpreters.any(known => known.bytes == name.trim_chars(version_chars))
+fn interpreter_named(name: [u8]) -> Interpreter? {
+  Interpreter.from_name(try name.trim_chars(version_chars).utf8())
 }
 
 fn file_name(path: [u8]) -> [u8] { path.cut_last('/').1 else path }

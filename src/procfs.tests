@@ -108,6 +108,14 @@ test "a shell's child that becomes an editor between two reads doesn't go by the
   expect read_process(7) == process(7, 1, "bash")
 }
 
+test "if a process's name and its arguments disagree, an option has to be plain for both"
+    with Fs, Disk, FileInfo, FileControl = FakeDisk.new() {
+  (name, program) = each(("bash", "python3"), ("python3", "bash"))
+  Fs.write_file("/proc/7/stat", stat_line(process(7, 1, name)))
+  Fs.write_file("/proc/7/cmdline", "{program} -s backup.sh".bytes.replace(" ", [0]))
+  expect read_process(7) == process(7, 1, name)
+}
+
 test "a snapshot leaves out kernel threads, and processes that are gone or hidden"
     with Fs, Disk, FileInfo, FileControl = FakeDisk.new() {
   Fs.write_file("/proc/sys/kernel/random/boot_id", "first\n")
@@ -158,6 +166,8 @@ test name_of {
   "python3|-W|job.py|web.py"       => "python3"
   "bash|-ec|sleep 60; true|job.sh" => "bash"
   "bash|-s|job.sh"                 => "bash"
+  "bash|-e|+x|job.sh"              => "bash"
+  "python3|-u|+job.py"             => "+job.py"
   "python3|-u"                     => "python3"
 }
 

@@ -112,6 +112,15 @@ test "a run goes on if a wrapper has stopped that it isn't allowed to wake" {
   expect Log.lines.count(line => line.contains("su (30)")) == 1
 }
 
+test "a marked child of the run is paused, with its descendants" {
+  set_up(0)
+  show(process(40, unix.Process.pid(), "backup"))
+  show(process(41, 40, "gzip"))
+  show(process(42, unix.Process.pid(), "web"))
+  during_run(() => pass(500ms))
+  expect sent() == "stop 31, stop 40, stop 41, cont 41, cont 40, cont 31"
+}
+
 type Obstacle = damaged_setup | damaged_history | no_watchdog
 
 test "a run that can't start resumes the jobs that a killed one left paused" {

@@ -11,6 +11,9 @@ pub fn Mark.matches(self, process: Process, boot: Str) -> Bool {
   }
 }
 
+// This command's process, and its watchdog if it's a run.
+pub data Own { pid: Int, watchdog_pid: Int? = none }
+
 // Whether she has marked this process, or one that's at most `depth` generations above it.
 spec fn is_under_mark(process: Process, snapshot: Snapshot, marks: [Mark], depth: Int) -> Bool {
   (any mark in marks { mark is :name(name) and name == process.name })
@@ -31,11 +34,11 @@ pub spec fn can_wait(pid: Int, started: Int, snapshot: Snapshot, marks: [Mark]) 
   }
 }
 
-// Whether it's init, the process that pauses the jobs, or an ancestor or a child of that one.
-spec fn is_needed(process: Process, snapshot: Snapshot, own_pid: Int) -> Bool {
+// Whether it's init, the watchdog, the process that pauses the jobs, or an ancestor of that one.
+spec fn is_needed(process: Process, snapshot: Snapshot, own: Own) -> Bool {
   process.id.pid == 1
-    or process.parent_pid == own_pid
-    or snapshot.descends(own_pid, process.id.pid, snapshot.by_pid.size)
+    or own.watchdog_pid == Int(process.id.pid)
+    or snapshot.descends(own.pid, process.id.pid, snapshot.by_pid.size)
 }
 
 // Whether a line of at most `length` processes leads down from a marked one to this one, with none
@@ -44,35 +47,34 @@ spec fn is_reached(
   process: Process,
   snapshot: Snapshot,
   marks: [Mark],
-  own_pid: Int,
+  own: Own,
   length: Int,
 ) -> Bool {
   length > 0
-    and not is_needed(process, snapshot, own_pid)
+    and not is_needed(process, snapshot, own)
     and (is_under_mark(process, snapshot, marks, 0)
       or (snapshot.by_pid.get(process.parent_pid) is some(parent)
         and parent.id.started <= process.id.started
-        and is_reached(parent, snapshot, marks, own_pid, length - 1)))
+        and is_reached(parent, snapshot, marks, own, length - 1)))
 }
 
-pub spec fn has_to_wait(process: Process, snapshot: Snapshot, marks: [Mark], own_pid: Int) -> Bool {
-  is_reached(process, snapshot, marks, own_pid, snapshot.by_pid.size)
+pub spec fn has_to_wait(process: Process, snapshot: Snapshot, marks: [Mark], own: Own) -> Bool {
+  is_reached(process, snapshot, marks, own, snapshot.by_pid.size)
 }
 
-// Returns the jobs, oldest first, so that a parent comes before its children. `own_pid` is the
-// process that pauses them.
-pub fn find(snapshot: Snapshot, marks: [Mark], own_pid: Int) -> List<Process> {
+// Returns the jobs, oldest first, so that a parent comes before its children.
+pub fn find(snapshot: Snapshot, marks: [Mark], own: Own) -> List<Process> {
   claim every job in result { can_wait(job.id.pid, job.id.started, snapshot, marks) }
-  claim every job in result { job.id.pid != 1 and job.id.pid != own_pid }
-  claim every job in result { not is_needed(job, snapshot, own_pid) }
+  claim every job in result { job.id.pid != 1 and job.id.pid != own.pid }
+  claim every job in result { not is_needed(job, snapshot, own) }
   claim every _, process in snapshot.by_pid {
-    if has_to_wait(process, snapshot, marks, own_pid) { result.has(process) }
+    if has_to_wait(process, snapshot, marks, own) { result.has(process) }
   }
 
-  own_line = snapshot.lineage(own_pid)
+  own_line = snapshot.lineage(own.pid)
   var found = List<Process>()
   for _, process in snapshot.by_pid {
-    if is_job(process, snapshot, marks, own_pid, own_line) { found.push(process) }
+    if is_job(process, snapshot, marks, own, own_line) { found.push(process) }
   }
 
   found.sorted_by(job => (job.id.started, job.id.pid))
@@ -82,18 +84,18 @@ fn is_job(
   process: Process,
   snapshot: Snapshot,
   marks: [Mark],
-  own_pid: Int,
+  own: Own,
   own_line: Set<Int>,
 ) -> Bool {
   proved require every pid: Int {
-    own_line.has(pid) == snapshot.descends(own_pid, pid, snapshot.by_pid.size)
+    own_line.has(pid) == snapshot.descends(own.pid, pid, snapshot.by_pid.size)
   }
 
   claim if result {
     is_under_mark(process, snapshot, marks, snapshot.by_pid.size)
   }
 
-  claim result == has_to_wait(process, snapshot, marks, own_pid)
+  claim result == has_to_wait(process, snapshot, marks, own)
 
   var above = process
   for climbed in 0..snapshot.by_pid.size {
@@ -101,10 +103,10 @@ fn is_job(
       is_under_mark(process, snapshot, marks, snapshot.by_pid.size)
     }
 
-    invariant has_to_wait(process, snapshot, marks, own_pid)
-      == is_reached(above, snapshot, marks, own_pid, snapshot.by_pid.size - climbed)
+    invariant has_to_wait(process, snapshot, marks, own)
+      == is_reached(above, snapshot, marks, own, snapshot.by_pid.size - climbed)
 
-    if is_shielded(above, own_pid, own_line) { return false }
+    if is_shielded(above, own, own_line) { return false }
     if marks.any(mark => mark.matches(above, snapshot.meter.boot)) { return true }
     above = snapshot.parent_of(above) else return false
   }
@@ -113,7 +115,7 @@ fn is_job(
 }
 
 // Pausing one of these could leave nothing to resume the rest, so a mark on one is ignored.
-fn is_shielded(process: Process, own_pid: Int, own_line: Set<Int>) -> Bool {
+fn is_shielded(process: Process, own: Own, own_line: Set<Int>) -> Bool {
   pid = process.id.pid
-  pid == 1 or pid == own_pid or process.parent_pid == own_pid or own_line.has(pid)
+  pid == 1 or pid == own.pid or process.parent_pid == own.pid or own_line.has(pid)
 }

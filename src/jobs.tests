@@ -1,6 +1,6 @@
 import ./machines { id_of, process, snapshot_of }
 
-const own_pid = 12
+const own = Own { pid: 12, watchdog_pid: 13 }
 
 fn server() -> Snapshot {
   snapshot_of([
@@ -20,7 +20,7 @@ fn server() -> Snapshot {
 }
 
 fn pids(snapshot: Snapshot, marks: [Mark]) -> List<Int> {
-  find(snapshot, marks, own_pid).map(job => Int(job.id.pid))
+  find(snapshot, marks, own).map(job => Int(job.id.pid))
 }
 
 test "a mark covers a process and its descendants, and nothing else" {
@@ -45,6 +45,16 @@ test "a mark on a pid doesn't pass to the pid's next owner" {
 
 test "a mark on init, on this program or on what started it is ignored" {
   expect pids(server(), [:name(each("init", "sshd", "sh", "credits"))]) == []
+}
+
+test "of the run's children, only the watchdog is never a job" {
+  var snapshot = server()
+  snapshot.by_pid[15] = process(15, 12, "reindex")
+  snapshot.by_pid[16] = process(16, 15, "sort")
+  expect pids(snapshot, [:name("reindex"), :process("first", id_of(13))]) == [15, 16]
+
+  // A mark on the run or above it still reaches nothing.
+  expect pids(snapshot, [:name(each("init", "sh", "credits"))]) == []
 }
 
 test "a job that took a dead parent's pid doesn't adopt its children" {

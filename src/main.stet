@@ -28,7 +28,7 @@ claim before ProcessControl.signal_exact(pid, started, what) {
 claim never uses ProcessControl except [ProcessControl.signal_exact, ProcessControl.wait_for_exit]
 
 // A paused job is never forgotten: nothing else signals a process or changes the saved list, and
-// nothing is paused until there's a watchdog.
+// nothing is paused until there's a watchdog, which is never paused itself.
 claim never uses ProcessControl.signal_exact except [Pauser.pause_only]
 claim never uses pausing.record except [Pauser.pause_only]
 
@@ -44,7 +44,7 @@ claim never uses files except [
   watchdog.start,
 ]
 
-claim before pausing.stop(_) { watchdog.start returned _ }
+claim before pausing.stop(id) { last watchdog.start returned pid and id.pid != pid }
 
 // Rations background jobs, so that a server has processor credits left for its daily rush.
 type Action =

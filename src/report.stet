@@ -4,7 +4,7 @@ import unicode
 import zone
 import ./amounts { credits_text, rate_text }
 import ./forecast { unknown_factor }
-import ./jobs { Mark }
+import ./jobs { Mark, Own }
 import ./ledger { Account, Plan, Units }
 import ./outlook { Point }
 import ./pattern { Pattern, slots_per_day }
@@ -36,7 +36,7 @@ fn mark_line(mark: Mark, snapshot: Snapshot, own_pid: Int) -> Text {
     :process(_, id) => "pid {id.pid}"
   }
 
-  covered = jobs.find(snapshot, [mark], own_pid)
+  covered = jobs.find(snapshot, [mark], Own { pid: own_pid })
   if covered.is_empty() { return "Marked   {label}: no process now" }
   paused = covered.count(job => job.is_stopped)
   "Marked   {label}: {covered.size.with_noun("process", "processes")}, {paused.with_commas()} paused"

@@ -1,7 +1,7 @@
 // The loop behind `run`.
 import sockets
 import unix { ProcessControl }
-import ./jobs { Mark }
+import ./jobs { Mark, Own }
 import ./lookout { Lookout, glance_every }
 import ./pausing { Pauser }
 import ./processes { Process, ProcessId, Snapshot }
@@ -14,7 +14,7 @@ import ./watchdog
 // The kernel's counters make up the balance after a crash, so saving needn't be frequent.
 const save_every = 1m
 
-type Runner { folder: Path, rationer: Rationer, pauser: Pauser, lookout: Lookout }
+type Runner { folder: Path, own: Own, rationer: Rationer, pauser: Pauser, lookout: Lookout }
 
 // The time until the next round. `barred` has the marks of the jobs to look out for in it.
 data Period { end: MonotonicTime, barred: List<Mark> }
@@ -53,22 +53,27 @@ fn Runner.start(folder: Path, interval: Interval, pauser: Pauser) -> Runner {
     identical(result.pauser, pauser) and result.rationer.interval == interval
   }
 
+  claim if succeeds {
+    last unix.Process.pid returned pid
+      and last watchdog.start returned watchdog_pid
+      and result.own == Own { pid, watchdog_pid }
+  }
+
   entered = store.load_setup(folder)
   var history = store.load_history(folder, entered)
   previous = procfs.read_snapshot()
   if history.settle(entered.opening, previous.meter) { Log.line(report.low_balance_line) }
   rationer = Rationer { history, previous, interval }
-  runner = Runner { folder, rationer, pauser, lookout: Lookout() }
-  watchdog.start()
-  runner
+  lookout = Lookout()
+  own = Own { pid: unix.Process.pid(), watchdog_pid: watchdog.start() }
+  Runner { folder, own, rationer, pauser, lookout }
 }
 
-spec fn is_no_longer_job(id: ProcessId) -> Bool {
+spec fn is_no_longer_job(id: ProcessId, own: Own) -> Bool {
   last store.load_setup returned entered
     and last procfs.read_snapshot returned snapshot
-    and last unix.Process.pid returned own_pid
     and every _, process in snapshot.by_pid {
-      process.id != id or not jobs.has_to_wait(process, snapshot, entered.marks, own_pid)
+      process.id != id or not jobs.has_to_wait(process, snapshot, entered.marks, own)
     }
 }
 
@@ -83,7 +88,7 @@ fn Runner.repeat(edit self, signals: sockets.SignalQueue) {
   // A job is never paused during a turn, and isn't let go at any other time.
   claim before pausing.stop(_) { last Rationer.round returned :pause }
   claim before pausing.resume_with_wrappers(id, _, _) {
-    last Rationer.round returned :run(_) or is_no_longer_job(id)
+    last Rationer.round returned :run(_) or is_no_longer_job(id, old @own)
   }
 
   // The first round is saved, or `status` and `set` would add this run's time to the gap before it.
@@ -120,7 +125,7 @@ fn Runner.wait_out(edit self, period: Period, signals: sockets.SignalQueue) -> u
 
 // A sighting is only a hint. What's paused is decided from a full look, as in a round.
 fn Runner.pause_newcomers(edit self) {
-  claim if succeeds { has_paused_all(old @pauser) }
+  claim if succeeds { has_paused_all(old @pauser, old @own) }
 
   entered = store.load_setup(@folder)
   found = @find_jobs(procfs.read_snapshot(), entered.marks)
@@ -128,16 +133,15 @@ fn Runner.pause_newcomers(edit self) {
 }
 
 fn Runner.find_jobs(self, snapshot: Snapshot, marks: [Mark]) -> List<Process> {
-  jobs.find(snapshot, marks, unix.Process.pid()).filter(job => @pauser.can_pause(job.id))
+  jobs.find(snapshot, marks, @own).filter(job => @pauser.can_pause(job.id))
 }
 
 // Whether each job that was running at the latest look has been sent SIGSTOP, if that's allowed.
-spec fn has_paused_all(pauser: Pauser) -> Bool {
+spec fn has_paused_all(pauser: Pauser, own: Own) -> Bool {
   last store.load_setup returned entered
     and last procfs.read_snapshot returned snapshot
-    and last unix.Process.pid returned own_pid
     and every _, job in snapshot.by_pid {
-      not jobs.has_to_wait(job, snapshot, entered.marks, own_pid)
+      not jobs.has_to_wait(job, snapshot, entered.marks, own)
         or job.is_stopped
         or job.has_ended
         or not pauser.can_pause(job.id)
@@ -162,7 +166,7 @@ fn Runner.round(edit self) -> Period {
       :run(turn_ms) => (old @pauser).has_resumed_all()
         and result.end == now + Duration.from_ms(turn_ms)
         and result.barred.is_empty()
-      :pause => has_paused_all(old @pauser) and result.end == now + @rationer.interval
+      :pause => has_paused_all(old @pauser, old @own) and result.end == now + @rationer.interval
     }
   }
 

@@ -1,17 +1,20 @@
 // A second copy of the program, which sleeps until a run ends and then resumes its jobs. That
 // covers the endings that a run can't handle itself, such as SIGKILL.
 import error
-import exec
+import exec { Exec }
 import unix { ProcessControl }
 import ./processes { Pid }
 import ./procfs
 
-pub fn start() {
-  claim if succeeds { exec.start_detached returned :started(_) }
+// Returns its pid. It's never waited for, so no other process gets that pid during the run.
+pub fn start() -> Int {
+  claim if succeeds {
+    last exec.start_detached returned :started(child) and Exec.pid(child) returned result
+  }
 
   command: Command = "/proc/self/exe resume --after {unix.Process.pid()}"
   match exec.start_detached(command, exec.Start { group: :new_session }) {
-    :started(_) => {}
+    :started(child) => Exec.pid(child)
     :not_runnable => fail error.other("can't run /proc/self/exe as the watchdog")
     :failed(reason) => fail error.other("can't start the watchdog: {reason}")
   }

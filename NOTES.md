@@ -3,14 +3,13 @@
 ## Open questions about the spec
 - **Should `status` keep saying that the balance may be too low until she corrects it?** Taken as no. After `set --reserve 40`, or once a run has started, the cautious balance stays and the line goes. Keeping it would need a new saved field.
 - **May the reserve be too small to absorb the forecast's error?** Taken as yes, even 0. The alternative is to refuse a reserve below what half an hour earns, or to expect each quarter's use at its start. A reserve that equals the cap is accepted too, and leaves jobs nothing, not even overflow.
-- **May a marked child of the run be paused?** Taken as no, which protects the watchdog. So after `backup.sh & exec credits run`, the backup runs freely. The alternative is to protect the watchdog alone.
 
 ## Rules that must always hold
 1. My balance is what I entered, plus what was earned, less what was used, in whole units. It never exceeds the cap or goes below zero. After more than five minutes unwatched, it's never higher than the same use would have left it, whenever in that time it came.
 2. Background work gets only credits that the forecast leaves above my reserve, or that would overflow unused. It never makes the rush run short.
 3. Background work isn't kept waiting while there are such credits to pay for it.
 4. A foreground process is never paused, even if its arguments mention a marked script.
-5. A job that was paused is never forgotten, however the program ends.
+5. A job that was paused is never forgotten, however the program ends and whatever I mark.
 6. The forecast expects each time of day to be as busy as it has been in the last week, and doesn't count background work.
 
 ## Other rules
@@ -31,7 +30,7 @@
 - A shell, Python, Perl, Ruby, Node or PHP that runs a script goes by the script's name, and not its own, if nothing comes before the script but the options that README.md lists.
 - The kernel keeps only 15 bytes of a name, so one of that length or more is taken from the process's arguments. If it isn't there, as when they've been replaced by a title, the process matches no name. A first argument with a slash after a space is taken for a title. The process can still be marked by its pid or through an ancestor.
 - A mark on a pid covers that one process, and not a later owner of the pid. It stays listed until it's unmarked.
-- `mark` refuses what the command itself runs under, such as her shell or sshd. A run ignores marks on its own ancestors.
+- `mark` refuses what the command itself runs under, such as her shell or sshd. A run ignores marks on init, itself, its ancestors and its watchdog. Its other children can be jobs, as after `backup.sh & exec credits run`. The run doesn't wait for them, so `status` counts one that has ended until the run ends too.
 - A job that someone else stopped is left stopped, unless it's the parent of one that's being resumed. Such a parent is woken even if it isn't a job, since `su` and `sudo` need that, and even if its child was killed during the pause. If this user may not wake it, that's reported once, and the run goes on.
 - A job that this user may not signal is reported once, and counts as foreground. If another user's run left it paused, it stays on the list, and `resume` or `run` exits with 1.
 - When two readings of the kernel's counters are more than five minutes apart, the earnings are added first, up to the cap, and then all the use is taken off, down to zero. Over a shorter gap, the use is spread evenly. After a reboot, the gap is the time since the boot.

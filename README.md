@@ -41,9 +41,9 @@ The proofs start from what was read from /proc and from the saved files, and end
 - **The forecast** covers at least a day. It expects each later quarter of an hour to be as busy as on the busiest day that's remembered, or to use twice what it earns if none is. The rest of this quarter is expected to be at least as busy as it's remembered. Learning a sample keeps the seven days before it, and changes no other time of day.
 - **The verdict.** Each round judges by the latest figures, reading and forecast. Jobs get a turn only if keeping every processor busy throughout it would leave each point of the forecast at or above the reserve, or else no lower than it would have been. Whenever that's true of a full turn, they're granted one.
 - **Carrying it out.** Unless a round fails, it resumes every job that the run has paused if it grants a turn, and otherwise sends SIGSTOP to every running job that it may signal. Nothing is paused during a turn. While a run goes on, a job is let go only for a turn, though a stopped parent may be woken along with its child. The run never asks to wait past the end of a turn or of the interval.
-- **The jobs** are all the processes in a reading that are marked or descend from one that is. Init, the run, its ancestors and its children are never jobs, and a mark needn't reach through them.
+- **The jobs** are all the processes in a reading that are marked or descend from one that is. Init, the run, its ancestors and its watchdog are never jobs, and a mark needn't reach through them.
 - **The foreground.** The only signals sent to other processes are SIGCONT and SIGSTOP. SIGSTOP goes only to a process that, at the latest reading, is marked or descends from one that is. This trusts the names in that reading.
-- **The saved list.** A process is on it before it's paused, and comes off only once it has been sent SIGCONT, or has turned out to be gone, running or beyond this user's right to pause. A new run starts from the list that it reads. Nothing is paused until the watchdog has been started, and once a run has read the list, it tries to resume every job whether it ends or fails.
+- **The saved list.** A process is on it before it's paused, and comes off only once it has been sent SIGCONT, or has turned out to be gone, running or beyond this user's right to pause. A new run starts from the list that it reads. Nothing is paused until the watchdog has been started, and the run never pauses that, whatever is marked. Once a run has read the list, it tries to resume every job whether it ends or fails.
 
 ## What's only tested
 Reading /proc, including each process's name; that `set` and `status` carry on from the balance that a run has saved; saving the figures and marks; separating the foreground's use from the jobs', and whether and in which quarter it's learned; the allowance for a rush that's late; short turns at the cap; noticing jobs between rounds; waking `su` and `sudo`; that the list survives a crash, and that the watchdog resumes it; what `status` prints; and the warnings. The tests play whole days on a simulated server, and crash the program as it pauses and resumes. The scripts in test/ and slow/ use real processes. Saved files are checked as they're read.

@@ -117,5 +117,5 @@ fn is_job(
 // Pausing one of these could leave nothing to resume the rest, so a mark on one is ignored.
 fn is_shielded(process: Process, own: Own, own_line: Set<Int>) -> Bool {
   pid = process.id.pid
-  pid == 1 or pid == own.pid or process.parent_pid == own.pid or own_line.has(pid)
+  pid == 1 or pid == own.pid or own.watchdog_pid == Int(pid) or own_line.has(pid)
 }

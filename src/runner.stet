@@ -15,6 +15,7 @@ import ./watchdog
 const save_every = 1m
 
 type Runner { folder: Path, own: Own, rationer: Rationer, pauser: Pauser, lookout: Lookout }
+  claim every method { @own == old @own }
 
 // The time until the next round. `barred` has the marks of the jobs to look out for in it.
 data Period { end: MonotonicTime, barred: List<Mark> }
@@ -65,8 +66,8 @@ fn Runner.start(folder: Path, interval: Interval, pauser: Pauser) -> Runner {
   if history.settle(entered.opening, previous.meter) { Log.line(report.low_balance_line) }
   rationer = Rationer { history, previous, interval }
   lookout = Lookout()
-  own = Own { pid: unix.Process.pid(), watchdog_pid: watchdog.start() }
-  Runner { folder, own, rationer, pauser, lookout }
+  watchdog_pid = watchdog.start()
+  Runner { folder, own: Own { pid: unix.Process.pid(), watchdog_pid }, rationer, pauser, lookout }
 }
 
 spec fn is_no_longer_job(id: ProcessId, own: Own) -> Bool {

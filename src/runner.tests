@@ -121,6 +121,18 @@ test "a marked child of the run is paused, with its descendants" {
   expect sent() == "stop 31, stop 40, stop 41, cont 41, cont 40, cont 31"
 }
 
+test "the watchdog isn't paused, even if it's marked" {
+  set_up(0)
+  during_run(() => {
+    pass(250ms)
+    watchdog_pid = Exec.pid.calls[0].result else panic("the watchdog has started")
+    show(process(watchdog_pid, unix.Process.pid(), "backup"))
+    pass(2s)
+  })
+
+  expect not sent().replace("stop 31", "").contains("stop")
+}
+
 type Obstacle = damaged_setup | damaged_history | no_watchdog
 
 test "a run that can't start resumes the jobs that a killed one left paused" {

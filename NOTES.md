@@ -2,7 +2,6 @@
 
 ## Open questions about the spec
 - **Should `status` keep saying that the balance may be too low until she corrects it?** Taken as no. After `set --reserve 40`, or once a run has started, the cautious balance stays and the line goes. Keeping it would need a new saved field.
-- **May the reserve be too small to absorb the forecast's error?** Taken as yes, even 0. The alternative is to refuse a reserve below what half an hour earns, or to expect each quarter's use at its start. A reserve that equals the cap is accepted too, and leaves jobs nothing, not even overflow.
 
 ## Rules that must always hold
 1. My balance is what I entered, plus what was earned, less what was used, in whole units. It never exceeds the cap or goes below zero. After more than five minutes unwatched, it's never higher than the same use would have left it, whenever in that time it came.
@@ -16,7 +15,7 @@
 - A unit is a fraction of a credit so small that a millisecond's earnings and a millisecond's use are both whole.
 - Background work may use credits that would overflow before the rush, even if the forecast falls below the reserve anyway.
 - Credits have to last for the next day. If the foreground alone uses more than the server earns, jobs may get credits that it would have used on a later day.
-- The reserve is a tenth of the first cap that she enters, until she sets it.
+- The reserve is a tenth of the first cap that she enters, until she sets it. Any reserve up to the cap is accepted, though one that equals the cap leaves jobs nothing, not even overflow.
 - A job runs until it's noticed, so rule 2 has the limits that README.md lists.
 - The pattern is kept by quarters of an hour of the UTC day. A quarter counts once it has been watched for five minutes, and the "last week" is the latest day on which it was watched and the seven such days before.
 - A quarter that hasn't been learned is expected to use twice what it earns.

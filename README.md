@@ -29,6 +29,7 @@ Build it with `stet release -o out/credits`, and put out/ on your PATH. Then, as
 - After any other option it doesn't go by its name, and nor does a script that has replaced itself by `exec`. Mark a script that calls it.
 - A process is believed about its name. If that has 15 bytes or more and its arguments don't show it, as when they're replaced by a title, mark its pid or its parent. Do the same for such a program, other than a script, if it's started by a path with a space in a folder's name.
 - `set`, `mark` and `unmark` take effect during a run. Your provider measures a little differently, so correct the balance now and then.
+- A `set` that leaves the reserve below what half an hour earns succeeds, but warns on standard error that a rush may run short.
 - The first day is for learning, and jobs get little but overflow until much of it has passed.
 - When a run ends, its jobs are resumed, by a watchdog process if it was killed. If both were killed, `credits resume` or the next run takes them over.
 - Files are kept in `$XDG_STATE_HOME/credits`, or else `~/.local/state/credits`.

@@ -21,6 +21,9 @@ pub type Rate = Int where 0 <= it <= max_credits_per_hour * 100
 pub data Plan { rate: Rate, cap: Units, reserve: Units }
   where reserve <= cap, "the reserve is above the cap"
 
+// Whether the reserve is less than half an hour earns, which the forecast's error may use up.
+pub fn Plan.has_thin_reserve(self) -> Bool { @reserve < @rate * 30m.ms() }
+
 // The kernel's counters at one instant. They start again from zero at each boot.
 pub data Meter { boot: Text, uptime_ms: ElapsedMs, busy_ms: BusyMs }
 

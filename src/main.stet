@@ -73,7 +73,7 @@ fn history_until_now(folder: Path, entered: Setup) -> (History, Bool) {
 }
 
 fn set(folder: Path, figures: Figures) {
-  store.change_setup(folder, current => {
+  saved = store.change_setup(folder, current => {
     account = if current is some(entered) {
       history_until_now(folder, entered).0.account
     } else {
@@ -83,12 +83,14 @@ fn set(folder: Path, figures: Figures) {
     opening = figures.open_account(account, procfs.read_meter())
     Setup { opening, marks: current?.marks else [] }
   })
+
+  if saved.opening.plan.has_thin_reserve() { Log.line(report.thin_reserve_line) }
 }
 
 fn mark(folder: Path, target: Target) {
   snapshot = procfs.read_snapshot()
   added = target.to_mark(snapshot, unix.Process.pid())
-  store.change_setup(folder, current => {
+  _ = store.change_setup(folder, current => {
     var changed = current else fail Refusal.not_set_up
     changed.add_mark(added)
     changed
@@ -98,7 +100,7 @@ fn mark(folder: Path, target: Target) {
 }
 
 fn unmark(folder: Path, target: Target) {
-  store.change_setup(folder, current => {
+  _ = store.change_setup(folder, current => {
     var changed = current else fail Refusal.not_set_up
     changed.remove_marks(target)
     changed

@@ -37,6 +37,10 @@ fn refused(message: Str) -> CommandResult {
   CommandResult { exit_code: 1, stderr: "credits: {message}\n" }
 }
 
+const warned = CommandResult {
+  stderr: "credits: the reserve is less than half an hour's earnings, so a rush may run short\n",
+}
+
 fn status_line(index: Int) -> Text { copy run_command("status").stdout.lines()[index] }
 
 test "the balance follows measured use" with scenarios {
@@ -71,11 +75,24 @@ test "status copes with the smallest and the largest figures" with scenarios {
 test "a new rate applies from now on, and a lower cap cuts the balance" with scenarios {
   on_server(() => {
     set_counters(2h, 0s)
-    expect run_command("set --rate 81.6") == CommandResult {}
+    expect run_command("set --rate 81.6") == warned
     set_counters(3h, 0s)
     expect status_line(0) == "Balance  193.60 of 288.00 credits"
-    expect run_command("set --cap 144") == CommandResult {}
+    expect run_command("set --cap 144") == warned
     expect status_line(0) == "Balance  144.00 of 144.00 credits"
+  })
+}
+
+test "set warns whenever it leaves a reserve of less than half an hour's earnings" with scenarios {
+  on_new_server(() => {
+    expect run_command("set --rate 12 --cap 59 --balance 0") == warned
+    expect run_command("set --reserve 5.99") == warned
+    expect status_line(2) == "Reserve  5.99"
+    expect run_command("set --balance 60") == refused("the balance can't be above the cap")
+    expect run_command("set --reserve 5.999999") == warned
+    expect run_command("set --reserve 6") == CommandResult {}
+    expect run_command("set --rate 24") == warned
+    expect run_command("set --rate 0 --reserve 0") == CommandResult {}
   })
 }
 
@@ -275,12 +292,16 @@ fn Provider.pass(edit self, hours: Int, used: Int) {
   wait(2m)  // The run saves what it has measured.
 }
 
+fn Provider.after_set(self, reserve: F64) -> CommandResult {
+  if reserve < F64(@rate) / 2.0 { warned } else { CommandResult {} }
+}
+
 test "whatever happens and whatever she enters, the balance is the provider's" (events: Events)
     with scenarios {
   set_time_limit(120s)
   on_server(() => {
     Exec.register("/proc/self/exe", Script {})  // test/pausing.py tries the real watchdog.
-    var provider = Provider {}, watcher = start_command("run --interval 1m")
+    var provider = Provider {}, watcher = start_command("run --interval 1m"), reserve = 28.8
 
     // Each history begins with some overflow, which the counters alone don't show.
     provider.pass(hours: 48, used: 0)
@@ -298,17 +319,20 @@ test "whatever happens and whatever she enters, the balance is the provider's" (
         }
         :new_rate => {
           provider.rate = 6 + at
-          expect run_command("set --rate {provider.rate}") == CommandResult {}
+          expect run_command("set --rate {provider.rate}") == provider.after_set(reserve)
         }
         :new_cap => {
           provider.cap = 144 + 50 * at
           provider.balance = min(provider.balance, provider.cap)
-          expect run_command("set --cap {provider.cap}") == CommandResult {}
+          expect run_command("set --cap {provider.cap}") == provider.after_set(reserve)
         }
-        :new_reserve => expect run_command("set --reserve {at}") == CommandResult {}
+        :new_reserve => {
+          reserve = F64(at)
+          expect run_command("set --reserve {at}") == provider.after_set(reserve)
+        }
         :new_balance => {
           provider.balance = 50 + at
-          expect run_command("set --balance {provider.balance}") == CommandResult {}
+          expect run_command("set --balance {provider.balance}") == provider.after_set(reserve)
         }
         :new_mark => expect run_command("mark reindex-{at}").exit_code == 0
       }

@@ -15,6 +15,9 @@ const bar_width = 36
 pub const low_balance_line: LogLine =
   "Nothing was watching, so this balance may be too low. Correct it with `credits set --balance`."
 
+pub const thin_reserve_line: LogLine =
+  "credits: the reserve is less than half an hour's earnings, so a rush may run short"
+
 pub fn account_lines(account: Account, may_be_low: Bool) -> Text {
   plan = account.plan
   doubt = if may_be_low { "\n{low_balance_line.unquoted()}" } else { "" }

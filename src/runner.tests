@@ -39,7 +39,7 @@ fn set_up(spare_ms: Int) {
   plan = Plan { rate: 0, cap: 1_000_000 * units_per_busy_ms, reserve: 0 }
   opening = Account { plan, balance: spare_ms * units_per_busy_ms, meter: procfs.read_meter() }
   io.make_folders("state")
-  store.change_setup("state", _ => Setup { opening, marks: [:name("backup")] })
+  _ = store.change_setup("state", _ => Setup { opening, marks: [:name("backup")] })
 }
 
 fn show_stopped(shown: Process) { show(Process { ..shown, is_stopped: true }) }

@@ -18,13 +18,18 @@ pub fn load_setup(folder: Path) -> Setup {
   load<Setup>("{folder}/setup.json") else fail Refusal.not_set_up
 }
 
-// Commands take turns here, so that none undoes another's change.
-pub fn change_setup<E>(folder: Path, change: readonly fn(Setup?) -> Setup fails E) {
+// Commands take turns here, so that none undoes another's change. Returns what was saved.
+pub fn change_setup<E>(folder: Path, change: readonly fn(Setup?) -> Setup fails E) -> Setup {
   file: Path = "{folder}/setup.json"
+  var changed: Setup? = none
   io.update(file, had => {
     current = if had is some(saved) { decode<Setup>(file, saved) } else { none }
-    json.encode(change(current)).into_bytes()
+    entered = change(current)
+    changed = entered
+    json.encode(entered).into_bytes()
   })
+
+  changed else panic("an update that succeeds has made its change")
 }
 
 pub fn load_history(folder: Path, entered: Setup) -> History {

@@ -34,11 +34,11 @@ Build it with `stet release -o out/credits`, and put out/ on your PATH. Then, as
 - When a run ends, its jobs are resumed, by a watchdog process if it was killed. If both were killed, `credits resume` or the next run takes them over.
 - Files are kept in `$XDG_STATE_HOME/credits`, or else `~/.local/state/credits`.
 
-Jobs are paused with SIGSTOP, perhaps for hours, and keep their locks and connections meanwhile. Mark only work that the foreground never waits for, and mark the outermost script, since `su` and `sudo` stop themselves along with their child. If root started them, run `credits` as root too, or it can't wake them. Start jobs from cron, a service or `setsid`, since a paused job that was started from a terminal is killed when that closes, or when the script that started it ends.
+Jobs are paused with SIGSTOP, perhaps for hours, and keep their locks and connections meanwhile. Mark only work that the foreground never waits for, and mark the outermost script, since `su` and `sudo` stop themselves along with their child. If root started them, run `credits` as root too, or it can't wake them. Start jobs from cron, a service or `setsid`, since a paused job that was started from a terminal is killed when that closes, or when the script that started it ends, even if that has become the run by `exec`.
 
 ## What's proved
 The proofs start from what was read from /proc and from the saved files, and end at the calls that send a signal or save a file.
-- **The balance.** The account that `set` works out has the figures that you entered. Between two readings of the kernel's counters, the balance changes by exactly what was earned and used, in whole units, and stops at the cap and at zero. If the readings are more than five minutes apart, the earnings come first and the use last, and the balance is never higher than the same use would have left it, whenever in that time it came. The projected balances stay between zero and the cap too.
+- **The balance.** The account that `set` works out has the figures that you entered. Between two readings of the kernel's counters, the balance changes by exactly what was earned and used, in whole units, and stops at the cap and at zero. If the readings are more than five minutes apart, the earnings come first and the use last, and the balance is never higher than the same use would have left it, whenever in that time it came. After a reboot, that's about the time and the use since the boot. The projected balances stay between zero and the cap too.
 - **The forecast** covers at least a day. It expects each later quarter of an hour to be as busy as on the busiest day that's remembered, or to use twice what it earns if none is. The rest of this quarter is expected to be at least as busy as it's remembered. Learning a sample keeps the seven days before it, and changes no other time of day.
 - **The verdict.** Each round judges by the latest figures, reading and forecast. Jobs get a turn only if keeping every processor busy throughout it would leave each point of the forecast at or above the reserve, or else no lower than it would have been. Whenever that's true of a full turn, they're granted one.
 - **Carrying it out.** Unless a round fails, it resumes every job that the run has paused if it grants a turn, and otherwise sends SIGSTOP to every running job that it may signal. Nothing is paused during a turn. While a run goes on, a job is let go only for a turn, though a stopped parent may be woken along with its child. The run never asks to wait past the end of a turn or of the interval.

@@ -1,15 +1,17 @@
 # Notes
 
 ## Open questions about the spec
-- **Should `status` keep saying that the balance may be too low until she corrects it?** Taken as no. After `set --reserve 40`, or once a run has started, the cautious balance stays and the line goes. Keeping it would need a new saved field.
+- **May `status` show a mark's use up to a minute late?** Taken as yes. The use is saved along with the balance, which is every minute and when a run ends, and `status` shows what was saved. A run that's killed loses up to a minute of it. The run itself goes by the count at each round.
 
 ## Rules that must always hold
 1. My balance is what I entered, plus what was earned, less what was used, in whole units. It never exceeds the cap or goes below zero. After more than five minutes unwatched, it's never higher than the same use would have left it, whenever in that time it came.
 2. Background work gets only credits that the forecast leaves above my reserve, or that would overflow unused. It never makes the rush run short.
-3. Background work isn't kept waiting while there are such credits to pay for it.
+3. Background work isn't kept waiting while there are such credits to pay for it, except that a job with no allowance left waits for as long as rule 7 needs.
 4. A foreground process is never paused, even if its arguments mention a marked script.
-5. A job that was paused is never forgotten, however the program ends and whatever I mark.
+5. A job that was paused is never forgotten, however the program ends and whatever I mark, even if it stays paused while others run.
 6. The forecast expects each time of day to be as busy as it has been in the last week, and doesn't count background work.
+7. Away from the cap, a job with no allowance left never gets a turn that could take what's set aside.
+8. A job with allowance left gets every turn, but never my reserve.
 
 ## Other rules
 - A unit is a fraction of a credit so small that a millisecond's earnings and a millisecond's use are both whole.
@@ -21,9 +23,15 @@
 - A quarter that hasn't been learned is expected to use twice what it earns.
 - A run expects the foreground to go on as it is for up to a minute, within the current quarter. So jobs may borrow up to a minute's overflow, and a surprise pauses them sooner. `status` goes by the pattern alone.
 - What a quarter was expected to use and hasn't yet is still expected before it ends.
-- All jobs run or pause together, for a turn of `--interval`. At the cap, a turn may be as short as 50 ms.
-- While jobs are paused, a run also looks for new ones every 40 ms. It does so for 15 seconds, rounded up to whole rounds, after it starts, and after a round finds a new job, or a process whose children have ended with 40 ms of use or more.
-- What a job uses after the last round that sees it counts as foreground, unless its parent is a job too.
+- Jobs run for a turn of `--interval`. At the cap, a turn may be as short as 50 ms. Allowances don't change whether there's a turn, or how long it is.
+- A mark may have a daily allowance. `--daily 0` or `unmark` removes it, and `set` or marking again without `--daily` keeps it. It may exceed the cap.
+- A job counts under one mark. Going from the process up through its ancestors, that's the first mark with an allowance, or else the first mark. On one process, a pid's mark comes before a name's. A mark that the run ignores doesn't count.
+- A mark's use starts from zero whenever the UTC date changes, even backwards, and a round's use belongs to the date on which it ends. It survives a restart, a `set`, a new allowance, and unmarking and marking again. Time without a run counts under no mark.
+- A job has allowance left while its mark's use today is below that mark's allowance. It then runs in every turn, so it may overrun by one.
+- What's set aside is the sum of all the allowances, in full, whatever has been used. A mark on a pid whose process has ended sets nothing aside, even before its parent has waited for it.
+- Any other job runs in a turn only if nothing is set aside, or a forecast that's 24 hours longer leaves enough spare for every processor throughout the turn and for all that's set aside, or one interval's earnings would take the balance above the cap.
+- While jobs have to wait, even if others have a turn, a run also looks for new ones every 40 ms. It does so for 15 seconds, rounded up to whole rounds, after it starts, and after a round finds a new job, or a process whose children have ended with 40 ms of use or more.
+- What a job uses after the last round that sees it counts under its parent's mark, or as foreground if its parent isn't a job.
 - A job pays only for its own processes' time. Work that it asks of a database, say, is foreground.
 - A process stops being a job once its marked name or its marked ancestor is gone: after an `exec`, or when it's orphaned, as a daemon is. Unless another mark covers it, it then runs freely and is learned as foreground.
 - A shell, Python, Perl, Ruby, Node or PHP that runs a script goes by the script's name, and not its own, if nothing comes before the script but the options that README.md lists.
@@ -31,7 +39,7 @@
 - A mark on a pid covers that one process, and not a later owner of the pid. It stays listed until it's unmarked.
 - `mark` refuses what the command itself runs under, such as her shell or sshd. A run ignores marks on init, itself, its ancestors and its watchdog. Its other children can be jobs, as after `backup.sh & exec credits run`. The run doesn't wait for them, so `status` counts one that has ended until the run ends too.
 - A job that someone else stopped is left stopped, unless it's the parent of one that's being resumed. Such a parent is woken even if it isn't a job, since `su` and `sudo` need that, and even if its child was killed during the pause. If this user may not wake it, that's reported once, and the run goes on.
-- A job that this user may not signal is reported once, and counts as foreground. If another user's run left it paused, it stays on the list, and `resume` or `run` exits with 1.
+- A job that this user may not signal is reported once, and from then on counts as foreground, and under no mark. If another user's run left it paused, it stays on the list, and `resume` or `run` exits with 1.
 - When two readings of the kernel's counters are more than five minutes apart, the earnings are added first, up to the cap, and then all the use is taken off, down to zero. Over a shorter gap, the use is spread evenly. After a reboot, the gap is the time since the boot.
 - Time without a run teaches the pattern nothing. Nothing is earned or charged between the last saved reading and a reboot. A run saves after its first round, and then every minute.
 - `set` without `--balance` carries on from the balance that `status` shows.

@@ -11,7 +11,7 @@ import ./procfs
 import ./rationer { Interval }
 import ./report
 import ./runner
-import ./setup { Figures, Refusal, Setup, Target }
+import ./setup { Figures, Refusal, Setup, Target, Terms }
 import ./store
 import ./watchdog
 
@@ -48,12 +48,12 @@ claim before pausing.stop(id) { last watchdog.start returned pid and id.pid != p
 
 // Rations background jobs, so that a server has processor credits left for its daily rush.
 type Action =
-  | set(Figures)    // enter the earning rate, the cap and the balance, or correct them
-  | mark(Target)    // let a process and its descendants be paused
-  | unmark(Target)  // take a mark back
-  | run(Pace)       // keep measuring and learning, and pause and resume the jobs
-  | status          // show the balance, and its projection for the next day
-  | resume(When)    // resume the jobs that a killed run left paused
+  | set(Figures)         // enter the earning rate, the cap and the balance, or correct them
+  | mark(Target, Terms)  // let a process and its descendants be paused
+  | unmark(Target)       // take a mark back
+  | run(Pace)            // keep measuring and learning, and pause and resume the jobs
+  | status               // show the balance, and its projection for the next day
+  | resume(When)         // resume the jobs that a killed run left paused
 
 data Pace {
   interval: Interval = 1s,  // the time between measurements
@@ -81,18 +81,18 @@ fn set(folder: Path, figures: Figures) {
     }
 
     opening = figures.open_account(account, procfs.read_meter())
-    Setup { opening, marks: current?.marks else [] }
+    Setup { ..(current else Setup { opening, marks: [] }), opening }
   })
 
   if saved.opening.plan.has_thin_reserve() { Log.line(report.thin_reserve_line) }
 }
 
-fn mark(folder: Path, target: Target) {
+fn mark(folder: Path, target: Target, terms: Terms) {
   snapshot = procfs.read_snapshot()
   added = target.to_mark(snapshot, unix.Process.pid())
   _ = store.change_setup(folder, current => {
     var changed = current else fail Refusal.not_set_up
-    changed.add_mark(added)
+    changed.add_mark(added, terms)
     changed
   })
 
@@ -130,7 +130,7 @@ fn perform(action: Action) {
   folder = store.open()
   match action {
     :set(figures) => set(folder, figures)
-    :mark(target) => mark(folder, target)
+    :mark(target, terms) => mark(folder, target, terms)
     :unmark(target) => unmark(folder, target)
     :run(pace) => runner.run(folder, pace.interval)
     :resume(when) => resume(folder, when.after)

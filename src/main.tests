@@ -151,6 +151,20 @@ test "a name can be marked before it runs, but a pid can't" with scenarios {
   })
 }
 
+test "an allowance is checked as a balance is, but may exceed the cap" with scenarios {
+  on_server(() => {
+    expect run_command("mark backup --daily 1000000").stdout
+      == "Marked   backup: 2 processes, 0 paused\n"
+    before = read_file(setup_file)
+    for figure in ["-1", "0.0000001", "1000001", "x"] {
+      expect run_command("mark a --daily {figure}").exit_code == 2
+    }
+
+    expect run_command("unmark backup --daily 1").exit_code == 2
+    expect read_file(setup_file) == before
+  })
+}
+
 test "run learns as it watches, keeps that when it ends, and runs only once" with scenarios {
   on_server(() => {
     Exec.register("/proc/self/exe", Script {})  // test/pausing.py tries the real watchdog.
@@ -363,6 +377,7 @@ test "a slow save doesn't make a turn longer" with scenarios {
 
 table Concurrent | arguments: Str {
   mark           | "mark backup"
+  allow          | "mark backup --daily 10"
   unmark         | "unmark backup"
   rate           | "set --rate 6"
   balance        | "set --balance 50"

@@ -3,11 +3,15 @@ import cli
 import json { Json }
 import ./amounts { Credits, CreditsPerHour, to_rate, to_units }
 import ./jobs { Mark }
-import ./ledger { Account, Meter, Plan }
+import ./ledger { Account, Meter, Plan, Units }
 import ./processes { Pid, Snapshot }
 
+// What a mark's jobs may use in a day ahead of the other jobs.
+pub type Allowance = Units where it > 0
+
 // `opening` is the account as it stood when she last changed a figure.
-pub data Setup { opening: Account, marks: List<Mark> }
+pub data Setup { opening: Account, marks: List<Mark>, allowances: Map<Mark, Allowance> = Map() }
+  where every mark, _ in allowances { marks.has(mark) }
 
 pub Setup is Json { is_saved = true }
 
@@ -103,10 +107,25 @@ pub fn Target.to_mark(self, snapshot: Snapshot, own_pid: Int) -> Mark {
   mark
 }
 
-pub fn Setup.add_mark(edit self, mark: Mark) { @marks.push_unique(mark) }
+pub data Terms {
+  daily: Credits?,  // keep this many credits a day for it, or 0 for no allowance
+}
+
+pub Terms is cli.Cli { daily as "--daily CREDITS" }
+
+// An allowance that's left out stays as it is.
+pub fn Setup.add_mark(edit self, mark: Mark, terms: Terms) {
+  @marks.push_unique(mark)
+  daily = terms.daily else return
+  match Allowance.of(to_units(daily)) {
+    some(allowance) => @allowances[mark] = allowance
+    none => _ = @allowances.swap_remove(mark)
+  }
+}
 
 pub fn Setup.remove_marks(edit self, target: Target) {
   if not @marks.any(mark => target.names(mark)) { fail Refusal.not_marked }
+  @allowances.retain((mark, _) => not target.names(mark))
   @marks.retain(mark => not target.names(mark))
 }
 

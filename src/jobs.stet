@@ -114,6 +114,46 @@ fn is_job(
   false
 }
 
+// The nearest of the marks on a line of at most `length` processes, from this one up.
+pub spec fn nearest(
+  process: Process,
+  snapshot: Snapshot,
+  marks: [Mark],
+  own: Own,
+  length: Int,
+) -> Mark? {
+  if length <= 0 or is_needed(process, snapshot, own) { return none }
+  by_pid = Mark.process(snapshot.meter.boot, process.id)
+  if marks.has(by_pid) { return by_pid }
+  if process.name is some(name) and marks.has(:name(name)) { return :name(name) }
+  parent = try snapshot.by_pid.get(process.parent_pid)
+  if parent.id.started > process.id.started { return none }
+  nearest(parent, snapshot, marks, own, length - 1)
+}
+
+// Returns the first of these marks, going from the process up through its ancestors. On one
+// process, a pid's mark comes before a name's.
+pub fn first_mark(process: Process, snapshot: Snapshot, marks: [Mark], own: Own) -> Mark? {
+  claim result == nearest(process, snapshot, marks, own, snapshot.by_pid.size)
+
+  if marks.is_empty() { return none }
+  own_line = snapshot.lineage(own.pid)
+  var above = process
+  for climbed in 0..snapshot.by_pid.size {
+    invariant nearest(process, snapshot, marks, own, snapshot.by_pid.size)
+      == nearest(above, snapshot, marks, own, snapshot.by_pid.size - climbed)
+
+    if is_shielded(above, own, own_line) { return none }
+    boot = snapshot.meter.boot
+    here = marks.first_where(mark => mark is :process(_, _) and mark.matches(above, boot))
+      else marks.first_where(mark => mark.matches(above, boot))
+    if here is some(mark) { return mark }
+    above = try snapshot.parent_of(above)
+  }
+
+  none
+}
+
 // Pausing one of these could leave nothing to resume the rest, so a mark on one is ignored.
 fn is_shielded(process: Process, own: Own, own_line: Set<Int>) -> Bool {
   pid = process.id.pid

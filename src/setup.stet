@@ -2,9 +2,9 @@
 import cli
 import json { Json }
 import ./amounts { Credits, CreditsPerHour, to_rate, to_units }
-import ./jobs { Mark }
+import ./jobs { Mark, Own, first_mark }
 import ./ledger { Account, Meter, Plan, Units }
-import ./processes { Pid, Snapshot }
+import ./processes { Pid, Process, Snapshot }
 
 // What a mark's jobs may use in a day ahead of the other jobs.
 pub type Allowance = Units where it > 0
@@ -14,6 +14,16 @@ pub data Setup { opening: Account, marks: List<Mark>, allowances: Map<Mark, Allo
   where every mark, _ in allowances { marks.has(mark) }
 
 pub Setup is Json { is_saved = true }
+
+// Returns the one mark that a job's use counts under, or none if the process isn't a job.
+pub fn Setup.mark_of(self, job: Process, snapshot: Snapshot, own: Own) -> Mark? {
+  spec length = snapshot.by_pid.size
+  claim result
+    == (jobs.nearest(job, snapshot, @allowances.keys(), own, length)
+      else jobs.nearest(job, snapshot, @marks, own, length))
+
+  first_mark(job, snapshot, @allowances.keys(), own) else first_mark(job, snapshot, @marks, own)
+}
 
 pub data Figures {
   rate: CreditsPerHour?,  // the credits that the server earns in an hour

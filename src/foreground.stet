@@ -6,12 +6,14 @@ import ./processes { Process, Snapshot }
 // error thus makes the forecast more cautious. `jobs` are those of the later snapshot.
 pub fn usage(earlier: Snapshot, later: Snapshot, jobs: [Process]) -> Usage {
   whole = later.meter.since(earlier.meter)
-  Usage { ..whole, busy_ms: max(whole.busy_ms - jobs_ms(earlier, later, jobs), 0) }
+  Usage { ..whole, busy_ms: max(whole.busy_ms - jobs_ms(earlier, later, jobs).sum(), 0) }
 }
 
-fn jobs_ms(earlier: Snapshot, later: Snapshot, jobs: [Process]) -> Int {
+// Returns each job's time between the snapshots, with what its children used unseen before they
+// ended.
+pub fn jobs_ms(earlier: Snapshot, later: Snapshot, jobs: [Process]) -> List<Int> {
   inherited = old_time_of_ended(earlier, later)
-  jobs.sum(job => {
+  jobs.map(job => {
     before = earlier.find(job.id) else return job.own_ms + job.reaped_ms
     newly_reaped = job.reaped_ms - before.reaped_ms - (inherited.get(job.id.pid) else 0)
     max(job.own_ms - before.own_ms, 0) + max(newly_reaped, 0)

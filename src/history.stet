@@ -2,9 +2,10 @@
 import json { Json }
 import ./ledger { Account, Meter }
 import ./pattern { Pattern, Sample, quarter_at }
+import ./tally { Tally }
 
 // `account` carries on from `opening`, which is a copy of the Setup's.
-pub data History { opening: Account, account: Account, daily: Pattern }
+pub data History { opening: Account, account: Account, daily: Pattern, tally: Tally = Tally {} }
 
 pub History is Json { is_saved = true }
 

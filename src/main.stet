@@ -96,7 +96,7 @@ fn mark(folder: Path, target: Target, terms: Terms) {
     changed
   })
 
-  Console.print(report.mark_lines([added], snapshot, unix.Process.pid()))
+  Console.print(report.mark_line(added, snapshot, unix.Process.pid()))
 }
 
 fn unmark(folder: Path, target: Target) {
@@ -112,10 +112,11 @@ fn status(folder: Path) {
   (history, may_be_low) = history_until_now(folder, entered)
   snapshot = procfs.read_snapshot()
   account = history.account
+  now = Clock.now()
   Console.print(report.account_lines(account, may_be_low))
-  Console.print(report.mark_lines(entered.marks, snapshot, unix.Process.pid()))
+  Console.print(report.mark_lines(entered, history.tally, snapshot, unix.Process.pid(), now))
   Console.print(report.watch_lines(history.daily, store.is_locked(folder)))
-  points = outlook.project(account, history.daily, Clock.now())
+  points = outlook.project(account, history.daily, now)
   Console.print(report.outlook_lines(account.plan, points))
 }
 

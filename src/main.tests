@@ -1,8 +1,8 @@
 // These tests run the real main on a simulated machine, whose /proc is a few plain files.
 import exec { Exec, Script }
 import server/scenarios {
-  CommandResult, check_all_or_nothing, check_concurrent, read_file, run_command, set_disk_fault,
-  start_command, wait, write_file,
+  CommandResult, check_all_or_nothing, check_concurrent, move_clock, read_file, run_command,
+  set_disk_fault, start_command, wait, write_file,
 }
 import ./machines { process, stat_line }
 
@@ -133,7 +133,7 @@ test "marks are added once, kept by set, listed and removed" with scenarios {
 
     expect run_command("mark --pid 32").exit_code == 0
     expect run_command("set --balance 5").exit_code == 0
-    expect status_line(4) == "Marked   pid 32: 1 process, 0 paused"
+    expect status_line(4) == "Marked   pid 32: 1 process, 0 paused, used 0.00 today"
     expect run_command("unmark backup") == CommandResult {}
     expect run_command("unmark --pid 32") == CommandResult {}
     expect run_command("unmark backup") == refused("that isn't marked")
@@ -162,6 +162,45 @@ test "an allowance is checked as a balance is, but may exceed the cap" with scen
 
     expect run_command("unmark backup --daily 1").exit_code == 2
     expect read_file(setup_file) == before
+  })
+}
+
+fn show_work(backup: Duration, gzip: Duration) {
+  set_counters(1h, backup + gzip)
+  write_file("/proc/31/stat", stat_line(process(31, 1, "backup", backup.ms())))
+  write_file("/proc/32/stat", stat_line(process(32, 31, "gzip", gzip.ms())))
+}
+
+test "a mark's use is kept until the date changes, and only a run adds to it" with scenarios {
+  on_server(() => {
+    Exec.register("/proc/self/exe", Script {})  // test/pausing.py tries the real watchdog.
+    expect run_command("set --rate 0").exit_code == 0
+    expect run_command("mark backup").exit_code == 0
+    expect run_command("mark gzip").exit_code == 0
+    var watcher = start_command("run --interval 20s")
+    wait(30s)
+    show_work(1m, 132_590ms)
+    wait(1m)
+    watcher.signal(each(:term, :kill))
+    expect watcher.wait_for_exit(1s) is not none
+    expect status_line(3) == "Marked   backup: 2 processes, 0 paused, used 1.00 today"
+    expect status_line(4) == "Marked   gzip: 1 process, 0 paused, used 2.20 today"
+
+    show_work(2m, 3m)
+    expect run_command("unmark backup").exit_code == 0
+    watcher = start_command("run --interval 20s")
+    wait(2m)
+    for command in ["mark backup --daily 3", "mark backup --daily 10.009", "set --balance 90"] {
+      expect run_command(command).exit_code == 0
+    }
+
+    // Now that the backup has an allowance, its gzip counts under it.
+    show_work(2m, 4m)
+    wait(2m)
+    expect status_line(3) == "Marked   gzip: 1 process, 0 paused, used 2.20 today"
+    expect status_line(4) == "Marked   backup: 2 processes, 0 paused, used 2.00 of 10.00 today"
+    move_clock(24h)
+    expect status_line(4) == "Marked   backup: 2 processes, 0 paused, used 0.00 of 10.00 today"
   })
 }
 

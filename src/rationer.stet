@@ -3,9 +3,12 @@ import ./budget { Gain, is_harmless }
 import ./forecast { forecast, gains }
 import ./foreground
 import ./history { History }
+import ./jobs { Own }
 import ./ledger { Account, units_per_busy_ms }
 import ./pattern { Pattern, Sample }
 import ./processes { Process, Processors, Snapshot }
+import ./setup { Setup }
+import ./tally { Charge }
 
 // The time between rounds.
 pub type Interval = Duration where 100ms <= it <= 1m
@@ -33,12 +36,14 @@ spec fn affords(
 
 pub fn Rationer.round(
   edit self,
-  opening: Account,
+  entered: Setup,
   snapshot: Snapshot,
   jobs: [Process],
+  own: Own,
   now: Moment,
 ) -> Verdict {
   spec recent_use = Sample.from_usage(foreground.usage(old @previous, snapshot, jobs))
+  spec opening = entered.opening
   spec base = if opening == old @history.opening { old @history.account } else { opening }
 
   // Jobs get no turn that the forecast can't afford, and a full one whenever it can.
@@ -66,14 +71,32 @@ pub fn Rationer.round(
     @history.account.balance - snapshot.processors * 6000 * turn_ms >= @history.account.plan.reserve
   }
 
-  _ = @history.settle(opening, snapshot.meter)
+  _ = @history.settle(entered.opening, snapshot.meter)
   recent = Sample.from_usage(foreground.usage(@previous, snapshot, jobs))
   if recent is some(sample) { @history.learn(sample, now) }
+  @history.tally.add(charges(entered, @previous, snapshot, jobs, own), now)
   @previous = snapshot
 
   rate = @history.account.plan.rate
   ahead = gains(forecast(@history.daily, rate, now, recent), rate)
   decide(@history.account, ahead, snapshot.processors, @interval.ms())
+}
+
+fn charges(
+  entered: Setup,
+  earlier: Snapshot,
+  later: Snapshot,
+  jobs: [Process],
+  own: Own,
+) -> List<Charge> {
+  var found = List<Charge>()
+  for at, busy_ms in foreground.jobs_ms(earlier, later, jobs) {
+    if busy_ms == 0 { continue }
+    mark = entered.mark_of(jobs[at], later, own) else panic("every job is under a mark")
+    found.push(Charge { mark, busy_ms })
+  }
+
+  found
 }
 
 // A turn is only given if the spare credits would pay for every processor throughout it.

@@ -30,11 +30,12 @@ fn new_server(balance: Int, cap: Int, reserve: Int) -> Server {
 // `percent_at` gives the foreground's use of a processor in each hour.
 fn Server.play_day(edit self, percent_at: fn(Int) -> Int, has_job: Bool = true) -> Day {
   var day = Day { lowest: @credits }
-  opening = @rationer.history.opening
+  entered = Setup { opening: @rationer.history.opening, marks: [:name("backup")] }
   for step in 0..24 * steps_per_hour {
     jobs = [process(31, 1, "backup", @job_ms)]
     snapshot = snapshot_of(jobs, @steps * step_ms, @busy_ms)
-    verdict = @rationer.round(opening, snapshot, jobs, Moment.from_ms(@steps * step_ms))
+    now = Moment.from_ms(@steps * step_ms)
+    verdict = @rationer.round(entered, snapshot, jobs, Own { pid: 12 }, now)
     counted = F64(@rationer.history.account.balance) / F64(units_per_credit)
     expect (counted - @credits).abs() < 0.000001
 

@@ -9,6 +9,8 @@ import ./ledger { Account, Plan, Units }
 import ./outlook { Point }
 import ./pattern { Pattern, slots_per_day }
 import ./processes { Snapshot }
+import ./setup { Setup }
+import ./tally { Tally }
 
 const bar_width = 36
 
@@ -28,12 +30,29 @@ pub fn account_lines(account: Account, may_be_low: Bool) -> Text {
     """
 }
 
-pub fn mark_lines(marks: [Mark], snapshot: Snapshot, own_pid: Int) -> Text {
-  if marks.is_empty() { return "Marked   nothing" }
-  marks.map(mark => mark_line(mark, snapshot, own_pid)).join("\n")
+pub fn mark_lines(
+  entered: Setup,
+  tally: Tally,
+  snapshot: Snapshot,
+  own_pid: Int,
+  now: Moment,
+) -> Text {
+  if entered.marks.is_empty() { return "Marked   nothing" }
+  entered.marks
+    .map(mark => {
+      used = credits_text(tally.used(mark, now))
+      of = if entered.allowances.get(mark) is some(daily) {
+        " of {credits_text(daily)}"
+      } else {
+        ""
+      }
+
+      "{mark_line(mark, snapshot, own_pid)}, used {used}{of} today"
+    })
+    .join("\n")
 }
 
-fn mark_line(mark: Mark, snapshot: Snapshot, own_pid: Int) -> Text {
+pub fn mark_line(mark: Mark, snapshot: Snapshot, own_pid: Int) -> Text {
   label = match mark {
     :name(name) => printf.replace_control_chars(name)
     :process(_, id) => "pid {id.pid}"

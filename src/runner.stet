@@ -152,11 +152,11 @@ spec fn has_paused_all(pauser: Pauser, own: Own) -> Bool {
 
 fn Runner.round(edit self) -> Period {
   // The verdict is reached from the latest figures, the latest look at /proc and the time now.
-  claim before Rationer.round(_, opening, seen, _, now) {
+  claim before Rationer.round(_, figures, seen, _, _, now) {
     last store.load_setup returned entered
       and last procfs.read_snapshot returned snapshot
       and last Clock.now returned time
-      and opening == entered.opening
+      and identical(figures, entered)
       and identical(seen, snapshot)
       and now == time
   }
@@ -178,7 +178,7 @@ fn Runner.round(edit self) -> Period {
   snapshot = procfs.read_snapshot()
   found = @find_jobs(snapshot, entered.marks)
   is_alert = @lookout.review(@rationer.previous, snapshot, found)
-  match @rationer.round(entered.opening, snapshot, found, Clock.now()) {
+  match @rationer.round(entered, snapshot, found, @own, Clock.now()) {
     :run(turn_ms) => {
       began = Clock.monotonic()
       @pauser.resume_all()

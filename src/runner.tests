@@ -211,3 +211,26 @@ test "a run learns the foreground's use, and not the jobs'" {
   daily = store.load_history("state", store.load_setup("state")).daily
   expect daily.seen_in(quarter_at(Clock.now())) == Sample { watched_ms: 1000, busy_ms: 300 }
 }
+
+test "what a job uses after the last round that sees it counts under its parent's mark" {
+  set_up(10_000)
+  _ = store.change_setup("state", current => {
+    Setup { ..(current else panic("it's set up")), marks: [:name("backup"), :name("gzip")] }
+  })
+
+  show(process(32, 31, "gzip"))
+  during_run(() => {
+    pass(500ms)
+    set_counters(1000, 700)
+    show(process(32, 31, "gzip", 700))
+    pass(1s)
+    set_counters(2000, 900)
+    io.remove_tree("/proc/32") catch e { panic("{e}") }
+    show(process(31, 30, "backup", reaped_ms: 900))
+    pass(1s)
+  })
+
+  tally = store.load_history("state", store.load_setup("state")).tally
+  expect tally.used(:name("gzip"), Clock.now()) == 700 * units_per_busy_ms
+  expect tally.used(:name("backup"), Clock.now()) == 200 * units_per_busy_ms
+}

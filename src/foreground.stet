@@ -13,10 +13,14 @@ pub fn usage(earlier: Snapshot, later: Snapshot, jobs: [Process]) -> Usage {
 // ended.
 pub fn jobs_ms(earlier: Snapshot, later: Snapshot, jobs: [Process]) -> List<Int> {
   inherited = old_time_of_ended(earlier, later)
+  machine_ms = later.meter.since(earlier.meter).busy_ms
   jobs.map(job => {
     before = earlier.find(job.id) else return job.own_ms + job.reaped_ms
     newly_reaped = job.reaped_ms - before.reaped_ms - (inherited.get(job.id.pid) else 0)
-    max(job.own_ms - before.own_ms, 0) + max(newly_reaped, 0)
+
+    // /proc isn't read all at once, so a child's whole life can reach its parent a reading before
+    // or after the child goes. More than the machine has used since the last reading can't be new.
+    max(job.own_ms - before.own_ms, 0) + newly_reaped.clamp(0, machine_ms)
   })
 }
 

@@ -27,6 +27,14 @@ test "a child that nobody waits for doesn't add to the foreground" {
   expect foreground_ms(earlier, [process(3, 1, "job", 100)]) == 1400
 }
 
+test "a child that ends in the middle of a reading isn't charged for its whole life again" {
+  // The earlier reading has the parent from before it waited for the child, and misses the child.
+  earlier = [process(3, 1, "job")]
+  later = [process(3, 1, "job", 0, 300_000)]
+  expect jobs_ms(snapshot_of(earlier, 5000, 90_000), snapshot_of(later, 6000, 91_500), later)
+    == [1500]
+}
+
 test "a reused pid starts from zero" {
   reused = Process { ..process(3, 1, "job", 200), id: ProcessId { pid: 3, started: 550 } }
   expect foreground_ms([process(3, 1, "web", 9000)], [reused]) == 1300

@@ -11,6 +11,12 @@ pub fn Mark.matches(self, process: Process, boot: Str) -> Bool {
   }
 }
 
+// Whether it's on a pid whose process has ended, so that it will never cover a job again.
+pub fn Mark.has_lapsed(self, snapshot: Snapshot) -> Bool {
+  :process(boot, id) = self else return false
+  boot != snapshot.meter.boot or snapshot.find(id)?.has_ended != false
+}
+
 // This command's process, and its watchdog if it's a run.
 pub data Own { pid: Int, watchdog_pid: Int? = none }
 

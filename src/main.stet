@@ -117,7 +117,11 @@ fn status(folder: Path) {
   Console.print(report.mark_lines(entered, history.tally, snapshot, unix.Process.pid(), now))
   Console.print(report.watch_lines(history.daily, store.is_locked(folder)))
   points = outlook.project(account, history.daily, now)
-  Console.print(report.outlook_lines(account.plan, points))
+  set_aside = entered.set_aside(snapshot)
+  for_others = outlook.spare_for_others(account, history.daily, now, none, set_aside)
+  Console.print(
+    report.outlook_lines(account.plan, points, if set_aside > 0 { for_others } else { none })
+  )
 }
 
 fn resume(folder: Path, after: Pid?) {

@@ -5,6 +5,7 @@ import server/scenarios {
   set_disk_fault, start_command, wait, write_file,
 }
 import ./machines { process, stat_line }
+import ./processes { Process, ProcessId }
 
 const setup_file = "/state/credits/setup.json"
 
@@ -165,6 +166,94 @@ test "an allowance is checked as a balance is, but may exceed the cap" with scen
   })
 }
 
+fn enter(commands: [Str]) {
+  for command in commands { expect run_command(command).exit_code == 0 }
+}
+
+// What status says from the Spare line up to the Lowest line.
+fn spare_lines() -> Text {
+  shown = run_command("status").stdout.cut_text("Lowest").0
+  "Spare{shown.cut_text("Spare").1 else ""}"
+}
+
+fn expect_spare(spare: Str, others: Str?) {
+  under = if others is some(amount) {
+    "Others   {amount} of that for jobs with no allowance left\n"
+  } else {
+    ""
+  }
+
+  expect spare_lines() == "Spare    {spare} for background jobs now\n{under}"
+}
+
+fn with_allowances(figures: Str, scene: fn()) {
+  on_new_server(() => {
+    enter([
+      "set --reserve 10 {figures}",
+      "mark backup.sh --daily 10",
+      "mark report.py --daily 5",
+      "mark crawl.py",
+    ])
+    scene()
+  })
+}
+
+test "status shows what the allowances leave for other jobs" with scenarios {
+  with_allowances("--rate 0 --cap 100 --balance 30", () => {
+    shown = run_command("status").stdout
+    expect shown.contains("Marked   backup.sh: no process now, used 0.00 of 10.00 today\n")
+    expect shown.contains("Marked   crawl.py: no process now, used 0.00 today\n")
+    expect_spare("20.00", "5.00")
+    enter(["mark backup.sh"])
+    expect run_command("status").stdout == shown
+    enter(["mark backup.sh --daily 0"])
+    expect_spare("20.00", "15.00")
+    enter(["unmark report.py"])
+    expect_spare("20.00", none)
+  })
+}
+
+test "other jobs go by a forecast that's a day longer" with scenarios {
+  with_allowances("--rate 1 --cap 288 --balance 100", () => {
+    move_clock(12h - Duration.from_ms(Clock.now().ms() % 24h.ms()))
+    expect_spare("65.75", "26.75")
+    enter(["set --balance 60"])
+    expect_spare("25.75", "0.00")
+  })
+}
+
+type Ending = is_zombie | pid_is_reused | reboot
+
+test "files from before allowances open, and a pid's allowance ends with its process"
+    with scenarios {
+  on_new_server(() => {
+    account = `{"plan":{"rate":0,"cap":36000000000,"reserve":3600000000},"balance":10800000000,`
+      + `"meter":{"boot":"first","uptime_ms":3600000,"busy_ms":0}}`
+    slots = List.filled(96, `{"earlier":[]}`).join(",")
+    write_file(setup_file, `{"opening":` + account + `,"marks":[{"name":"crawl.py"}]}`)
+    write_file(
+      "/state/credits/history.json",
+      `{"opening":` + account + `,"account":` + account + `,"daily":{"slots":[` + slots + "]}}",
+    )
+    expect status_line(3) == "Marked   crawl.py: no process now, used 0.00 today"
+    expect_spare("20.00", none)
+    enter(["mark --pid 32 --daily 5"])
+    expect_spare("20.00", "15.00")
+
+    gzip = process(32, 31, "gzip")
+    match each(Ending.all) {
+      :is_zombie => write_file("/proc/32/stat", stat_line(gzip).replace(") S ", ") Z "))
+      :pid_is_reused => write_file("/proc/32/stat", stat_line(Process {
+        ..gzip,
+        id: ProcessId { pid: 32, started: 101 },
+      }))
+      :reboot => write_file("/proc/sys/kernel/random/boot_id", "second\n")
+    }
+
+    expect_spare("20.00", none)
+  })
+}
+
 fn show_work(backup: Duration, gzip: Duration) {
   set_counters(1h, backup + gzip)
   write_file("/proc/31/stat", stat_line(process(31, 1, "backup", backup.ms())))
@@ -174,9 +263,7 @@ fn show_work(backup: Duration, gzip: Duration) {
 test "a mark's use is kept until the date changes, and only a run adds to it" with scenarios {
   on_server(() => {
     Exec.register("/proc/self/exe", Script {})  // test/pausing.py tries the real watchdog.
-    expect run_command("set --rate 0").exit_code == 0
-    expect run_command("mark backup").exit_code == 0
-    expect run_command("mark gzip").exit_code == 0
+    enter(["set --rate 0", "mark backup", "mark gzip"])
     var watcher = start_command("run --interval 20s")
     wait(30s)
     show_work(1m, 132_590ms)
@@ -190,9 +277,7 @@ test "a mark's use is kept until the date changes, and only a run adds to it" wi
     expect run_command("unmark backup").exit_code == 0
     watcher = start_command("run --interval 20s")
     wait(2m)
-    for command in ["mark backup --daily 3", "mark backup --daily 10.009", "set --balance 90"] {
-      expect run_command(command).exit_code == 0
-    }
+    enter(["mark backup --daily 3", "mark backup --daily 10.009", "set --balance 90"])
 
     // Now that the backup has an allowance, its gzip counts under it.
     show_work(2m, 4m)

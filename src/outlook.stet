@@ -2,7 +2,7 @@
 import ./budget { Gain }
 import ./forecast { forecast, gains }
 import ./ledger { Account, Units }
-import ./pattern { Pattern, slots_per_day }
+import ./pattern { Pattern, Sample, slots_per_day }
 
 pub data Point {
   time: Moment,
@@ -34,6 +34,20 @@ pub fn project(account: Account, daily: Pattern, now: Moment) -> List<Point> {
   }
 
   points
+}
+
+// What jobs with no allowance left may spend now. They look a day further ahead than the others, or
+// they'd spend tonight what tomorrow's rush needs, and leave nothing for tomorrow's allowances.
+pub fn spare_for_others(
+  account: Account,
+  daily: Pattern,
+  now: Moment,
+  recent: Sample?,
+  set_aside: i128,
+) -> Units {
+  rate = account.plan.rate
+  two_days = gains(forecast(daily, rate, now, recent, quarters: 2 * slots_per_day), rate)
+  Units(max(budget.spare(account, two_days) - set_aside, 0))
 }
 
 fn after(balance: Units, gain: Gain, cap: Units) -> Units { (balance + gain).clamp(0, cap) }

@@ -72,10 +72,17 @@ pub fn watch_lines(daily: Pattern, is_running: Bool) -> Text {
   "{line}\n         The rest is a cautious guess: {unknown_factor} times what the server earns"
 }
 
-pub fn outlook_lines(plan: Plan, points: [Point]) -> Text {
+// `for_others` is none if nothing is set aside.
+pub fn outlook_lines(plan: Plan, points: [Point], for_others: Units?) -> Text {
   lowest = points.min_by(point => point.balance) else panic("a projection begins with now")
+  others = if for_others is some(spare) {
+    "\nOthers   {credits_text(spare)} of that for jobs with no allowance left"
+  } else {
+    ""
+  }
+
   """
-    Spare    {credits_text(points[0].balance - points[0].with_jobs)} for background jobs now
+    Spare    {credits_text(points[0].balance - points[0].with_jobs)} for background jobs now{others}
     Lowest   {credits_text(lowest.balance)} at {zone.format("%a %H:%M", lowest.time)} UTC{warning(plan, lowest)}
 
     {chart(plan, points)}

@@ -25,6 +25,21 @@ pub fn Setup.mark_of(self, job: Process, snapshot: Snapshot, own: Own) -> Mark? 
   first_mark(job, snapshot, @allowances.keys(), own) else first_mark(job, snapshot, @marks, own)
 }
 
+// The sum of the allowances in full, apart from those on a pid whose process has ended.
+pub fn Setup.set_aside(self, snapshot: Snapshot) -> i128 {
+  claim result == @allowances.entry_list().sum(entry => {
+    is_over = entry.key is :process(boot, id)
+      and not (boot == snapshot.meter.boot
+        and snapshot.by_pid.get(id.pid) is some(process)
+        and process.id == id
+        and not process.has_ended)
+    if is_over { 0 } else { entry.value }
+  })
+
+  @allowances.entry_list()
+    .sum(entry => if entry.key.has_lapsed(snapshot) { i128(0) } else { i128(entry.value) })
+}
+
 pub data Figures {
   rate: CreditsPerHour?,  // the credits that the server earns in an hour
   cap: Credits?,          // the most that it can save up

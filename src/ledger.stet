@@ -49,6 +49,11 @@ pub fn Meter.since(self, earlier: Meter) -> Usage {
 pub data Account { plan: Plan, balance: Units, meter: Meter }
   where balance <= plan.cap, "the balance is above the cap"
 
+// Whether this long's earnings would take the balance above the cap.
+pub fn Account.would_overflow(self, ms: ElapsedMs) -> Bool {
+  @balance + @plan.rate * ms > @plan.cap
+}
+
 // Over a longer gap between readings, the use may have come after the earnings had overflowed.
 const longest_even_ms = 5 * 60_000
 

@@ -128,6 +128,11 @@ pub spec fn Pauser.has_resumed_all(self) -> Bool {
   every id in @held { is_resumed(id) or @refused.has(id) }
 }
 
+// Whether it had paused this process, and hasn't resumed it since.
+pub spec fn Pauser.has_kept(self, id: ProcessId) -> Bool {
+  @held.has(id) and not is_resumed(id) and not @refused.has(id)
+}
+
 pub fn Pauser.resume_all(edit self) {
   claim if succeeds { (old self).has_resumed_all() }
   claim stop never called

@@ -3,20 +3,39 @@ import ./budget { Gain, is_harmless }
 import ./forecast { forecast, gains }
 import ./foreground
 import ./history { History }
-import ./jobs { Own }
+import ./jobs { Mark, Own, first_mark, nearest }
 import ./ledger { Account, units_per_busy_ms }
+import ./outlook
 import ./pattern { Pattern, Sample }
 import ./processes { Process, Processors, Snapshot }
 import ./setup { Setup }
-import ./tally { Charge }
+import ./tally { Charge, Tally }
 
 // The time between rounds.
 pub type Interval = Duration where 100ms <= it <= 1m
 
 pub data Rationer { history: History, previous: Snapshot, interval: Interval }
 
-// Jobs may run for a turn of this length, and then the next round is due.
-pub type Verdict = run(turn_ms: Int) | pause
+// The marks that have an allowance, and those of them that haven't used it up today.
+pub data Priority { marks: List<Mark>, unspent: List<Mark> }
+
+// Jobs may run for a turn of this length, and then the next round is due. With `only`, the turn is
+// just for the jobs that have allowance left.
+pub type Verdict = run(turn_ms: Int, only: Priority?) | pause
+
+pub fn Verdict.admits(self, job: Process, snapshot: Snapshot, own: Own) -> Bool {
+  claim result == match self {
+    :run(_, none) => true
+    :run(_, some(only)) => nearest(job, snapshot, only.marks, own, snapshot.by_pid.size)
+        is some(mark)
+      and only.unspent.has(mark)
+    :pause => false
+  }
+
+  :run(_, only) = self else return false
+  priority = only else return true
+  first_mark(job, snapshot, priority.marks, own) is some(mark) and priority.unspent.has(mark)
+}
 
 // A shorter turn would be lost in the time that a round itself takes.
 const shortest_turn_ms = 50
@@ -34,6 +53,23 @@ spec fn affords(
   is_harmless(processors * 6000 * turn_ms, history.account, gains(next_day, rate))
 }
 
+// Whether the jobs with no allowance left may share in a turn.
+spec fn is_open_to_all(
+  turn_ms: Int,
+  processors: Int,
+  set_aside: Int,
+  rationer: Rationer,
+  now: Moment,
+  recent: Sample?,
+) -> Bool {
+  account = rationer.history.account
+  rate = account.plan.rate
+  two_days = forecast(rationer.history.daily, rate, now, recent, quarters: 192)
+  set_aside == 0
+    or is_harmless(processors * 6000 * turn_ms + set_aside, account, gains(two_days, rate))
+    or account.balance + rate * rationer.interval.ms() > account.plan.cap
+}
+
 pub fn Rationer.round(
   edit self,
   entered: Setup,
@@ -47,13 +83,32 @@ pub fn Rationer.round(
   spec base = if opening == old @history.opening { old @history.account } else { opening }
 
   // Jobs get no turn that the forecast can't afford, and a full one whenever it can.
-  claim if result is :run(turn_ms) {
+  claim if result is :run(turn_ms, _) {
     0 < turn_ms <= @interval.ms()
       and affords(turn_ms, snapshot.processors, @history, now, recent_use)
   }
 
   claim if affords(@interval.ms(), snapshot.processors, @history, now, recent_use) {
-    result == :run(@interval.ms())
+    result is :run(turn_ms, _) and turn_ms == @interval.ms()
+  }
+
+  // A turn is for every job if it may be, and otherwise for those whose use is below their
+  // allowance.
+  claim if result is :run(turn_ms, only) {
+    (only is none) == is_open_to_all(
+      turn_ms,
+      snapshot.processors,
+      entered.set_aside(snapshot),
+      self,
+      now,
+      recent_use,
+    )
+  }
+
+  claim if result is :run(_, some(only)) {
+    only.marks == entered.allowances.keys() and every mark, allowance in entered.allowances {
+      only.unspent.has(mark) == (@history.tally.used(mark, now) < allowance)
+    }
   }
 
   // That's judged by the balance at this reading, which the next round carries on from.
@@ -67,8 +122,16 @@ pub fn Rationer.round(
   claim Pattern.learn.calls.size == if recent_use is none { 0 } else { 1 }
 
   // Jobs that run can't reach the reserve before the next round, even with every processor.
-  claim if result is :run(turn_ms) {
+  claim if result is :run(turn_ms, _) {
     @history.account.balance - snapshot.processors * 6000 * turn_ms >= @history.account.plan.reserve
+  }
+
+  // Away from the cap, a turn that's for every job can't reach what's set aside above it either.
+  claim if result is :run(turn_ms, none) {
+    account = @history.account
+    left = account.balance - snapshot.processors * 6000 * turn_ms
+    left >= account.plan.reserve + entered.set_aside(snapshot)
+      or account.balance + account.plan.rate * @interval.ms() > account.plan.cap
   }
 
   _ = @history.settle(entered.opening, snapshot.meter)
@@ -79,7 +142,22 @@ pub fn Rationer.round(
 
   rate = @history.account.plan.rate
   ahead = gains(forecast(@history.daily, rate, now, recent), rate)
-  decide(@history.account, ahead, snapshot.processors, @interval.ms())
+  turn_ms =
+    turn_length(@history.account, ahead, snapshot.processors, @interval.ms()) else return :pause
+  set_aside = entered.set_aside(snapshot)
+  is_for_all = set_aside == 0
+    or @history.account.would_overflow(@interval.ms())
+    or outlook.spare_for_others(@history.account, @history.daily, now, recent, set_aside)
+      >= snapshot.processors * units_per_busy_ms * turn_ms
+  :run(turn_ms, if is_for_all { none } else { priority_of(entered, @history.tally, now) })
+}
+
+fn priority_of(entered: Setup, tally: Tally, now: Moment) -> Priority {
+  marks = entered.allowances.keys()
+  Priority {
+    marks,
+    unspent: marks.filter(mark => tally.used(mark, now) < entered.allowances[mark]),
+  }
 }
 
 fn charges(
@@ -100,18 +178,15 @@ fn charges(
 }
 
 // A turn is only given if the spare credits would pay for every processor throughout it.
-fn decide(account: Account, ahead: [Gain], processors: Processors, interval_ms: Size) -> Verdict {
-  claim if result is :run(turn_ms) { is_harmless(processors * 6000 * turn_ms, account, ahead) }
-  claim if is_harmless(processors * 6000 * interval_ms, account, ahead) {
-    result == :run(interval_ms)
-  }
+fn turn_length(account: Account, ahead: [Gain], processors: Processors, interval_ms: Size) -> Int? {
+  claim if result is some(turn_ms) { is_harmless(processors * 6000 * turn_ms, account, ahead) }
+  claim if is_harmless(processors * 6000 * interval_ms, account, ahead) { result == interval_ms }
 
-  claim if result is :run(turn_ms) { min(interval_ms, 50) <= turn_ms <= interval_ms }
+  claim if result is some(turn_ms) { min(interval_ms, 50) <= turn_ms <= interval_ms }
 
   paid_ms = budget.spare(account, ahead) / (processors * units_per_busy_ms)
-  if paid_ms >= interval_ms { return :run(interval_ms) }
+  if paid_ms >= interval_ms { return interval_ms }
 
   // At the cap, credits can't be saved up for a whole turn.
-  is_full = account.balance + account.plan.rate * interval_ms > account.plan.cap
-  if is_full and paid_ms >= shortest_turn_ms { :run(paid_ms) } else { :pause }
+  if account.would_overflow(interval_ms) and paid_ms >= shortest_turn_ms { paid_ms } else { none }
 }

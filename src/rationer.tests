@@ -40,7 +40,7 @@ fn Server.play_day(edit self, percent_at: fn(Int) -> Int, has_job: Bool = true) 
     expect (counted - @credits).abs() < 0.000001
 
     front_ms = percent_at(step / steps_per_hour) * step_ms / 100
-    turn_ms = if has_job and verdict is :run(granted) { granted } else { 0 }
+    turn_ms = if has_job and verdict is :run(granted, none) { granted } else { 0 }
     back_ms = (2 * step_ms - front_ms) * turn_ms / step_ms
     @steps += 1
     @job_ms += back_ms

@@ -6,7 +6,7 @@ import ./lookout { Lookout, glance_every }
 import ./pausing { Pauser }
 import ./processes { Process, ProcessId, Snapshot }
 import ./procfs
-import ./rationer { Interval, Rationer }
+import ./rationer { Interval, Rationer, Verdict }
 import ./report
 import ./store
 import ./watchdog
@@ -18,7 +18,7 @@ type Runner { folder: Path, own: Own, rationer: Rationer, pauser: Pauser, lookou
   claim every method { @own == old @own }
 
 // The time until the next round. `barred` has the marks of the jobs to look out for in it.
-data Period { end: MonotonicTime, barred: List<Mark> }
+data Period { end: MonotonicTime, verdict: Verdict, barred: List<Mark> }
 
 // Runs until a signal asks it to end, or something fails. Either way, it resumes the jobs.
 pub fn run(folder: Path, interval: Interval) {
@@ -70,12 +70,22 @@ fn Runner.start(folder: Path, interval: Interval, pauser: Pauser) -> Runner {
   Runner { folder, own: Own { pid: unix.Process.pid(), watchdog_pid }, rationer, pauser, lookout }
 }
 
-spec fn is_no_longer_job(id: ProcessId, own: Own) -> Bool {
+// Whether, at the latest look, the process is no longer a job or has a place in this turn.
+spec fn may_go_on(id: ProcessId, verdict: Verdict, own: Own) -> Bool {
   last store.load_setup returned entered
     and last procfs.read_snapshot returned snapshot
     and every _, process in snapshot.by_pid {
-      process.id != id or not jobs.has_to_wait(process, snapshot, entered.marks, own)
+      process.id != id
+        or not jobs.has_to_wait(process, snapshot, entered.marks, own)
+        or verdict.admits(process, snapshot, own)
     }
+}
+
+// Whether, at the latest look, the process has no place in a turn.
+spec fn is_left_out(id: ProcessId, verdict: Verdict, own: Own) -> Bool {
+  last procfs.read_snapshot returned snapshot and any _, process in snapshot.by_pid {
+    process.id == id and not verdict.admits(process, snapshot, own)
+  }
 }
 
 fn Runner.repeat(edit self, signals: sockets.SignalQueue) {
@@ -86,10 +96,13 @@ fn Runner.repeat(edit self, signals: sockets.SignalQueue) {
       and wait <= max(period.end - now, 0s)
   }
 
-  // A job is never paused during a turn, and isn't let go at any other time.
-  claim before pausing.stop(_) { last Rationer.round returned :pause }
+  // A job is never paused during a turn that's for it, and isn't let go at any other time.
+  claim before pausing.stop(id) {
+    last Rationer.round returned verdict and is_left_out(id, verdict, old @own)
+  }
+
   claim before pausing.resume_with_wrappers(id, _, _) {
-    last Rationer.round returned :run(_) or is_no_longer_job(id, old @own)
+    last Rationer.round returned verdict and may_go_on(id, verdict, old @own)
   }
 
   // The first round is saved, or `status` and `set` would add this run's time to the gap before it.
@@ -120,29 +133,32 @@ fn Runner.wait_out(edit self, period: Period, signals: sockets.SignalQueue) -> u
       period.barred.any(mark => mark.matches(process, boot)) or @pauser.holds(process.parent_pid)
     })
 
-    if is_sighted { @pause_newcomers() }
+    if is_sighted { @pause_newcomers(period.verdict) }
   }
 }
 
 // A sighting is only a hint. What's paused is decided from a full look, as in a round.
-fn Runner.pause_newcomers(edit self) {
-  claim if succeeds { has_paused_all(old @pauser, old @own) }
+fn Runner.pause_newcomers(edit self, verdict: Verdict) {
+  claim if succeeds { has_paused_rest(verdict, old @pauser, old @own) }
 
   entered = store.load_setup(@folder)
-  found = @find_jobs(procfs.read_snapshot(), entered.marks)
-  @pauser.pause_only(found)
+  snapshot = procfs.read_snapshot()
+  found = @find_jobs(snapshot, entered.marks)
+  @pauser.pause_only(found.filter(job => not verdict.admits(job, snapshot, @own)))
 }
 
 fn Runner.find_jobs(self, snapshot: Snapshot, marks: [Mark]) -> List<Process> {
   jobs.find(snapshot, marks, @own).filter(job => @pauser.can_pause(job.id))
 }
 
-// Whether each job that was running at the latest look has been sent SIGSTOP, if that's allowed.
-spec fn has_paused_all(pauser: Pauser, own: Own) -> Bool {
+// Whether each job that was running at the latest look has a place in the turn, or else has been
+// sent SIGSTOP, if that's allowed.
+spec fn has_paused_rest(verdict: Verdict, pauser: Pauser, own: Own) -> Bool {
   last store.load_setup returned entered
     and last procfs.read_snapshot returned snapshot
     and every _, job in snapshot.by_pid {
       not jobs.has_to_wait(job, snapshot, entered.marks, own)
+        or verdict.admits(job, snapshot, own)
         or job.is_stopped
         or job.has_ended
         or not pauser.can_pause(job.id)
@@ -161,14 +177,26 @@ fn Runner.round(edit self) -> Period {
       and now == time
   }
 
-  // The jobs are resumed for just the turn that was granted, or else paused for one interval.
+  // The jobs that the verdict admits are resumed, and the rest are paused.
   claim if succeeds {
-    last Rationer.round returned verdict and last Clock.monotonic returned now and match verdict {
-      :run(turn_ms) => (old @pauser).has_resumed_all()
-        and result.end == now + Duration.from_ms(turn_ms)
-        and result.barred.is_empty()
-      :pause => has_paused_all(old @pauser, old @own) and result.end == now + @rationer.interval
+    last Rationer.round returned verdict
+      and result.verdict == verdict
+      and has_paused_rest(verdict, old @pauser, old @own)
+      and every id: ProcessId {
+        if (old @pauser).has_kept(id) { is_left_out(id, verdict, old @own) }
+      }
+  }
+
+  // That lasts for just the turn that was granted, or else for one interval.
+  claim if succeeds {
+    last Clock.monotonic returned now and match result.verdict {
+      :run(turn_ms, _) => result.end == now + Duration.from_ms(turn_ms)
+      :pause => result.end == now + @rationer.interval
     }
+  }
+
+  claim if succeeds and result.verdict is :run(_, none) {
+    (old @pauser).has_resumed_all() and result.barred.is_empty()
   }
 
   claim if succeeds { Rationer.round.calls.size == 1 }
@@ -178,16 +206,14 @@ fn Runner.round(edit self) -> Period {
   snapshot = procfs.read_snapshot()
   found = @find_jobs(snapshot, entered.marks)
   is_alert = @lookout.review(@rationer.previous, snapshot, found)
-  match @rationer.round(entered, snapshot, found, @own, Clock.now()) {
-    :run(turn_ms) => {
-      began = Clock.monotonic()
-      @pauser.resume_all()
-      Period { end: began + Duration.from_ms(turn_ms), barred: [] }
-    }
+  verdict = @rationer.round(entered, snapshot, found, @own, Clock.now())
+  began = Clock.monotonic()
+  @pauser.pause_only(found.filter(job => not verdict.admits(job, snapshot, @own)))
+  match verdict {
+    :run(turn_ms, _) => Period { end: began + Duration.from_ms(turn_ms), verdict, barred: [] }
     :pause => {
-      @pauser.pause_only(found)
       barred = if is_alert { entered.marks } else { [] }
-      Period { end: Clock.monotonic() + @rationer.interval, barred }
+      Period { end: Clock.monotonic() + @rationer.interval, verdict, barred }
     }
   }
 }

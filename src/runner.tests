@@ -214,10 +214,7 @@ test "a run learns the foreground's use, and not the jobs'" {
 
 test "what a job uses after the last round that sees it counts under its parent's mark" {
   set_up(10_000)
-  _ = store.change_setup("state", current => {
-    Setup { ..(current else panic("it's set up")), marks: [:name("backup"), :name("gzip")] }
-  })
-
+  mark("gzip")
   show(process(32, 31, "gzip"))
   during_run(() => {
     pass(500ms)
@@ -233,4 +230,61 @@ test "what a job uses after the last round that sees it counts under its parent'
   tally = store.load_history("state", store.load_setup("state")).tally
   expect tally.used(:name("gzip"), Clock.now()) == 700 * units_per_busy_ms
   expect tally.used(:name("backup"), Clock.now()) == 200 * units_per_busy_ms
+}
+
+// Gives a name an allowance that would keep one processor busy for `daily_ms`, or just marks it.
+fn mark(name: Str, daily_ms: Int = 0) {
+  _ = store.change_setup("state", current => {
+    var entered = current else panic("it's set up")
+    entered.marks.push_unique(:name(name))
+    if daily_ms > 0 {
+      entered.allowances[:name(name)] = daily_ms * units_per_busy_ms
+    }
+
+    entered
+  }) catch e {
+    panic("{e}")
+  }
+}
+
+test "a job with allowance left runs, with its children, under a parent that stays paused" {
+  set_up(10_000)
+  mark("nightly")
+  mark("gzip")
+  mark("backup", daily_ms: 9000)
+  for job in [process(30, 1, "nightly"), process(32, 31, "gzip"), process(40, 1, "gzip")] {
+    show(job)
+  }
+
+  during_run(() => {
+    pass(500ms)
+    expect sent() == "stop 30, stop 40"
+    show_stopped(process(30, 1, "nightly"))
+    show_stopped(process(40, 1, "gzip"))
+    pass(3s)
+    expect sent() == "stop 30, stop 40"
+  })
+
+  expect sent() == "stop 30, stop 40, cont 40, cont 30"
+}
+
+test "a job that has used its allowance is paused, until she raises it" {
+  set_up(12_000)
+  mark("backup", daily_ms: 1000)
+  mark("report", daily_ms: 9000)
+  during_run(() => {
+    pass(500ms)
+    set_counters(1000, 990)
+    show(process(31, 30, "backup", 990))
+    pass(1s)
+    expect sent() == ""
+    set_counters(2000, 1000)
+    show(process(31, 30, "backup", 1000))
+    pass(1s)
+    expect sent() == "stop 31"
+    show_stopped(process(31, 30, "backup", 1000))
+    mark("backup", daily_ms: 1001)
+    pass(1s)
+    expect sent() == "stop 31, cont 31"
+  })
 }

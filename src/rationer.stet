@@ -37,6 +37,15 @@ pub fn Verdict.admits(self, job: Process, snapshot: Snapshot, own: Own) -> Bool 
   first_mark(job, snapshot, priority.marks, own) is some(mark) and priority.unspent.has(mark)
 }
 
+// Returns those of the marks whose jobs may have to wait.
+pub fn Verdict.barred(self, marks: [Mark]) -> List<Mark> {
+  match self {
+    :run(_, none) => []
+    :run(_, some(only)) => marks.filter(mark => not only.unspent.has(mark))
+    :pause => copy marks
+  }
+}
+
 // A shorter turn would be lost in the time that a round itself takes.
 const shortest_turn_ms = 50
 

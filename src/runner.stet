@@ -130,7 +130,8 @@ fn Runner.wait_out(edit self, period: Period, signals: sockets.SignalQueue) -> u
 
     boot = @rationer.previous.meter.boot
     is_sighted = @lookout.glance(process => {
-      period.barred.any(mark => mark.matches(process, boot)) or @pauser.holds(process.parent_pid)
+      (period.barred.any(mark => mark.matches(process, boot)) or @pauser.holds(process.parent_pid))
+        and not period.verdict.admits(process, @rationer.previous, @own)
     })
 
     if is_sighted { @pause_newcomers(period.verdict) }
@@ -209,11 +210,10 @@ fn Runner.round(edit self) -> Period {
   verdict = @rationer.round(entered, snapshot, found, @own, Clock.now())
   began = Clock.monotonic()
   @pauser.pause_only(found.filter(job => not verdict.admits(job, snapshot, @own)))
-  match verdict {
-    :run(turn_ms, _) => Period { end: began + Duration.from_ms(turn_ms), verdict, barred: [] }
-    :pause => {
-      barred = if is_alert { entered.marks } else { [] }
-      Period { end: Clock.monotonic() + @rationer.interval, verdict, barred }
-    }
+  end = match verdict {
+    :run(turn_ms, _) => began + Duration.from_ms(turn_ms)
+    :pause => Clock.monotonic() + @rationer.interval
   }
+
+  Period { end, verdict, barred: if is_alert { verdict.barred(entered.marks) } else { [] } }
 }

@@ -288,3 +288,33 @@ test "a job that has used its allowance is paused, until she raises it" {
     expect sent() == "stop 31, cont 31"
   })
 }
+
+test "while others have a turn, a new job is paused at once unless it has allowance left" {
+  set_up(10_000)
+  mark("backup", daily_ms: 9000)
+  mark("report", daily_ms: 10)
+  mark("gzip")
+  show(process(33, 1, "report"))
+  (newcomer, has_to_wait) = each(
+    (process(41, 1, "gzip"), true),
+    (process(41, 33, "sort"), true),
+    (process(41, 31, "report"), true),
+    (process(41, 31, "gzip"), false),
+    (process(41, 33, "backup"), false),
+    (process(41, 1, "backup"), false),
+  )
+
+  during_run(() => {
+    pass(500ms)
+    show(process(33, 1, "report", 10))
+    pass(750ms)
+    show_stopped(process(33, 1, "report", 10))
+    looks = Fs.list.calls.size
+    show(newcomer)
+    pass(40ms)
+    expect sent() == if has_to_wait { "stop 33, stop 41" } else { "stop 33" }
+
+    // A backup that starts many marked children mustn't cost a full look for each.
+    expect (Fs.list.calls.size > looks) == has_to_wait
+  })
+}

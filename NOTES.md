@@ -38,7 +38,7 @@
 - The kernel keeps only 15 bytes of a name, so one of that length or more is taken from the process's arguments. If it isn't there, as when they've been replaced by a title, the process matches no name. A first argument with a slash after a space is taken for a title. The process can still be marked by its pid or through an ancestor.
 - A mark on a pid covers that one process, and not a later owner of the pid. It stays listed until it's unmarked.
 - `mark` refuses what the command itself runs under, such as her shell or sshd. A run ignores marks on init, itself, its ancestors and its watchdog. Its other children can be jobs, as after `backup.sh & exec credits run`. The run doesn't wait for them, so `status` counts one that has ended until the run ends too.
-- A job that someone else stopped is left stopped, unless it's the parent of one that's being resumed. Such a parent is woken even if it isn't a job, since `su` and `sudo` need that, and even if its child was killed during the pause. If this user may not wake it, that's reported once, and the run goes on.
+- A job that someone else stopped is left stopped, unless it's the parent of one that's being resumed. Such a parent is woken even if it isn't a job, since `su` and `sudo` need that, and even if its child was killed during the pause. If this user may not wake it, that's reported once, and the run goes on. If it's a job that has to wait, it's kept paused instead, and is woken with the others that wait.
 - A job that this user may not signal is reported once, and from then on counts as foreground, and under no mark. If another user's run left it paused, it stays on the list, and `resume` or `run` exits with 1.
 - When two readings of the kernel's counters are more than five minutes apart, the earnings are added first, up to the cap, and then all the use is taken off, down to zero. Over a shorter gap, the use is spread evenly. After a reboot, the gap is the time since the boot.
 - Time without a run teaches the pattern nothing. Nothing is earned or charged between the last saved reading and a reboot. A run saves after its first round, and then every minute.

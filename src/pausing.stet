@@ -56,7 +56,8 @@ spec fn is_resumed(id: ProcessId) -> Bool {
 }
 
 // Pauses these jobs, and resumes any other that we've paused. A job that someone else has stopped
-// is left for them to resume.
+// is left for them to resume, unless it would be woken along with a process that we resume. Then
+// it's taken over, so that it waits for its own turn.
 pub fn Pauser.pause_only(edit self, jobs: [Process]) {
   claim before stop(id) {
     any job in jobs { job.id == id }
@@ -99,20 +100,21 @@ pub fn Pauser.pause_only(edit self, jobs: [Process]) {
   }
 
   was_held = Set.of(@held)
-  wanted = jobs.filter(job => job.is_running() or was_held.has(job.id))
+  taken_over = wrappers_among(jobs, was_held)
+  wanted = jobs.filter(job => job.is_running() or was_held.has(job.id) or taken_over.has(job.id))
   ids = wanted.map(job => job.id)
   if ids == @held and wanted.all(job => not job.is_running()) { return }
 
   // The order matters: at every moment, the saved list has every process that we've left paused.
   staying = Set.of(ids)
   leaving = @held.filter(id => not staying.has(id) and @can_pause(id))
-  resume_each(leaving, was_held, edit @unwoken)
+  resume_each(leaving, was_held.union(staying), edit @unwoken)
   record(@file, ids)
   @held = ids
 
   parents = Set.of(wanted.map(job => job.parent_pid))
   for job in wanted {
-    if not job.is_running() { continue }
+    if not job.is_running() and not taken_over.has(job.id) { continue }
     if not stop(job.id) {
       name = job.name else "a job"
       Log.line("not allowed to pause {name} ({job.id.pid}), so it counts as foreground")
@@ -216,6 +218,23 @@ fn resume_with_wrappers(id: ProcessId, held: Set<ProcessId>, edit reported: Set<
       :failed(reason) => fail error.other("can't wake process {parent.id.pid}: {reason}")
     }
   }
+}
+
+// Returns the jobs that would be woken along with the held processes that aren't among the jobs.
+fn wrappers_among(jobs: [Process], held: Set<ProcessId>) -> Set<ProcessId> {
+  unheld = Set.of(jobs.filter(job => job.is_stopped and not held.has(job.id)).map(job => job.id))
+  var above = Set<ProcessId>()
+  if unheld.is_empty() { return above }
+  for id in held.difference(Set.of(jobs.map(job => job.id))) {
+    var below = id
+    while stopped_parent(below) is some(parent)
+        and not held.has(parent.id)
+        and above.add(parent.id) {
+      below = parent.id
+    }
+  }
+
+  above.intersection(unheld)
 }
 
 fn stopped_parent(id: ProcessId) -> Process? {

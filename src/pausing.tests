@@ -62,6 +62,22 @@ test "a wrapper that stopped itself along with its job is woken with it" {
   expect sent() == "stop 31, cont 31, cont 30"
 }
 
+test "a stopped job that has to wait isn't woken with its child, and isn't forgotten" {
+  var pauser = new_pauser()
+  pauser.pause_only([backup()[1]])
+  family = [process(30, 1, "nightly")] + backup()
+  for job in family {
+    Fs.write_file("/proc/{job.id.pid}/stat", stat_line(stopped(job)))
+  }
+
+  waiting = each(1, 2)
+  for _ in 0..2 { pauser.pause_only(family.first_items(waiting).map(stopped)) }
+  expect sent().contains("cont 32") and sent().contains("cont 31") == (waiting == 1)
+  expect not sent().contains("cont 30")
+  if each(false, true) { pauser.resume_all() } else { recover_and_resume() }
+  expect sent().contains("cont 31") and sent().ends_with("cont 30")
+}
+
 // An ended process stays in /proc until its parent waits for it, which a stopped one can't.
 fn end(job: Process) {
   Fs.write_file("/proc/{job.id.pid}/stat", stat_line(job).replace(") S ", ") Z "))
@@ -129,6 +145,20 @@ test "another user's process is reported, and the rest are paused" {
   pauser.pause_only(backup())
   expect sent() == "stop 32" and Log.lines.size == 1
   expect not pauser.can_pause(id_of(31)) and pauser.can_pause(id_of(32))
+}
+
+test "another user's stopped wrapper that has to wait doesn't end the run" {
+  var pauser = new_pauser()
+  pauser.pause_only([backup()[0]])
+  sudo = stopped(process(30, 1, "sudo"))
+  Fs.write_file("/proc/30/stat", stat_line(sudo))
+  Fs.write_file("/proc/31/stat", stat_line(backup()[0]))
+  ProcessControl.signal_exact.answer_next(:done)
+  ProcessControl.signal_exact.answer_next(:failed(:denied))
+  pauser.pause_only([sudo])
+  expect not pauser.can_pause(sudo.id) and Log.lines.size == 1
+  pauser.resume_all()
+  expect new_pauser().held == []
 }
 
 test "a user who may not resume a paused job doesn't take it off the list" {

@@ -1,10 +1,13 @@
 // These tests run the real main on a simulated machine, whose /proc is a few plain files.
 import exec { Exec, Script }
+import json
 import server/scenarios {
   CommandResult, check_all_or_nothing, check_concurrent, move_clock, read_file, run_command,
   set_disk_fault, start_command, wait, write_file,
 }
+import sim
 import ./machines { process, stat_line }
+import ./pattern { Sample, slot_ms, slots_per_day }
 import ./processes { Process, ProcessId }
 
 const setup_file = "/state/credits/setup.json"
@@ -496,6 +499,181 @@ test "a slow save doesn't make a turn longer" with scenarios {
     wait(10s)
     set_disk_fault(:ok)
     expect read_file("/state/credits/history.json")?.contains(`"busy_ms":7200000`) == true
+  })
+}
+
+// Jobs that each keep a processor busy unless they're on the run's list of paused processes.
+data Workload { jobs: List<Process> = [], elapsed: Duration = 0s }
+
+fn is_paused(job: Process) -> Bool {
+  read_file("/state/credits/paused/first")?.contains(`"pid":` + "{job.id.pid},") == true
+}
+
+fn Workload.start(edit self, name: Str) { @jobs.push(process(40 + @jobs.size, 1, name)) }
+
+// Returns the credits that each job gets in this time.
+fn Workload.work(edit self, time: Duration) -> List<F64> {
+  before = @jobs.map(job => job.own_ms)
+  for _ in 0..time.seconds() {
+    for job in @jobs {
+      write_file("/proc/{job.id.pid}/stat", stat_line(Process {
+        ..job,
+        is_stopped: is_paused(job),
+      }))
+    }
+
+    set_counters(1h + @elapsed, Duration.from_ms(@jobs.sum(job => job.own_ms)))
+    wait(1s)
+    @elapsed += 1s
+    for edit job in @jobs {
+      if not is_paused(job) { job.own_ms += 1000 }
+    }
+  }
+
+  List.filled_by(@jobs.size, at => F64(@jobs[at].own_ms - before[at]) / 60_000.0)
+}
+
+fn Workload.expect_shares(edit self, time: Duration, expected: [F64]) {
+  for at, got in @work(time) {
+    margin = if expected[at] == 0.0 { 0.0 } else { 0.1 }
+    expect got >= expected[at] - margin
+    expect got <= expected[at] + margin
+  }
+}
+
+fn start_run() -> scenarios.HostProcess {
+  // A round takes no time, or a Workload's whole second could land in the middle of a reading.
+  sim.set_max_delay(0ms)
+  watcher = start_command("run")
+  wait(500ms)
+  watcher
+}
+
+// The number that follows these words in status.
+fn shown_after(words: Str) -> F64 {
+  rest = run_command("status").stdout.cut_text(words).1 else panic("status says {words}")
+  rest.cut(' ').0.to_float() else panic("a number follows")
+}
+
+const backup_paused = "backup.sh: 1 process, 1 paused, used "
+
+test "a crawler leaves the allowances, and each job then gets its own" with scenarios {
+  set_time_limit(120s)
+  with_allowances("--rate 0 --cap 100 --balance 30", () => {
+    Exec.register("/proc/self/exe", Script {})  // test/pausing.py tries the real watchdog.
+    var load = Workload {}
+    _watcher = start_run()
+    load.start("crawl.py")
+    load.expect_shares(6m, [5.0])
+    expect 25.0 <= shown_after("Balance  ") <= 25.1
+    load.start("backup.sh")
+    load.expect_shares(11m, [0.0, 10.0])
+    expect (shown_after("Balance  ") - 15.0).abs() <= 0.1
+    load.start("report.py")
+    load.expect_shares(6m, [0.0, 0.0, 5.0])
+    expect 10.0 <= shown_after("Balance  ") <= 10.1
+  })
+}
+
+type Relief = midnight | larger_allowance | larger_balance
+
+test "a used allowance stays used, until midnight or more credits" with scenarios {
+  set_time_limit(120s)
+  with_allowances("--rate 0 --cap 100 --balance 22", () => {
+    Exec.register("/proc/self/exe", Script {})  // test/pausing.py tries the real watchdog.
+    var load = Workload {}, watcher = start_run()
+    load.start("backup.sh")
+    load.expect_shares(10m + 5s, [10.0])
+    enter(["set --balance 18"])
+    watcher.signal(:term)
+    expect watcher.wait_for_exit(1s) == 0
+    watcher = start_run()
+    load.expect_shares(5s, [0.0])
+    enter(["set --balance 18"])
+    load.expect_shares(5s, [0.0])
+    enter(["unmark backup.sh"])
+    wait(2s)
+    enter(["mark backup.sh --daily 10"])
+    wait(2s)
+    load.expect_shares(5s, [0.0])
+    match each(Relief.all) {
+      :midnight => {
+        move_clock(24h - 10s - Duration.from_ms(Clock.now().ms() % 24h.ms()))
+        load.expect_shares(9s, [0.0])
+        wait(2s)
+        expect shown_after("paused, used ") == 0.0
+        load.expect_shares(1m, [1.0])
+      }
+      :larger_allowance => {
+        enter(["mark backup.sh --daily 12"])
+        load.expect_shares(3m, [2.0])
+      }
+      :larger_balance => {
+        enter(["set --balance 30"])
+        load.expect_shares(6m, [5.0])
+        expect (shown_after(backup_paused) - 15.0).abs() <= 0.1
+        expect status_line(5).ends_with(" of 10.00 today")
+      }
+    }
+  })
+}
+
+test "an allowance never reaches into the reserve" with scenarios {
+  with_allowances("--rate 0 --cap 100 --balance 10", () => {
+    Exec.register("/proc/self/exe", Script {})  // test/pausing.py tries the real watchdog.
+    var load = Workload {}
+    _watcher = start_run()
+    load.start("backup.sh")
+    load.expect_shares(5s, [0.0])
+    enter(["set --balance 12"])
+    load.expect_shares(3m, [2.0])
+    expect is_paused(load.jobs[0]) and shown_after("Balance  ") >= 10.0
+  })
+}
+
+test "only jobs with allowance left get what tomorrow may need" with scenarios {
+  with_allowances("--rate 1 --cap 288 --balance 60", () => {
+    Exec.register("/proc/self/exe", Script {})  // test/pausing.py tries the real watchdog.
+    move_clock(12h - Duration.from_ms(Clock.now().ms() % 24h.ms()))
+    var load = Workload {}
+    _watcher = start_run()
+    load.start("crawl.py")
+    load.start("backup.sh")
+    load.expect_shares(30s, [0.0, 0.5])
+    enter(["mark backup.sh --daily 0", "mark report.py --daily 0"])
+    load.expect_shares(30s, [0.5, 0.5])
+  })
+}
+
+test "other jobs get what would overflow, until a job with an allowance needs it" with scenarios {
+  set_time_limit(120s)
+  with_allowances("--rate 12 --cap 20 --balance 20", () => {
+    Exec.register("/proc/self/exe", Script {})  // test/pausing.py tries the real watchdog.
+    entered = json.decode_saved<Setup>(read_file(setup_file) else panic("it's set up")) catch e {
+      panic("{e}")
+    }
+
+    var idle = History(entered.opening)
+    for quarter in 0..slots_per_day {
+      idle.daily.learn(quarter, Sample { watched_ms: slot_ms, busy_ms: 0 })
+    }
+
+    write_file("/state/credits/history.json", json.encode(idle))
+    expect_spare("10.00", "0.00")
+    var load = Workload {}, got = 0.0
+    _watcher = start_run()
+    load.start("crawl.py")
+    for _ in 0..50 {
+      got += load.work(12s)[0]
+      expect shown_after("Balance  ") > 19.9
+    }
+
+    expect (got - 2.0).abs() <= 0.1
+    load.start("backup.sh")
+    _ = load.work(3s)
+    load.expect_shares(9m + 55s, [0.0, 9.92])
+    load.expect_shares(30s, [0.0, 0.04])
+    expect is_paused(load.jobs[1])
   })
 }
 

@@ -73,6 +73,10 @@ pub fn find(snapshot: Snapshot, marks: [Mark], own: Own) -> List<Process> {
   claim every job in result { can_wait(job.id.pid, job.id.started, snapshot, marks) }
   claim every job in result { job.id.pid != 1 and job.id.pid != own.pid }
   claim every job in result { not is_needed(job, snapshot, own) }
+  claim every job in result {
+    any _, process in snapshot.by_pid { process == job }
+  }
+
   claim every _, process in snapshot.by_pid {
     if has_to_wait(process, snapshot, marks, own) { result.has(process) }
   }
@@ -128,6 +132,8 @@ pub spec fn nearest(
   own: Own,
   length: Int,
 ) -> Mark? {
+  claim result is not some(mark) or marks.has(mark)
+
   if length <= 0 or is_needed(process, snapshot, own) { return none }
   by_pid = Mark.process(snapshot.meter.boot, process.id)
   if marks.has(by_pid) { return by_pid }

@@ -153,12 +153,29 @@ pub fn Rationer.round(
   ahead = gains(forecast(@history.daily, rate, now, recent), rate)
   turn_ms =
     turn_length(@history.account, ahead, snapshot.processors, @interval.ms()) else return :pause
-  set_aside = entered.set_aside(snapshot)
-  is_for_all = set_aside == 0
-    or @history.account.would_overflow(@interval.ms())
-    or outlook.spare_for_others(@history.account, @history.daily, now, recent, set_aside)
-      >= snapshot.processors * units_per_busy_ms * turn_ms
-  :run(turn_ms, if is_for_all { none } else { priority_of(entered, @history.tally, now) })
+  if @has_room_for_all(turn_ms, snapshot.processors, entered.set_aside(snapshot), now, recent) {
+    return :run(turn_ms, none)
+  }
+
+  :run(turn_ms, priority_of(entered, @history.tally, now))
+}
+
+fn Rationer.has_room_for_all(
+  self,
+  turn_ms: Int,
+  processors: Processors,
+  set_aside: i128,
+  now: Moment,
+  recent: Sample?,
+) -> Bool {
+  require turn_ms > 0 and set_aside >= 0
+
+  claim result == is_open_to_all(turn_ms, processors, set_aside, self, now, recent)
+
+  // At the cap, waiting would waste credits.
+  if set_aside == 0 or @history.account.would_overflow(@interval.ms()) { return true }
+  spare = outlook.spare_for_others(@history.account, @history.daily, now, recent, set_aside)
+  spare >= processors * units_per_busy_ms * turn_ms
 }
 
 fn priority_of(entered: Setup, tally: Tally, now: Moment) -> Priority {

@@ -145,7 +145,14 @@ fn Runner.pause_newcomers(edit self, verdict: Verdict) {
   entered = store.load_setup(@folder)
   snapshot = procfs.read_snapshot()
   found = @find_jobs(snapshot, entered.marks)
-  @pauser.pause_only(found.filter(job => not verdict.admits(job, snapshot, @own)))
+  @pauser.pause_only(left_out(found, verdict, snapshot, @own))
+}
+
+fn left_out(found: [Process], verdict: Verdict, snapshot: Snapshot, own: Own) -> List<Process> {
+  claim every job in result { found.has(job) and not verdict.admits(job, snapshot, own) }
+  claim every job in found { result.has(job) or verdict.admits(job, snapshot, own) }
+
+  found.filter(job => not verdict.admits(job, snapshot, own))
 }
 
 fn Runner.find_jobs(self, snapshot: Snapshot, marks: [Mark]) -> List<Process> {
@@ -209,7 +216,7 @@ fn Runner.round(edit self) -> Period {
   is_alert = @lookout.review(@rationer.previous, snapshot, found)
   verdict = @rationer.round(entered, snapshot, found, @own, Clock.now())
   began = Clock.monotonic()
-  @pauser.pause_only(found.filter(job => not verdict.admits(job, snapshot, @own)))
+  @pauser.pause_only(left_out(found, verdict, snapshot, @own))
   end = match verdict {
     :run(turn_ms, _) => began + Duration.from_ms(turn_ms)
     :pause => Clock.monotonic() + @rationer.interval

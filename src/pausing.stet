@@ -103,6 +103,7 @@ pub fn Pauser.pause_only(edit self, jobs: [Process]) {
   taken_over = wrappers_among(jobs, was_held)
   wanted = jobs.filter(job => job.is_running() or was_held.has(job.id) or taken_over.has(job.id))
   ids = wanted.map(job => job.id)
+  prove every id in ids { jobs.any(job => job.id == id) }
   if ids == @held and wanted.all(job => not job.is_running()) { return }
 
   // The order matters: at every moment, the saved list has every process that we've left paused.

@@ -143,7 +143,7 @@ pub fn Setup.add_mark(edit self, mark: Mark, terms: Terms) {
   @marks.push_unique(mark)
   daily = terms.daily else return
   match Allowance.of(to_units(daily)) {
-    some(allowance) => @allowances[mark] = allowance
+    some(allowance) => @allowances[mark] = allowance  // allow(slow-guard): once a command
     none => _ = @allowances.swap_remove(mark)
   }
 }
@@ -151,7 +151,7 @@ pub fn Setup.add_mark(edit self, mark: Mark, terms: Terms) {
 pub fn Setup.remove_marks(edit self, target: Target) {
   if not @marks.any(mark => target.names(mark)) { fail Refusal.not_marked }
   @allowances.retain((mark, _) => not target.names(mark))
-  @marks.retain(mark => not target.names(mark))
+  @marks.retain(mark => not target.names(mark))  // allow(slow-guard): once a command
 }
 
 fn Target.names(self, mark: Mark) -> Bool {

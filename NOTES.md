@@ -32,6 +32,7 @@
 - Any other job runs in a turn only if nothing is set aside, or a forecast that's 24 hours longer leaves enough spare for every processor throughout the turn and for all that's set aside, or one interval's earnings would take the balance above the cap.
 - While jobs have to wait, even if others have a turn, a run also looks for new ones every 40 ms. It does so for 15 seconds, rounded up to whole rounds, after it starts, and after a round finds a new job, or a process whose children have ended with 40 ms of use or more.
 - What a job uses after the last round that sees it counts under its parent's mark, or as foreground if its parent isn't a job.
+- If a child ends in the very middle of a reading, its parent's mark may be charged too much, by at most what the whole machine used in one round.
 - A job pays only for its own processes' time. Work that it asks of a database, say, is foreground.
 - A process stops being a job once its marked name or its marked ancestor is gone: after an `exec`, or when it's orphaned, as a daemon is. Unless another mark covers it, it then runs freely and is learned as foreground.
 - A shell, Python, Perl, Ruby, Node or PHP that runs a script goes by the script's name, and not its own, if nothing comes before the script but the options that README.md lists.

@@ -8,6 +8,7 @@ Build it with `stet release -o out/credits`, and put out/ on your PATH. Then, as
     credits set --rate 12 --cap 288 --balance 150   # from your provider; the rate is per hour
     credits set --reserve 40                        # optional: a tenth of the first cap otherwise
     credits mark backup.sh                          # this can wait, and so can its descendants
+    credits mark backup.sh --daily 10               # optional: keep 10 credits a day for it
     credits run &                                   # measure, learn, pause and resume
     credits status
 
@@ -36,18 +37,33 @@ Build it with `stet release -o out/credits`, and put out/ on your PATH. Then, as
 
 Jobs are paused with SIGSTOP, perhaps for hours, and keep their locks and connections meanwhile. Mark only work that the foreground never waits for, and mark the outermost script, since `su` and `sudo` stop themselves along with their child. If root started them, run `credits` as root too, or it can't wake them. Start jobs from cron, a service or `setsid`, since a paused job that was started from a terminal is killed when that closes, or when the script that started it ends, even if that has become the run by `exec`.
 
+### Allowances
+`mark NAME --daily 10`, or the same with `--pid`, gives a mark an allowance of 10 credits a UTC day. `--daily 0` removes it, and marking again without `--daily` keeps it. `status` shows each mark's use, as a run last saved it, up to a minute ago:
+
+    Marked   backup.sh: 1 process, 0 paused, used 3.20 of 10.00 today
+    Marked   crawl.py: no process now, used 41.07 today
+
+    Spare    20.00 for background jobs now
+    Others   10.00 of that for jobs with no allowance left
+
+- A job with allowance left runs whenever any job may. The others get only what a two-day forecast leaves above the reserve and all the allowances in full, or what's about to overflow. An allowance is no ceiling: a job that has used it up goes on like any other.
+- A job counts under the nearest mark with an allowance, on itself or an ancestor, or else under the nearest mark.
+- A marked script with no allowance may be paused before it starts a job that has one. If that would hold up your backup, give the allowance to the script.
+
 ## What's proved
 The proofs start from what was read from /proc and from the saved files, and end at the calls that send a signal or save a file.
 - **The balance.** The account that `set` works out has the figures that you entered. Between two readings of the kernel's counters, the balance changes by exactly what was earned and used, in whole units, and stops at the cap and at zero. If the readings are more than five minutes apart, the earnings come first and the use last, and the balance is never higher than the same use would have left it, whenever in that time it came. After a reboot, that's about the time and the use since the boot. The projected balances stay between zero and the cap too.
 - **The forecast** covers at least a day. It expects each later quarter of an hour to be as busy as on the busiest day that's remembered, or to use twice what it earns if none is. The rest of this quarter is expected to be at least as busy as it's remembered. Learning a sample keeps the seven days before it, and changes no other time of day.
 - **The verdict.** Each round judges by the latest figures, reading and forecast. Jobs get a turn only if keeping every processor busy throughout it would leave each point of the forecast at or above the reserve, or else no lower than it would have been. Whenever that's true of a full turn, they're granted one.
-- **Carrying it out.** Unless a round fails, it resumes every job that the run has paused if it grants a turn, and otherwise sends SIGSTOP to every running job that it may signal. Nothing is paused during a turn. While a run goes on, a job is let go only for a turn, though a stopped parent may be woken along with its child. The run never asks to wait past the end of a turn or of the interval.
+- **Who a turn is for.** It's for every job just when nothing is set aside, or a forecast that's a day longer could bear both the turn and all that's set aside, or an interval's earnings would pass the cap. So away from the cap, such a turn leaves the reserve and all that's set aside, even with every processor busy. Any other turn is for just the jobs whose nearest mark with an allowance has been counted less than that today. What's set aside is the sum of the allowances, apart from those on a process that has ended.
+- **A mark's use.** The mark that's found for a job is the one described above, with a pid's before a name's. What's charged to a mark adds up through a UTC date, and starts from zero on another. Measuring each job's time, and charging it to the mark that was found, is only tested.
+- **Carrying it out.** Unless a round fails, it resumes every job that the run has paused and that the turn is for, and sends SIGSTOP to every other running job that it may signal, which is all of them if there's no turn. No job is paused during a turn that's for it. While a run goes on, a job is let go only for such a turn, though a stopped parent may be woken along with its child. The run never asks to wait past the end of a turn or of the interval.
 - **The jobs** are all the processes in a reading that are marked or descend from one that is. Init, the run, its ancestors and its watchdog are never jobs, and a mark needn't reach through them.
 - **The foreground.** The only signals sent to other processes are SIGCONT and SIGSTOP. SIGSTOP goes only to a process that, at the latest reading, is marked or descends from one that is. This trusts the names in that reading.
 - **The saved list.** A process is on it before it's paused, and comes off only once it has been sent SIGCONT, or has turned out to be gone, running or beyond this user's right to pause. A new run starts from the list that it reads. Nothing is paused until the watchdog has been started, and the run never pauses that, whatever is marked. Once a run has read the list, it tries to resume every job whether it ends or fails.
 
 ## What's only tested
-Reading /proc, including each process's name; that `set` and `status` carry on from the balance that a run has saved; saving the figures and marks; separating the foreground's use from the jobs', and whether and in which quarter it's learned; the allowance for a rush that's late; short turns at the cap; noticing jobs between rounds; waking `su` and `sudo`; that the list survives a crash, and that the watchdog resumes it; what `status` prints; and the warnings. The tests play whole days on a simulated server, and crash the program as it pauses and resumes. The scripts in test/ and slow/ use real processes. Saved files are checked as they're read.
+Reading /proc, including each process's name; that `set` and `status` carry on from the balance that a run has saved; saving the figures, marks, allowances and each mark's use; separating the foreground's use from the jobs', and whether and in which quarter it's learned; expecting a rush that's late; short turns at the cap; noticing jobs between rounds; waking `su` and `sudo`, and keeping them paused if they have to wait; that the list survives a crash, and that the watchdog resumes it; what `status` prints; and the warnings. The tests play whole days on a simulated server, and crash the program as it pauses and resumes. The scripts in test/ and slow/ use real processes. Saved files are checked as they're read.
 
 Outside the balance's arithmetic, an overflow or a bad index is checked at run time. It would end the run, and leave the jobs to the watchdog.
 
@@ -57,6 +73,7 @@ Outside the balance's arithmetic, an overflow or a bad index is checked at run t
 The reserve is the margin for these, and a balance that's at the reserve can fall below it.
 - **A job runs until it's noticed, even when nothing is spare.** That takes up to one `--interval` of `run`, a second by default, so a lone short job may run to its end. While short-lived processes keep coming, it takes about 40 ms, and the run costs 1 to 2% of a processor in place of 0.25%. In one trial, 40 jobs of a tenth of a second were all paused, and had cost 0.03 credits.
 - A job that ends unnoticed is learned as foreground, unless its parent is a job. If something starts many short jobs and nothing else, mark that instead, so that none starts during a pause.
+- A new job that has to wait runs until it's noticed in the same way while others have a turn, so it can take a little of what's set aside.
 - A turn overruns by the time that a round takes, usually a few milliseconds, or by more if the disk takes longer than the turn to save a file.
 - The forecast spreads each quarter of an hour's use evenly, so a rush that ends within one dips below it. In one trial, jobs left the balance 1.3 credits under the reserve, on a day just like the last. With a reserve of 0, the rush ran out.
 - A forecast can be wrong, as when the clocks change and the rush comes an hour earlier.

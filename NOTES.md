@@ -1,7 +1,9 @@
 # Notes
 
 ## Open questions about the spec
-- **May `status` show a mark's use up to a minute late?** Taken as yes. The use is saved along with the balance, which is every minute and when a run ends, and `status` shows what was saved. A run that's killed loses up to a minute of it. The run itself goes by the count at each round.
+- **Should jobs save up for an announced rush that's more than a day away?** Taken as no, since the ticket's case 4 shows Spare 190.00 with the launch 30 hours off. The forecast still looks one day ahead, or two for the jobs that wait for allowances. So a rush that needs more than a day's savings can run short, although it was announced in good time.
+- **May an announcement lower the forecast?** Taken as no, because of rule 6. Each of its quarters of an hour is expected to use the announced figure or what was expected anyway, whichever is more. That goes for the guess at a quarter that hasn't been learned, too.
+- **Does `expect --clear` succeed before any figures are entered?** Taken as yes, since there's no announcement then. It saves nothing.
 
 ## Rules that must always hold
 1. My balance is what I entered, plus what was earned, less what was used, in whole units. It never exceeds the cap or goes below zero. After more than five minutes unwatched, it's never higher than the same use would have left it, whenever in that time it came.
@@ -9,9 +11,11 @@
 3. Background work isn't kept waiting while there are such credits to pay for it, except that a job with no allowance left waits for as long as rule 7 needs.
 4. A foreground process is never paused, even if its arguments mention a marked script.
 5. A job that was paused is never forgotten, however the program ends and whatever I mark, even if it stays paused while others run.
-6. The forecast expects each time of day to be as busy as it has been in the last week, and doesn't count background work.
+6. The forecast expects each time of day to be as busy as it has been in the last week, or as I've announced if that's more, and doesn't count background work.
 7. Away from the cap, a job with no allowance left never gets a turn that could take what's set aside.
 8. A job with allowance left gets every turn, but never my reserve.
+9. Jobs get no credits that the forecast needs for a rush that I've announced.
+10. An announcement changes the use that's expected in no other hours, not even the same ones on another day.
 
 ## Other rules
 - A unit is a fraction of a credit so small that a millisecond's earnings and a millisecond's use are both whole.
@@ -21,12 +25,15 @@
 - A job runs until it's noticed, so rule 2 has the limits that README.md lists.
 - The pattern is kept by quarters of an hour of the UTC day. A quarter counts once it has been watched for five minutes, and the "last week" is the latest day on which it was watched and the seven such days before.
 - A quarter that hasn't been learned is expected to use twice what it earns.
-- A run expects the foreground to go on as it is for up to a minute, within the current quarter. So jobs may borrow up to a minute's overflow, and a surprise pauses them sooner. `status` goes by the pattern alone.
-- What a quarter was expected to use and hasn't yet is still expected before it ends.
+- A run expects the foreground to go on as it is for up to a minute, within the current quarter. So jobs may borrow up to a minute's overflow, and a surprise pauses them sooner. `status` goes by the pattern and the announcement alone.
+- What a quarter was expected to use and hasn't yet is still expected before it ends. That counts only the part of it that a run has watched, and goes for an announced rush too, even one that's announced partway through the quarter.
+- An announced figure is the foreground's whole use, and isn't added to the pattern's. It may be 0, and is spread evenly over its hours.
+- An announcement is refused, and its line leaves `status`, from the instant that its last hour ends. It may begin at any later time, up to the year 9999.
 - Jobs run for a turn of `--interval`. At the cap, a turn may be as short as 50 ms. Allowances don't change whether there's a turn, or how long it is.
 - A mark may have a daily allowance. `--daily 0` or `unmark` removes it, and `set` or marking again without `--daily` keeps it. It may exceed the cap.
 - A job counts under one mark. Going from the process up through its ancestors, that's the first mark with an allowance, or else the first mark. On one process, a pid's mark comes before a name's. A mark that the run ignores doesn't count.
 - A mark's use starts from zero whenever the UTC date changes, even backwards, and a round's use belongs to the date on which it ends. It survives a restart, a `set`, a new allowance, and unmarking and marking again. Time without a run counts under no mark.
+- `status` shows a mark's use as it was last saved, which is every minute and when a run ends. A run that's killed loses up to a minute of it. The run itself goes by the count at each round.
 - A job has allowance left while its mark's use today is below that mark's allowance. It then runs in every turn, so it may overrun by one.
 - What's set aside is the sum of all the allowances, in full, whatever has been used. A mark on a pid whose process has ended sets nothing aside, even before its parent has waited for it.
 - Any other job runs in a turn only if nothing is set aside, or a forecast that's 24 hours longer leaves enough spare for every processor throughout the turn and for all that's set aside, or one interval's earnings would take the balance above the cap.

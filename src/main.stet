@@ -2,6 +2,7 @@
 import cli
 import io
 import unix { ProcessControl }
+import ./announcement { Announcement, Notice }
 import ./history { History }
 import ./jobs
 import ./outlook
@@ -51,6 +52,7 @@ type Action =
   | set(Figures)         // enter the earning rate, the cap and the balance, or correct them
   | mark(Target, Terms)  // let a process and its descendants be paused
   | unmark(Target)       // take a mark back
+  | announce(Notice)     // announce a rush, so that jobs leave the credits for it
   | run(Pace)            // keep measuring and learning, and pause and resume the jobs
   | status               // show the balance, and its projection for the next day
   | resume(When)         // resume the jobs that a killed run left paused
@@ -63,7 +65,7 @@ data When {
   after: Pid?,  // first wait for the process with this pid to end
 }
 
-Action is cli.Cli
+Action is cli.Cli { announce as "expect" }
 
 // Also returns whether its balance may be too low.
 fn history_until_now(folder: Path, entered: Setup) -> (History, Bool) {
@@ -107,6 +109,22 @@ fn unmark(folder: Path, target: Target) {
   })
 }
 
+fn announce(folder: Path, rush: Announcement) {
+  if rush.is_over(Clock.now()) { fail Refusal.hours_are_over }
+  save_announcement(folder, rush)
+}
+
+// Before the first figures, there's no announcement to clear.
+fn clear_announcement(folder: Path) {
+  save_announcement(folder, none) catch Refusal(:not_set_up) {}
+}
+
+fn save_announcement(folder: Path, announced: Announcement?) {
+  _ = store.change_setup(folder, current => {
+    Setup { ..(current else fail Refusal.not_set_up), announced }
+  })
+}
+
 fn status(folder: Path) {
   entered = store.load_setup(folder)
   (history, may_be_low) = history_until_now(folder, entered)
@@ -116,6 +134,10 @@ fn status(folder: Path) {
   Console.print(report.account_lines(account, may_be_low))
   Console.print(report.mark_lines(entered, history.tally, snapshot, unix.Process.pid(), now))
   Console.print(report.watch_lines(history.daily, store.is_locked(folder)))
+  if entered.announced is some(rush) and not rush.is_over(now) {
+    Console.print(report.announcement_line(rush))
+  }
+
   points = outlook.project(account, history.daily, now)
   set_aside = entered.set_aside(snapshot)
   for_others = outlook.spare_for_others(account, history.daily, now, none, set_aside)
@@ -137,6 +159,10 @@ fn perform(action: Action) {
     :set(figures) => set(folder, figures)
     :mark(target, terms) => mark(folder, target, terms)
     :unmark(target) => unmark(folder, target)
+    :announce(notice) => match notice.to_announcement() {
+      some(rush) => announce(folder, rush)
+      none => clear_announcement(folder)
+    }
     :run(pace) => runner.run(folder, pace.interval)
     :resume(when) => resume(folder, when.after)
     :status => status(folder)

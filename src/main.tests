@@ -6,6 +6,7 @@ import server/scenarios {
   set_disk_fault, start_command, wait, write_file,
 }
 import sim
+import time
 import ./machines { process, stat_line }
 import ./pattern { Sample, slot_ms, slots_per_day }
 import ./processes { Process, ProcessId }
@@ -649,16 +650,7 @@ test "other jobs get what would overflow, until a job with an allowance needs it
   set_time_limit(120s)
   with_allowances("--rate 12 --cap 20 --balance 20", () => {
     Exec.register("/proc/self/exe", Script {})  // test/pausing.py tries the real watchdog.
-    entered = json.decode_saved<Setup>(read_file(setup_file) else panic("it's set up")) catch e {
-      panic("{e}")
-    }
-
-    var idle = History(entered.opening)
-    for quarter in 0..slots_per_day {
-      idle.daily.learn(quarter, Sample { watched_ms: slot_ms, busy_ms: 0 })
-    }
-
-    write_file("/state/credits/history.json", json.encode(idle))
+    learn_steady_day(0s)
     expect_spare("10.00", "0.00")
     var load = Workload {}, got = 0.0
     _watcher = start_run()
@@ -677,12 +669,133 @@ test "other jobs get what would overflow, until a job with an allowance needs it
   })
 }
 
+const launch = "expect 54 --from 2027-01-09T18:00 --hours 3"
+const launch_line = "Expected 54.00 an hour for 3 hours from 2027-01-09 18:00 UTC"
+
+// Sets the clock to this long after the start of Saturday, 2027-01-09.
+fn set_clock(since_midnight: Duration) {
+  midnight = time.parse("2027-01-09T00:00:00Z") else panic("that's a time")
+  move_clock(since_midnight + Duration.from_ms(midnight.ms() - Clock.now().ms()))
+}
+
+// Saves a history in which each quarter of an hour has been watched, and was this busy.
+fn learn_steady_day(busy: Duration) {
+  entered = json.decode_saved<Setup>(read_file(setup_file) else panic("it's set up")) catch e {
+    panic("{e}")
+  }
+
+  var history = History(entered.opening)
+  for quarter in 0..slots_per_day {
+    history.daily.learn(quarter, Sample { watched_ms: slot_ms, busy_ms: busy.ms() })
+  }
+
+  write_file("/state/credits/history.json", json.encode(history))
+}
+
+// The clock stands still at noon, and the whole day has been learned at 9 credits an hour.
+fn on_launch_day(scene: fn()) {
+  on_new_server(() => {
+    scenarios.main_host().set_clock_speed(0)
+    enter(["set --rate 12 --cap 288 --reserve 10 --balance 200"])
+    learn_steady_day(9m / 4)
+    set_clock(12h)
+    scene()
+  })
+}
+
+fn expected_line() -> Text? {
+  copy run_command("status").stdout.lines().first_where(line => line.starts_with("Expected"))
+}
+
+test "an announcement is shown above Spare, is kept by other commands, and can be cleared"
+    with scenarios {
+  on_launch_day(() => {
+    before = run_command("status")
+    expect run_command(launch) == CommandResult {}
+    expect run_command("status").stdout.contains("\n{launch_line}\nSpare ")
+    enter(["set --reserve 10", "mark backup --daily 1", "unmark backup"])
+    expect expected_line() == launch_line
+    for _ in 0..2 {
+      expect run_command("expect --clear") == CommandResult {}
+      expect run_command("status") == before
+    }
+  })
+}
+
+test "an announcement may be made, and is shown, until its last hour ends" with scenarios {
+  on_launch_day(() => {
+    set_clock(21h - 1ms)
+    enter([launch])
+    expect expected_line() == launch_line
+    set_clock(21h)
+    expect expected_line() is none
+    expect run_command(launch) == refused("those hours have all passed")
+  })
+}
+
+test "a refused announcement changes nothing" with scenarios {
+  on_launch_day(() => {
+    enter([launch])
+    before = (read_file(setup_file), run_command("status"))
+    for mistake in [
+      "",
+      "54",
+      "--from 2027-01-09T18:00",
+      "54 --from 2027-01-09T18:30",
+      "54 --from 2027-02-30T18:00",
+      "54.001 --from 2027-01-09T18:00",
+      "-1 --from 2027-01-09T18:00",
+      "10000.01 --from 2027-01-09T18:00",
+      "54 55 --from 2027-01-09T18:00",
+      "54 --from 2027-01-09T18:00 --hours 49",
+      "54 --from 2027-01-09T18:00 --hours 0",
+      "54 --from 2027-01-09T18:00 --hours 1.5",
+      "54 --clear",
+      "54 --from 2027-01-09T18:00 --clear",
+      "--clear --from 2027-01-09T18:00",
+      "--clear --hours 1",
+    ] {
+      expect run_command("expect {mistake}").exit_code == 2
+    }
+
+    for start in ["2027-01-09T09:00", "0000-01-01T00:00"] {
+      expect run_command("expect 54 --from {start} --hours 3")
+        == refused("those hours have all passed")
+    }
+
+    expect (read_file(setup_file), run_command("status")) == before
+  })
+}
+
+test "before the first figures, nothing can be announced and there's nothing to clear"
+    with scenarios {
+  on_new_server(() => {
+    set_clock(12h)
+    expect run_command(launch)
+      == refused("first enter the figures, as in: credits set --rate 12 --cap 288 --balance 100")
+    expect run_command("expect --clear") == CommandResult {}
+    expect read_file(setup_file) is none
+    write_file(setup_file, "[")
+    expect run_command("expect --clear").exit_code == 1 and read_file(setup_file) == "["
+  })
+}
+
+test "status copes with the smallest, the largest and the latest announcement" with scenarios {
+  on_launch_day(() => {
+    (rate, date) = (each(0, 10_000), each("2027-01-08", "9999-12-31"))
+    enter(["expect {rate} --from {date}T23:00 --hours 48"])
+    expect expected_line() == "Expected {rate}.00 an hour for 48 hours from {date} 23:00 UTC"
+  })
+}
+
 table Concurrent | arguments: Str {
   mark           | "mark backup"
   allow          | "mark backup --daily 10"
   unmark         | "unmark backup"
   rate           | "set --rate 6"
   balance        | "set --balance 50"
+  announce       | "expect 54 --from 2999-01-09T18:00"
+  clear          | "expect --clear"
   status         | "status"
 }
 
@@ -695,4 +808,8 @@ test "two commands at once act as if one ran after the other" (
 
 test "whatever fails, the figures are the old ones or the new ones" with scenarios {
   on_server(() => check_all_or_nothing("set --rate 6 --balance 50"))
+}
+
+test "whatever fails, an announcement is saved whole or not at all" with scenarios {
+  on_server(() => check_all_or_nothing("expect 54 --from 2999-01-09T18:00 --hours 3"))
 }

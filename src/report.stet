@@ -3,6 +3,7 @@ import printf
 import unicode
 import zone
 import ./amounts { credits_text, rate_text }
+import ./announcement { Announcement }
 import ./forecast { unknown_factor }
 import ./jobs { Mark, Own }
 import ./ledger { Account, Plan, Units }
@@ -70,6 +71,12 @@ pub fn watch_lines(daily: Pattern, is_running: Bool) -> Text {
   line = "Learned  {percent}% of the day, and `credits run` {state}"
   if percent == 100 { return line }
   "{line}\n         The rest is a cautious guess: {unknown_factor} times what the server earns"
+}
+
+pub fn announcement_line(rush: Announcement) -> Text {
+  length = rush.hours.with_noun("hour", "hours")
+  start = zone.format("%Y-%m-%d %H:%M", rush.start)
+  "Expected {rate_text(rush.load)} an hour for {length} from {start} UTC"
 }
 
 // `for_others` is none if nothing is set aside.

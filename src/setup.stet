@@ -2,6 +2,7 @@
 import cli
 import json { Json }
 import ./amounts { Credits, CreditsPerHour, to_rate, to_units }
+import ./announcement { Announcement }
 import ./jobs { Mark, Own, first_mark }
 import ./ledger { Account, Meter, Plan, Units }
 import ./processes { Pid, Process, Snapshot }
@@ -10,8 +11,12 @@ import ./processes { Pid, Process, Snapshot }
 pub type Allowance = Units where it > 0
 
 // `opening` is the account as it stood when she last changed a figure.
-pub data Setup { opening: Account, marks: List<Mark>, allowances: Map<Mark, Allowance> = Map() }
-  where every mark, _ in allowances { marks.has(mark) }
+pub data Setup {
+  opening: Account,
+  marks: List<Mark>,
+  allowances: Map<Mark, Allowance> = Map(),
+  announced: Announcement? = none,
+} where every mark, _ in allowances { marks.has(mark) }
 
 pub Setup is Json { is_saved = true }
 
@@ -61,6 +66,7 @@ pub table Refusal   | message: LogLine {
   no_such_process   | "no process that can be paused has that pid"
   marks_own_session | "this command runs under that process, so pausing it could lock you out"
   not_marked        | "that isn't marked"
+  hours_are_over    | "those hours have all passed"
 }
 
 pub Refusal is Shown {

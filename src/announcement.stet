@@ -3,6 +3,7 @@ import cli
 import time
 import ./amounts { CreditsPerHour, to_rate }
 import ./ledger { Rate }
+import ./pattern { quarter_at, slot_ms }
 
 pub type Hours = Int where 1 <= it <= 48
 
@@ -14,6 +15,11 @@ pub fn Announcement.is_over(self, now: Moment) -> Bool {
   claim result == (now.ms() >= @start.ms() + @hours * 3_600_000)
 
   now.ms() - @start.ms() >= @hours * 1h.ms()
+}
+
+pub fn Announcement.covers(self, quarter: Int) -> Bool {
+  first = quarter_at(@start)
+  first <= quarter < first + @hours * (1h.ms() / slot_ms)
 }
 
 // A time in UTC, written like 2027-01-09T18:00.

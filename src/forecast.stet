@@ -1,4 +1,6 @@
-// Turns the daily pattern into what the foreground is expected to use from now on.
+// Turns the daily pattern and any announced rush into what the foreground is expected to use from
+// now on.
+import ./announcement { Announcement }
 import ./budget { Gain }
 import ./ledger { Rate, units_per_busy_ms }
 import ./pattern { Pattern, Sample, quarter_at, slot_ms, slots_per_day }
@@ -14,16 +16,30 @@ pub const unknown_factor = 2
 // A period of time, and the units that the foreground is expected to use in it.
 pub data Stretch { ms: Int, used: Int }
 
+// The load that's been announced for this very quarter of an hour, or else 0.
+spec fn announced_load(announced: Announcement?, quarter: Int) -> Int {
+  rush = announced else return 0
+  since_start_ms = quarter * 900_000 - rush.start.ms()
+  if 0 <= since_start_ms < rush.hours * 3_600_000 { rush.load } else { 0 }
+}
+
 // Whether a stretch is this quarter of an hour at its busiest, or twice the earnings if it's
-// unknown.
-spec fn is_busiest(stretch: Stretch, daily: Pattern, rate: Rate, quarter: Int) -> Bool {
+// unknown, or else as announced if that's more.
+spec fn is_busiest(
+  stretch: Stretch,
+  daily: Pattern,
+  announced: Announcement?,
+  rate: Rate,
+  quarter: Int,
+) -> Bool {
   loads = daily.remembered(quarter)
+  least = announced_load(announced, quarter) * 900_000
   stretch.ms == 900_000
     and if loads.is_empty() {
-      stretch.used == 2 * rate * 900_000
+      stretch.used == max(2 * rate * 900_000, least)
     } else {
       (every load in loads { stretch.used >= load * 900_000 })
-        and (any load in loads { stretch.used == load * 900_000 })
+        and (any load in loads { stretch.used == max(load * 900_000, least) })
     }
 }
 
@@ -40,6 +56,7 @@ spec fn finish_quarter(stretches: [Stretch], daily: Pattern, now: Moment) -> Boo
 // more. `recent` is what the foreground has just been doing.
 pub fn forecast(
   daily: Pattern,
+  announced: Announcement?,
   rate: Rate,
   now: Moment,
   recent: Sample?,
@@ -48,15 +65,15 @@ pub fn forecast(
   spec later = result.size - quarters
   claim later > 0 and finish_quarter(result[..later], daily, now)
   claim later > 0 and every at in later..result.size {
-    is_busiest(result[at], daily, rate, quarter_at(now) + 1 + at - later)
+    is_busiest(result[at], daily, announced, rate, quarter_at(now) + 1 + at - later)
   }
 
   claim every stretch in result { stretch.ms >= 0 and stretch.used >= 0 }
   claim quarters * 900_000 < result.sum(stretch => stretch.ms) <= (quarters + 1) * 900_000
 
-  var stretches = rest_of_quarter(daily, rate, now, recent)
+  var stretches = rest_of_quarter(daily, announced, rate, now, recent)
   for ahead in 1..=quarters {
-    load = expected_load(daily, rate, quarter_at(now) + ahead)
+    load = expected_load(daily, announced, rate, quarter_at(now) + ahead)
     stretches.push(Stretch { ms: slot_ms, used: load * slot_ms })
   }
 
@@ -70,16 +87,24 @@ pub fn gains(stretches: [Stretch], rate: Rate) -> List<Gain> {
   stretches.map(stretch => rate * stretch.ms - stretch.used)
 }
 
-fn expected_load(daily: Pattern, rate: Rate, quarter: Int) -> Int {
-  daily.expected(quarter) else (unknown_factor * rate)
+// An announcement is of the foreground's whole use, so it isn't added to what's usual.
+fn expected_load(daily: Pattern, announced: Announcement?, rate: Rate, quarter: Int) -> Int {
+  usual: Int = daily.expected(quarter) else (unknown_factor * rate)
+  if announced is some(rush) and rush.covers(quarter) { max(usual, rush.load) } else { usual }
 }
 
-fn rest_of_quarter(daily: Pattern, rate: Rate, now: Moment, recent: Sample?) -> List<Stretch> {
+fn rest_of_quarter(
+  daily: Pattern,
+  announced: Announcement?,
+  rate: Rate,
+  now: Moment,
+  recent: Sample?,
+) -> List<Stretch> {
   claim result.size > 0 and finish_quarter(result, daily, now)
   claim every stretch in result { stretch.ms >= 0 and stretch.used >= 0 }
 
   quarter = quarter_at(now)
-  load = expected_load(daily, rate, quarter)
+  load = expected_load(daily, announced, rate, quarter)
   past_ms = now.ms().floor_mod(slot_ms)
   left_ms = slot_ms - past_ms
 

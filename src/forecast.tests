@@ -18,7 +18,7 @@ fn at(time: Duration) -> Moment { Moment.epoch() + time }
 const idle = Sample { watched_ms: 1000, busy_ms: 0 }
 
 test "the rush is expected at the same time of day" {
-  stretches = forecast(noon_rush(), rate, at(11h + 20m), none)
+  stretches = forecast(noon_rush(), none, rate, at(11h + 20m), none)
   expect stretches.first_items(5) == [
     Stretch { ms: 10 * minute_ms, used: 0 },
     Stretch { ms: slot_ms, used: 0 },
@@ -30,26 +30,27 @@ test "the rush is expected at the same time of day" {
 }
 
 test "a time of day that hasn't been watched is expected to use twice what it earns" {
-  stretches = forecast(Pattern(), rate, at(0s), none)
+  stretches = forecast(Pattern(), none, rate, at(0s), none)
   expect gains(stretches, rate).all(gain => gain == -rate * slot_ms)
 }
 
 test "a rush that's late in its slot is still expected in full" {
   var daily = noon_rush()
   daily.learn(48, Sample { watched_ms: 10 * minute_ms, busy_ms: 0 })
-  expect forecast(daily, rate, at(12h + 10m), idle, quarters: 0) == [
+  expect forecast(daily, none, rate, at(12h + 10m), idle, quarters: 0) == [
     Stretch { ms: minute_ms, used: 0 },
     Stretch { ms: 4 * minute_ms, used: one_processor * slot_ms },
   ]
 }
 
 test "the lull before a rush isn't expected to go on into it" {
-  expect gains(forecast(noon_rush(), rate, at(12h), idle, quarters: 0), rate).all(gain => gain <= 0)
+  expect gains(forecast(noon_rush(), none, rate, at(12h), idle, quarters: 0), rate)
+    .all(gain => gain <= 0)
 }
 
 test "a surprise is expected to go on for a minute" {
   busy = Sample { watched_ms: 1000, busy_ms: 2000 }
-  expect forecast(noon_rush(), rate, at(3h + 5m), busy, quarters: 0) == [
+  expect forecast(noon_rush(), none, rate, at(3h + 5m), busy, quarters: 0) == [
     Stretch { ms: minute_ms, used: 2 * one_processor * minute_ms },
     Stretch { ms: 9 * minute_ms, used: 0 },
   ]
@@ -57,8 +58,38 @@ test "a surprise is expected to go on for a minute" {
 
 test "a forecast covers a whole day, and a lull never lowers its total" (seconds: i32, ms: u8) {
   now = Moment.from_ms(Int(seconds) * 1000 + ms)
-  stretches = forecast(noon_rush(), rate, now, idle)
+  stretches = forecast(noon_rush(), none, rate, now, idle)
   expect 24h < Duration.from_ms(stretches.sum(stretch => stretch.ms)) <= 24h + 15m
   expect stretches.sum(stretch => stretch.used)
-    == forecast(noon_rush(), rate, now, none).sum(stretch => stretch.used)
+    == forecast(noon_rush(), none, rate, now, none).sum(stretch => stretch.used)
+}
+
+test "an announcement raises its own hours to its figure, and lowers nothing" {
+  (daily, before, raised) = each(
+    (
+      noon_rush(),
+      [0, 0, 0, 0, 0, 6000, 0, 0, 0, 0],
+      [0, 3000, 3000, 3000, 3000, 6000, 3000, 3000, 3000, 0],
+    ),
+    (Pattern(), [2400; 10], [2400, 3000, 3000, 3000, 3000, 3000, 3000, 3000, 3000, 2400]),
+  )
+
+  for (load, loads) in [(0, before), (3000, raised)] {
+    rush = Announcement { load, start: at(11h), hours: 2 }
+    stretches = forecast(daily, rush, rate, at(10h + 45m), none, quarters: 192)
+    expect stretches[..10] == loads.map(each => Stretch { ms: slot_ms, used: each * slot_ms })
+    expect stretches[10..] == forecast(daily, none, rate, at(10h + 45m), none, quarters: 192)[10..]
+  }
+}
+
+test "what an announced quarter hasn't used in the time that was watched is still expected" {
+  rush = Announcement { load: one_processor, start: at(18h), hours: 1 }
+  (watched, busy, due) = each((10, 0, 15), (10, 4, 11), (10, 12, 5), (3, 0, 8))
+  var daily = noon_rush()
+  daily.learn(72, Sample { watched_ms: watched * minute_ms, busy_ms: busy * minute_ms })
+  stretches = forecast(daily, rush, rate, at(18h + 10m), each(none, some(idle)), quarters: 0)
+
+  // Twelve busy minutes in ten are more than was announced, and are expected to go on.
+  load = if busy == 12 { 7200 } else { one_processor }
+  expect stretches.sum(stretch => stretch.used) == load * due * minute_ms
 }

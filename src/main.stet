@@ -138,9 +138,10 @@ fn status(folder: Path) {
     Console.print(report.announcement_line(rush))
   }
 
-  points = outlook.project(account, history.daily, now)
+  points = outlook.project(account, history.daily, entered.announced, now)
   set_aside = entered.set_aside(snapshot)
-  for_others = outlook.spare_for_others(account, history.daily, now, none, set_aside)
+  for_others =
+    outlook.spare_for_others(account, history.daily, entered.announced, now, none, set_aside)
   Console.print(
     report.outlook_lines(account.plan, points, if set_aside > 0 { for_others } else { none })
   )

@@ -788,6 +788,56 @@ test "status copes with the smallest, the largest and the latest announcement" w
   })
 }
 
+// The Foreground of the rows for these full hours.
+fn foreground_at(hours: [Int]) -> List<Text> {
+  shown = run_command("status").stdout
+  hours.map(hour => {
+    row = shown.cut_text("\n{hour.zero_pad(2)}:00 ").1 else panic("each hour has a row")
+    copy row.trim_start().cut(' ').0
+  })
+}
+
+test "status allows for the launch, until another announcement replaces it" with scenarios {
+  on_launch_day(() => {
+    expect_spare("190.00", none)
+    enter([launch])
+    expect_spare("82.00", none)
+    expect run_command("status").stdout.contains("\nLowest   92.00 at Sat 21:00 UTC\n")
+    expect foreground_at([18, 19, 20, 21, 22]) == ["9.00", "54.00", "54.00", "54.00", "9.00"]
+
+    enter(["expect 30 --from 2027-01-09T15:00"])
+    expect expected_line() == "Expected 30.00 an hour for 1 hour from 2027-01-09 15:00 UTC"
+    expect_spare("181.00", none)
+    expect foreground_at([16, 19]) == ["30.00", "9.00"]
+  })
+}
+
+test "only what's left of the launch is expected, and not again on Sunday" with scenarios {
+  on_launch_day(() => {
+    enter([launch])
+    set_clock(20h)
+    enter(["set --balance 60"])
+    expect expected_line() == launch_line
+    expect_spare("8.00", none)
+    expect foreground_at([21, 19, 20]) == ["54.00", "9.00", "9.00"]
+
+    set_clock(21h)
+    enter(["set --balance 60"])
+    expect expected_line() is none
+    expect_spare("50.00", none)
+  })
+}
+
+test "a launch tomorrow evening is only in the forecast that's a day longer" with scenarios {
+  on_launch_day(() => {
+    enter(["mark backup.sh --daily 10"])
+    expect_spare("190.00", "180.00")
+    enter(["expect 54 --from 2027-01-10T18:00 --hours 3"])
+    expect_spare("190.00", "144.00")
+    expect foreground_at(List.filled_by(24, hour => hour)).all(used => used == "9.00")
+  })
+}
+
 table Concurrent | arguments: Str {
   mark           | "mark backup"
   allow          | "mark backup --daily 10"

@@ -1,4 +1,5 @@
 // The projected balance for the next day.
+import ./announcement { Announcement }
 import ./budget { Gain }
 import ./forecast { forecast, gains }
 import ./ledger { Account, Units }
@@ -12,12 +13,17 @@ pub data Point {
 }
 
 // Returns a point for now, and one for the end of each quarter of an hour in the next day.
-pub fn project(account: Account, daily: Pattern, now: Moment) -> List<Point> {
+pub fn project(
+  account: Account,
+  daily: Pattern,
+  announced: Announcement?,
+  now: Moment,
+) -> List<Point> {
   claim result.size == 97
   claim every point in result { 0 <= point.with_jobs <= point.balance <= account.plan.cap }
 
   // What's spare at the end of the day depends on the day after it.
-  stretches = forecast(daily, account.plan.rate, now, none, quarters: 2 * slots_per_day)
+  stretches = forecast(daily, announced, account.plan.rate, now, none, quarters: 2 * slots_per_day)
   ahead = gains(stretches, account.plan.rate)
   var point = Point { time: now, used: 0, balance: account.balance, with_jobs: account.balance }
   var points = List<Point>()
@@ -41,12 +47,13 @@ pub fn project(account: Account, daily: Pattern, now: Moment) -> List<Point> {
 pub fn spare_for_others(
   account: Account,
   daily: Pattern,
+  announced: Announcement?,
   now: Moment,
   recent: Sample?,
   set_aside: i128,
 ) -> Units {
   rate = account.plan.rate
-  two_days = gains(forecast(daily, rate, now, recent, quarters: 2 * slots_per_day), rate)
+  two_days = gains(forecast(daily, announced, rate, now, recent, quarters: 2 * slots_per_day), rate)
   Units(max(budget.spare(account, two_days) - set_aside, 0))
 }
 

@@ -16,7 +16,7 @@ test "the balance rises to the cap and falls in the rush, and jobs leave it the 
   }
 
   midnight = Moment.epoch() + 24h
-  points = project(account, daily, midnight)
+  points = project(account, daily, none, midnight)
   hours = [0, 4, 8, 12, 13, 14, 24]
   expect points.size == 97 and hours.all(hour => points[4 * hour].time == midnight + 1h * hour)
   expect hours.map(hour => points[4 * hour].balance / units_per_credit)

@@ -1,4 +1,5 @@
 // One round's reasoning: charge for what was used, learn from it, and decide whether jobs may run.
+import ./announcement { Announcement }
 import ./budget { Gain, is_harmless }
 import ./forecast { forecast, gains }
 import ./foreground
@@ -54,11 +55,12 @@ spec fn affords(
   turn_ms: Int,
   processors: Int,
   history: History,
+  announced: Announcement?,
   now: Moment,
   recent: Sample?,
 ) -> Bool {
   rate = history.account.plan.rate
-  next_day = forecast(history.daily, rate, now, recent, quarters: 96)
+  next_day = forecast(history.daily, announced, rate, now, recent, quarters: 96)
   is_harmless(processors * 6000 * turn_ms, history.account, gains(next_day, rate))
 }
 
@@ -68,12 +70,13 @@ spec fn is_open_to_all(
   processors: Int,
   set_aside: Int,
   rationer: Rationer,
+  announced: Announcement?,
   now: Moment,
   recent: Sample?,
 ) -> Bool {
   account = rationer.history.account
   rate = account.plan.rate
-  two_days = forecast(rationer.history.daily, rate, now, recent, quarters: 192)
+  two_days = forecast(rationer.history.daily, announced, rate, now, recent, quarters: 192)
   set_aside == 0
     or is_harmless(processors * 6000 * turn_ms + set_aside, account, gains(two_days, rate))
     or account.balance + rate * rationer.interval.ms() > account.plan.cap
@@ -94,10 +97,17 @@ pub fn Rationer.round(
   // Jobs get no turn that the forecast can't afford, and a full one whenever it can.
   claim if result is :run(turn_ms, _) {
     0 < turn_ms <= @interval.ms()
-      and affords(turn_ms, snapshot.processors, @history, now, recent_use)
+      and affords(turn_ms, snapshot.processors, @history, entered.announced, now, recent_use)
   }
 
-  claim if affords(@interval.ms(), snapshot.processors, @history, now, recent_use) {
+  claim if affords(
+    @interval.ms(),
+    snapshot.processors,
+    @history,
+    entered.announced,
+    now,
+    recent_use,
+  ) {
     result is :run(turn_ms, _) and turn_ms == @interval.ms()
   }
 
@@ -109,6 +119,7 @@ pub fn Rationer.round(
       snapshot.processors,
       entered.set_aside(snapshot),
       self,
+      entered.announced,
       now,
       recent_use,
     )
@@ -150,10 +161,11 @@ pub fn Rationer.round(
   @previous = snapshot
 
   rate = @history.account.plan.rate
-  ahead = gains(forecast(@history.daily, rate, now, recent), rate)
+  ahead = gains(forecast(@history.daily, entered.announced, rate, now, recent), rate)
   turn_ms =
     turn_length(@history.account, ahead, snapshot.processors, @interval.ms()) else return :pause
-  if @has_room_for_all(turn_ms, snapshot.processors, entered.set_aside(snapshot), now, recent) {
+  set_aside = entered.set_aside(snapshot)
+  if @has_room_for_all(turn_ms, snapshot.processors, set_aside, entered.announced, now, recent) {
     return :run(turn_ms, none)
   }
 
@@ -165,16 +177,18 @@ fn Rationer.has_room_for_all(
   turn_ms: Int,
   processors: Processors,
   set_aside: i128,
+  announced: Announcement?,
   now: Moment,
   recent: Sample?,
 ) -> Bool {
   require turn_ms > 0 and set_aside >= 0
 
-  claim result == is_open_to_all(turn_ms, processors, set_aside, self, now, recent)
+  claim result == is_open_to_all(turn_ms, processors, set_aside, self, announced, now, recent)
 
   // At the cap, waiting would waste credits.
   if set_aside == 0 or @history.account.would_overflow(@interval.ms()) { return true }
-  spare = outlook.spare_for_others(@history.account, @history.daily, now, recent, set_aside)
+  spare =
+    outlook.spare_for_others(@history.account, @history.daily, announced, now, recent, set_aside)
   spare >= processors * units_per_busy_ms * turn_ms
 }
 

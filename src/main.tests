@@ -838,6 +838,45 @@ test "a launch tomorrow evening is only in the forecast that's a day longer" wit
   })
 }
 
+test "a run pauses a job for the launch, even after a restart, and resumes it once that's cleared"
+    with scenarios {
+  on_launch_day(() => {
+    Exec.register("/proc/self/exe", Script {})  // test/pausing.py tries the real watchdog.
+    scenarios.main_host().set_clock_speed(100)
+    enter(["set --balance 100", "mark crawl.py --daily {each(0, 10)}"])
+    var load = Workload {}, watcher = start_run()
+    load.start("crawl.py")
+    expect load.work(3s) == [0.05]
+    enter([launch])
+    expect load.work(3s) == [0.0]
+    expect shown_after("Spare    ") == 0.0
+    expect run_command("status").stdout.contains("UTC: the credits run out even without jobs\n")
+
+    watcher.signal(each(:term, :kill))
+    expect watcher.wait_for_exit(1s) is not none
+    watcher = start_run()
+    expect load.work(3s) == [0.0]
+    enter(["expect --clear"])
+    expect load.work(3s) == [0.05] and expected_line() is none
+  })
+}
+
+test "other jobs wait for a launch tomorrow evening, while one with an allowance runs"
+    with scenarios {
+  on_launch_day(() => {
+    Exec.register("/proc/self/exe", Script {})  // test/pausing.py tries the real watchdog.
+    scenarios.main_host().set_clock_speed(100)
+    enter(["set --balance 50", "mark crawl.py", "mark backup.sh --daily 10"])
+    var load = Workload {}
+    _watcher = start_run()
+    load.start("crawl.py")
+    load.start("backup.sh")
+    expect load.work(3s) == [0.05, 0.05]
+    enter(["expect 54 --from 2027-01-10T18:00 --hours 3"])
+    expect load.work(3s) == [0.0, 0.05]
+  })
+}
+
 table Concurrent | arguments: Str {
   mark           | "mark backup"
   allow          | "mark backup --daily 10"

@@ -14,6 +14,7 @@ data Server {
   steps: Int = 0,
   busy_ms: Int = 0,
   job_ms: Int = 0,
+  announced: Announcement? = none,
 }
 
 // All of these are in credits.
@@ -30,7 +31,12 @@ fn new_server(balance: Int, cap: Int, reserve: Int) -> Server {
 // `percent_at` gives the foreground's use of a processor in each hour.
 fn Server.play_day(edit self, percent_at: fn(Int) -> Int, has_job: Bool = true) -> Day {
   var day = Day { lowest: @credits }
-  entered = Setup { opening: @rationer.history.opening, marks: [:name("backup")] }
+  entered = Setup {
+    opening: @rationer.history.opening,
+    marks: [:name("backup")],
+    announced: @announced,
+  }
+
   for step in 0..24 * steps_per_hour {
     jobs = [process(31, 1, "backup", @job_ms)]
     snapshot = snapshot_of(jobs, @steps * step_ms, @busy_ms)
@@ -112,6 +118,52 @@ test "on a day like the last, the job never causes a shortage" (
 
   var server = new_server(100, cap: 144, reserve: 20)
   _ = server.play_day(hour => percents[hour], has_job: false)
+  var twin = copy server
+  without_job = twin.play_day(hour => percents[hour], has_job: false).lowest
+  expect server.play_day(hour => percents[hour]).lowest >= min(without_job, 20.0) - 0.001
+}
+
+fn Server.announce(edit self, percent: Percent, start_hour: Int, hours: Int) {
+  start = Moment.from_ms(@steps * step_ms) + 1h * start_hour
+  @announced = Announcement { load: percent * units_per_busy_ms / 100, start, hours }
+}
+
+fn launch(hour: Int) -> Int {
+  if 18 <= hour < 21 { 90 } else { 15 }
+}
+
+test "a launch runs out unless it's announced, and then the job gets just what it leaves" {
+  var server = new_server(100, cap: 288, reserve: 10)
+  _ = server.play_day(_ => 15, has_job: false)
+  var surprised = copy server
+  expect surprised.play_day(launch).lowest == 0.0
+  server.announce(90, start_hour: 18, hours: 3)
+  expect 9.999 <= server.play_day(launch).lowest <= 11.0
+}
+
+test "an announcement teaches the pattern nothing, whether or not the rush comes" {
+  var server = new_server(100, cap: 288, reserve: 10)
+  var twin = copy server
+  server.announce(200, start_hour: 17, hours: 6)
+  _ = server.play_day(launch)
+  _ = twin.play_day(launch)
+  expect server.rationer.history.daily == twin.rationer.history.daily
+  expect server.rationer.history.daily.expected(18 * 4) == 5400
+}
+
+test "on a day with an announced rush, the job never causes a shortage" (
+  quiet: Percent,
+  rush: Percent,
+  start: u8,
+  hours: u8,
+) {
+  set_time_limit(120s)
+  (first, length) = (Int(start) % 24, 1 + Int(hours) % 48)
+  percents =
+    List.filled_by(24, hour => if first <= hour < first + length { rush } else { quiet / 10 })
+  var server = new_server(100, cap: 144, reserve: 20)
+  _ = server.play_day(_ => quiet / 10, has_job: false)
+  server.announce(rush, first, length)
   var twin = copy server
   without_job = twin.play_day(hour => percents[hour], has_job: false).lowest
   expect server.play_day(hour => percents[hour]).lowest >= min(without_job, 20.0) - 0.001

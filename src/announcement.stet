@@ -18,6 +18,8 @@ pub fn Announcement.is_over(self, now: Moment) -> Bool {
 }
 
 pub fn Announcement.covers(self, quarter: Int) -> Bool {
+  claim result == (0 <= quarter * 900_000 - @start.ms() < @hours * 3_600_000)
+
   first = quarter_at(@start)
   first <= quarter < first + @hours * (1h.ms() / slot_ms)
 }
@@ -60,6 +62,11 @@ pub Notice is cli.Cli {
 // Returns none for `--clear`.
 pub fn Notice.to_announcement(self) -> Announcement? {
   claim (result is none) == @clear
+  claim if result is some(rush) and (@rate, @from) is (some(rate), some(from)) {
+    rush.load == to_rate(rate)
+      and rush.start.ms() == (from.date.day_number() * 24 + from.hour) * 3_600_000
+      and rush.hours == (@hours else 1)
+  }
 
   (some(rate), some(from)) = (@rate, @from) else return none
   start = from.date.start_of_day() + 1h * from.hour

@@ -52,6 +52,26 @@ spec fn finish_quarter(stretches: [Stretch], daily: Pattern, now: Moment) -> Boo
     }
 }
 
+// Whether the stretches have all that's been announced for the rest of this quarter, and whatever
+// it has fallen short of that while it was watched.
+spec fn finish_announced(
+  stretches: [Stretch],
+  daily: Pattern,
+  announced: Announcement?,
+  now: Moment,
+) -> Bool {
+  quarter = quarter_at(now)
+  load = announced_load(announced, quarter)
+  past_ms = now.ms() - quarter * 900_000
+  short = if daily.seen_in(quarter) is some(seen) {
+    max(load * min(seen.watched_ms, past_ms) - 6000 * seen.busy_ms, 0)
+  } else {
+    0
+  }
+
+  stretches.sum(stretch => stretch.used) >= load * (900_000 - past_ms) + short
+}
+
 // Returns stretches for the rest of this quarter of an hour, and then one for each of `quarters`
 // more. `recent` is what the foreground has just been doing.
 pub fn forecast(
@@ -64,8 +84,15 @@ pub fn forecast(
 ) -> List<Stretch> {
   spec later = result.size - quarters
   claim later > 0 and finish_quarter(result[..later], daily, now)
+  claim later > 0 and finish_announced(result[..later], daily, announced, now)
   claim later > 0 and every at in later..result.size {
     is_busiest(result[at], daily, announced, rate, quarter_at(now) + 1 + at - later)
+  }
+
+  claim later > 0 and result[..later] == rest_of_quarter(daily, announced, rate, now, recent)
+  claim later > 0 and every at in later..result.size {
+    result[at].used
+      == 900_000 * expected_load(daily, announced, rate, quarter_at(now) + 1 + at - later)
   }
 
   claim every stretch in result { stretch.ms >= 0 and stretch.used >= 0 }
@@ -80,6 +107,58 @@ pub fn forecast(
   stretches
 }
 
+// An announcement never lowers the use that's expected, and changes none outside its own hours.
+pub proof fn raises_only_its_hours(
+  daily: Pattern,
+  rush: Announcement,
+  rate: Rate,
+  now: Moment,
+  recent: Sample?,
+  quarters: Size,
+) {
+  spec usual = forecast(daily, none, rate, now, recent, quarters)
+  spec raised = forecast(daily, rush, rate, now, recent, quarters)
+  spec later = usual.size - quarters
+  claim raised.size == usual.size
+  claim every at in 0..usual.size {
+    begins_ms = (quarter_at(now) + max(at + 1 - later, 0)) * 900_000
+    is_announced = rush.start.ms() <= begins_ms < rush.start.ms() + rush.hours * 3_600_000
+    raised[at].ms == usual[at].ms
+      and raised[at].used >= usual[at].used
+      and (is_announced or raised[at].used == usual[at].used)
+  }
+
+  spec usual_rest = rest_of_quarter(daily, none, rate, now, recent)
+  spec raised_rest = rest_of_quarter(daily, rush, rate, now, recent)
+  raises_this_quarter(daily, rush, rate, now, recent)
+  prove every at in 0..later {
+    usual[at] == usual_rest[at] and raised[at] == raised_rest[at]
+  }
+
+  prove every at in later..usual.size {
+    raised[at].ms == usual[at].ms
+      and raised[at].used
+        == max(usual[at].used, 900_000 * announced_load(rush, quarter_at(now) + 1 + at - later))
+  }
+}
+
+proof fn raises_this_quarter(
+  daily: Pattern,
+  rush: Announcement,
+  rate: Rate,
+  now: Moment,
+  recent: Sample?,
+) {
+  spec usual = rest_of_quarter(daily, none, rate, now, recent)
+  spec raised = rest_of_quarter(daily, rush, rate, now, recent)
+  claim raised.size == usual.size
+  claim every at in 0..usual.size {
+    raised[at].ms == usual[at].ms and raised[at].used >= usual[at].used
+  }
+
+  claim rush.covers(quarter_at(now)) or raised == usual
+}
+
 pub fn gains(stretches: [Stretch], rate: Rate) -> List<Gain> {
   claim result.size == stretches.size
   claim every at, stretch in stretches { result[at] + stretch.used == rate * stretch.ms }
@@ -89,6 +168,9 @@ pub fn gains(stretches: [Stretch], rate: Rate) -> List<Gain> {
 
 // An announcement is of the foreground's whole use, so it isn't added to what's usual.
 fn expected_load(daily: Pattern, announced: Announcement?, rate: Rate, quarter: Int) -> Int {
+  claim result == max(daily.expected(quarter) else (2 * rate), announced_load(announced, quarter))
+  claim is_busiest(Stretch { ms: 900_000, used: result * 900_000 }, daily, announced, rate, quarter)
+
   usual: Int = daily.expected(quarter) else (unknown_factor * rate)
   if announced is some(rush) and rush.covers(quarter) { max(usual, rush.load) } else { usual }
 }
@@ -101,6 +183,7 @@ fn rest_of_quarter(
   recent: Sample?,
 ) -> List<Stretch> {
   claim result.size > 0 and finish_quarter(result, daily, now)
+  claim finish_announced(result, daily, announced, now)
   claim every stretch in result { stretch.ms >= 0 and stretch.used >= 0 }
 
   quarter = quarter_at(now)
@@ -116,6 +199,12 @@ fn rest_of_quarter(
   }
 
   due = load * left_ms + overdue
+  spec least = announced_load(announced, quarter)
+  prove least * left_ms <= load * left_ms
+  prove if daily.seen_in(quarter) is some(seen) {
+    least * min(seen.watched_ms, past_ms) <= load * min(seen.watched_ms, past_ms)
+  }
+
   current = recent else return [Stretch { ms: left_ms, used: due }]
 
   // A lull before this quarter began says nothing about a rush that's due in it.

@@ -128,18 +128,7 @@ pub proof fn raises_only_its_hours(
       and (is_announced or raised[at].used == usual[at].used)
   }
 
-  spec usual_rest = rest_of_quarter(daily, none, rate, now, recent)
-  spec raised_rest = rest_of_quarter(daily, rush, rate, now, recent)
   raises_this_quarter(daily, rush, rate, now, recent)
-  prove every at in 0..later {
-    usual[at] == usual_rest[at] and raised[at] == raised_rest[at]
-  }
-
-  prove every at in later..usual.size {
-    raised[at].ms == usual[at].ms
-      and raised[at].used
-        == max(usual[at].used, 900_000 * announced_load(rush, quarter_at(now) + 1 + at - later))
-  }
 }
 
 proof fn raises_this_quarter(

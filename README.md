@@ -29,7 +29,7 @@ Build it with `stet release -o out/credits`, and put out/ on your PATH. Then, as
   - for Perl or Ruby: `w`
 - After any other option it doesn't go by its name, and nor does a script that has replaced itself by `exec`. Mark a script that calls it.
 - A process is believed about its name. If that has 15 bytes or more and its arguments don't show it, as when they're replaced by a title, mark its pid or its parent. Do the same for such a program, other than a script, if it's started by a path with a space in a folder's name.
-- `set`, `mark` and `unmark` take effect during a run. Your provider measures a little differently, so correct the balance now and then.
+- `set`, `mark`, `unmark` and `expect` take effect during a run. Your provider measures a little differently, so correct the balance now and then.
 - A `set` that leaves the reserve below what half an hour earns succeeds, but warns on standard error that a rush may run short.
 - The first day is for learning, and jobs get little but overflow until much of it has passed.
 - When a run ends, its jobs are resumed, by a watchdog process if it was killed. If both were killed, `credits resume` or the next run takes them over.
@@ -50,11 +50,27 @@ Jobs are paused with SIGSTOP, perhaps for hours, and keep their locks and connec
 - A job counts under the nearest mark with an allowance, on itself or an ancestor, or else under the nearest mark.
 - A marked script with no allowance may be paused before it starts a job that has one. If that would hold up your backup, give the allowance to the script.
 
+### Announcing a rush
+The pattern knows only last week. If you know better, say how many credits an hour the foreground will use in all, and when, in UTC:
+
+    credits expect 54 --from 2027-01-09T18:00 --hours 3
+    credits expect --clear
+
+`--from` is a full hour, in just that form. `--hours` is from 1 to 48, and is 1 if left out. The hours may have begun, but not ended. Until they end, `status` has this above Spare:
+
+    Expected 54.00 an hour for 3 hours from 2027-01-09 18:00 UTC
+
+- There's one announcement at a time, and a new one replaces it. It survives `set` and a restart.
+- It only raises the forecast: a quarter of an hour that was expected to be busier still is.
+- It teaches the pattern nothing, but what's really used is learned as always. So after a big launch, jobs leave credits for one like it each day for a week.
+- **Jobs leave credits for an announced hour only once it's in the forecast, a day ahead,** or two days for those that wait for allowances. Until then they may spend down to the reserve. If the rush needs more than a day can save, look at Lowest, and hold the jobs back sooner with a higher `--reserve`.
+
 ## What's proved
 The proofs start from what was read from /proc and from the saved files, and end at the calls that send a signal or save a file.
 - **The balance.** The account that `set` works out has the figures that you entered. Between two readings of the kernel's counters, the balance changes by exactly what was earned and used, in whole units, and stops at the cap and at zero. If the readings are more than five minutes apart, the earnings come first and the use last, and the balance is never higher than the same use would have left it, whenever in that time it came. After a reboot, that's about the time and the use since the boot. The projected balances stay between zero and the cap too.
-- **The forecast** covers at least a day. It expects each later quarter of an hour to be as busy as on the busiest day that's remembered, or to use twice what it earns if none is. The rest of this quarter is expected to be at least as busy as it's remembered. Learning a sample keeps the seven days before it, and changes no other time of day.
-- **The verdict.** Each round judges by the latest figures, reading and forecast. Jobs get a turn only if keeping every processor busy throughout it would leave each point of the forecast at or above the reserve, or else no lower than it would have been. Whenever that's true of a full turn, they're granted one.
+- **The forecast** covers at least a day. It expects each later quarter of an hour to be as busy as on the busiest day that's remembered, or to use twice what it earns if none is, or else as announced if that's more. The rest of this quarter is expected to be at least as busy as it's remembered. Learning a sample keeps the seven days before it, and changes no other time of day.
+- **An announcement** has the figure, the start and the hours that were read from the command line. Each of its quarters that's in the forecast is expected to use at least that figure. In the current one, that's for the time that's left, plus whatever it has fallen short while it was watched. An announcement never lowers the use that's expected, and changes none outside its own hours on its own dates.
+- **The verdict.** Each round judges by the latest figures, announcement, reading and forecast. Jobs get a turn only if keeping every processor busy throughout it would leave each point of the forecast at or above the reserve, or else no lower than it would have been. Whenever that's true of a full turn, they're granted one.
 - **Who a turn is for.** It's for every job just when nothing is set aside, or a forecast that's a day longer could bear both the turn and all that's set aside, or an interval's earnings would pass the cap. So away from the cap, such a turn leaves the reserve and all that's set aside, even with every processor busy. Any other turn is for just the jobs whose nearest mark with an allowance has been counted less than that today. What's set aside is the sum of the allowances, apart from those on a process that has ended.
 - **A mark's use.** The mark that's found for a job is the one described above, with a pid's before a name's. What's charged to a mark adds up through a UTC date, and starts from zero on another. Measuring each job's time, and charging it to the mark that was found, is only tested.
 - **Carrying it out.** Unless a round fails, it resumes every job that the run has paused and that the turn is for, and sends SIGSTOP to every other running job that it may signal, which is all of them if there's no turn. No job is paused during a turn that's for it. While a run goes on, a job is let go only for such a turn, though a stopped parent may be woken along with its child. The run never asks to wait past the end of a turn or of the interval.
@@ -63,7 +79,7 @@ The proofs start from what was read from /proc and from the saved files, and end
 - **The saved list.** A process is on it before it's paused, and comes off only once it has been sent SIGCONT, or has turned out to be gone, running or beyond this user's right to pause. A new run starts from the list that it reads. Nothing is paused until the watchdog has been started, and the run never pauses that, whatever is marked. Once a run has read the list, it tries to resume every job whether it ends or fails.
 
 ## What's only tested
-Reading /proc, including each process's name; that `set` and `status` carry on from the balance that a run has saved; saving the figures, marks, allowances and each mark's use; separating the foreground's use from the jobs', and whether and in which quarter it's learned; expecting a rush that's late; short turns at the cap; noticing jobs between rounds; waking `su` and `sudo`, and keeping them paused if they have to wait; that the list survives a crash, and that the watchdog resumes it; what `status` prints; and the warnings. The tests play whole days on a simulated server, and crash the program as it pauses and resumes. The scripts in test/ and slow/ use real processes. Saved files are checked as they're read.
+Reading /proc, including each process's name; that `set` and `status` carry on from the balance that a run has saved; reading `--from`, and refusing an announcement; saving the figures, marks, allowances, the announcement and each mark's use; separating the foreground's use from the jobs', and whether and in which quarter it's learned; expecting a learned rush that's late; short turns at the cap; noticing jobs between rounds; waking `su` and `sudo`, and keeping them paused if they have to wait; that the list survives a crash, and that the watchdog resumes it; what `status` prints; and the warnings. The tests play whole days on a simulated server, and crash the program as it pauses and resumes. The scripts in test/ and slow/ use real processes. Saved files are checked as they're read.
 
 Outside the balance's arithmetic, an overflow or a bad index is checked at run time. It would end the run, and leave the jobs to the watchdog.
 

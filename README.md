@@ -63,7 +63,7 @@ The pattern knows only last week. If you know better, say how many credits an ho
 - There's one announcement at a time, and a new one replaces it. It survives `set` and a restart.
 - It only raises the forecast: a quarter of an hour that was expected to be busier still is.
 - It teaches the pattern nothing, but what's really used is learned as always. So after a big launch, jobs leave credits for one like it each day for a week.
-- **Jobs leave credits for an announced hour only once it's in the forecast, a day ahead,** or two days for those that wait for allowances. Until then they may spend down to the reserve. If the rush needs more than a day can save, look at Lowest, and hold the jobs back sooner with a higher `--reserve`.
+- **Jobs leave credits for an announced hour only once it's in the forecast, a day ahead,** or two days for those that wait for allowances. Until then they may spend down to the reserve. If the rush needs more than a day can save, hold them back sooner with a higher `--reserve`.
 
 ## What's proved
 The proofs start from what was read from /proc and from the saved files, and end at the calls that send a signal or save a file.

@@ -66,20 +66,30 @@ The pattern knows only last week. If you know better, say how many credits an ho
 - **Jobs leave credits for an announced hour only once it's in the forecast, a day ahead,** or two days for those that wait for allowances. Until then they may spend down to the reserve. If the rush needs more than a day can save, hold them back sooner with a higher `--reserve`.
 
 ## What's proved
-The proofs start from what was read from /proc and from the saved files, and end at the calls that send a signal or save a file.
-- **The balance.** The account that `set` works out has the figures that you entered. Between two readings of the kernel's counters, the balance changes by exactly what was earned and used, in whole units, and stops at the cap and at zero. If the readings are more than five minutes apart, the earnings come first and the use last, and the balance is never higher than the same use would have left it, whenever in that time it came. After a reboot, that's about the time and the use since the boot. The projected balances stay between zero and the cap too.
-- **The forecast** covers at least a day. It expects each later quarter of an hour to be as busy as on the busiest day that's remembered, or to use twice what it earns if none is, or else as announced if that's more. The rest of this quarter is expected to be at least as busy as it's remembered. Learning a sample keeps the seven days before it, and changes no other time of day.
-- **An announcement** has the figure, the start and the hours that were read from the command line. Each of its quarters that's in the forecast is expected to use at least that figure. In the current one, that's for the time that's left, plus whatever it has fallen short while it was watched. An announcement never lowers the use that's expected, and changes none outside its own hours on its own dates.
-- **The verdict.** Each round judges by the latest figures, announcement, reading and forecast. Jobs get a turn only if keeping every processor busy throughout it would leave each point of the forecast at or above the reserve, or else no lower than it would have been. Whenever that's true of a full turn, they're granted one.
-- **Who a turn is for.** It's for every job just when nothing is set aside, or a forecast that's a day longer could bear both the turn and all that's set aside, or an interval's earnings would pass the cap. So away from the cap, such a turn leaves the reserve and all that's set aside, even with every processor busy. Any other turn is for just the jobs whose nearest mark with an allowance has been counted less than that today. What's set aside is the sum of the allowances, apart from those on a process that has ended.
-- **A mark's use.** The mark that's found for a job is the one described above, with a pid's before a name's. What's charged to a mark adds up through a UTC date, and starts from zero on another. Measuring each job's time, and charging it to the mark that was found, is only tested.
-- **Carrying it out.** Unless a round fails, it resumes every job that the run has paused and that the turn is for, and sends SIGSTOP to every other running job that it may signal, which is all of them if there's no turn. No job is paused during a turn that's for it. While a run goes on, a job is let go only for such a turn, though a stopped parent may be woken along with its child. The run never asks to wait past the end of a turn or of the interval.
-- **The jobs** are all the processes in a reading that are marked or descend from one that is. Init, the run, its ancestors and its watchdog are never jobs, and a mark needn't reach through them.
+A run works in *rounds*. Each takes a *reading* of /proc, and then either pauses the jobs or gives them a *turn* to run until the next round. The proofs start from what was read from /proc and from the saved files, and end at the calls that send a signal or save a file.
+- **The balance.** `set` takes the figures just as you entered them. Between two readings, the balance changes by exactly what was earned and used, in whole units. It stays between zero and the cap, and so do the projected balances.
+- **Time unwatched.** If two readings are more than five minutes apart, the earnings come first and the use last. So the balance is never higher than the same use would have left it, whenever in that time it came. A reboot is the exception: whatever was earned and used between the last saved reading and the reboot is left out, so the balance may be too high.
+- **The forecast** covers the rest of this quarter of an hour and the 24 hours after it. Each later quarter is expected to be as busy as on the busiest day that's remembered, or to use twice what it earns if none is. Learning a quarter's use keeps the seven days before it, and changes no other time of day.
+- **An announcement** raises the forecast to your figure in the hours that you gave, wherever it was lower. It never lowers the forecast, and changes no other hours, not even the same ones on another day. Jobs aren't held back for the part of it that's still beyond the forecast.
+- **The rest of this quarter** is expected to be at least as busy as it's remembered, and at least as announced. What an announced quarter has fallen short while a run watched it is still expected too. Only that least total is proved, and not that the estimate is never too high, or how it's spread over the minutes.
+- **Whether there's a turn.** Each round goes by the latest figures, announcement and reading. It gives a turn only if the jobs could keep every processor busy throughout it, and still leave each point of the forecast at or above the reserve, or no lower than it would have been anyway. Whenever that's true of a whole `--interval`, the turn is that long.
+- **What's set aside** is the sum of the allowances, apart from those on a process that has ended.
+- **Who a turn is for.** It's for every job if nothing is set aside, or a two-day forecast could bear both the turn and all that's set aside, or one interval's earnings would pass the cap. Otherwise it's for just the jobs with allowance left, going by the use that has been counted. So away from the cap, a turn for every job leaves the reserve and all that's set aside.
+- **A mark's use.** A job's mark is the one that "Allowances" describes, and on one process a pid's mark comes before a name's. What's charged to a mark adds up through a UTC date, and starts from zero on another.
+- **The jobs** are all the processes in a reading that are marked or descend from one that is. But init, the run, its ancestors and its watchdog are never jobs, and a mark on one of them may cover nothing.
+- **Pausing and resuming.** Unless a round fails, it resumes every job that the run has paused and that the turn is for, and sends SIGSTOP to every other running job that it may signal. No job is paused during a turn that's for it. While a run goes on, no job is resumed without such a turn, except a stopped parent that's woken along with its child. The run never asks for the next round later than the end of the turn, or of the interval if there's no turn. How long the round then takes to pause the jobs isn't proved.
 - **The foreground.** The only signals sent to other processes are SIGCONT and SIGSTOP. SIGSTOP goes only to a process that, at the latest reading, is marked or descends from one that is. This trusts the names in that reading.
-- **The saved list.** A process is on it before it's paused, and comes off only once it has been sent SIGCONT, or has turned out to be gone, running or beyond this user's right to pause. A new run starts from the list that it reads. Nothing is paused until the watchdog has been started, and the run never pauses that, whatever is marked. Once a run has read the list, it tries to resume every job whether it ends or fails.
+- **The saved list of paused jobs.** A process is on it before it's paused. It comes off only once it has been sent SIGCONT, or has turned out to be gone, running or beyond this user's right to pause. A new run starts from the list that it reads, and then tries to resume every job whether it ends or fails. Nothing is paused until the watchdog has been started.
 
 ## What's only tested
-Reading /proc, including each process's name; that `set` and `status` carry on from the balance that a run has saved; reading `--from`, and refusing an announcement; saving the figures, marks, allowances, the announcement and each mark's use; separating the foreground's use from the jobs', and whether and in which quarter it's learned; expecting a learned rush that's late; short turns at the cap; noticing jobs between rounds; waking `su` and `sudo`, and keeping them paused if they have to wait; that the list survives a crash, and that the watchdog resumes it; what `status` prints; and the warnings. The tests play whole days on a simulated server, and crash the program as it pauses and resumes. The scripts in test/ and slow/ use real processes. Saved files are checked as they're read.
+- **Reading** the command line and /proc, including each process's name, and refusing an announcement.
+- **Measuring** each job's time, charging it to its mark, and keeping it out of the foreground's; and whether the foreground's use is learned, and in which quarter.
+- **Keeping** the figures, the marks, the allowances, the announcement, the pattern and each mark's use, through a `set` and a restart; and that `set` and `status` carry on from the balance that a run has saved.
+- **Timing:** expecting a learned rush that's late, short turns at the cap, and noticing jobs between rounds.
+- **Resuming** a process once it's unmarked, and the jobs of a run that was killed: that the list survives, and that the watchdog or `credits resume` wakes them. Also waking `su` and `sudo`, and keeping them paused if they have to wait.
+- **What `status` prints,** including Spare and Others, and the warnings.
+
+The tests play whole days on a simulated server, and crash the program as it pauses and resumes. The scripts in test/ and slow/ use real processes. Saved files are checked as they're read.
 
 Outside the balance's arithmetic, an overflow or a bad index is checked at run time. It would end the run, and leave the jobs to the watchdog.
 

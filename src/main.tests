@@ -678,15 +678,18 @@ fn set_clock(since_midnight: Duration) {
   move_clock(since_midnight + Duration.from_ms(midnight.ms() - Clock.now().ms()))
 }
 
-// Saves a history in which each quarter of an hour has been watched, and was this busy.
-fn learn_steady_day(busy: Duration) {
+fn learn_steady_day(busy: Duration) { learn_day(_ => busy) }
+
+// Saves a history in which each quarter of an hour has been watched, and was as busy as `busy_in`
+// says for its hour.
+fn learn_day(busy_in: fn(Int) -> Duration) {
   entered = json.decode_saved<Setup>(read_file(setup_file) else panic("it's set up")) catch e {
     panic("{e}")
   }
 
   var history = History(entered.opening)
   for quarter in 0..slots_per_day {
-    history.daily.learn(quarter, Sample { watched_ms: slot_ms, busy_ms: busy.ms() })
+    history.daily.learn(quarter, Sample { watched_ms: slot_ms, busy_ms: busy_in(quarter / 4).ms() })
   }
 
   write_file("/state/credits/history.json", json.encode(history))
@@ -828,13 +831,48 @@ test "only what's left of the launch is expected, and not again on Sunday" with 
   })
 }
 
-test "a launch tomorrow evening is only in the forecast that's a day longer" with scenarios {
+test "jobs leave the credits for a launch tomorrow evening, though the chart ends before it"
+    with scenarios {
   on_launch_day(() => {
     enter(["mark backup.sh --daily 10"])
     expect_spare("190.00", "180.00")
     enter(["expect 54 --from 2027-01-10T18:00 --hours 3"])
-    expect_spare("190.00", "144.00")
+    expect_spare("154.00", "144.00")
     expect foreground_at(List.filled_by(24, hour => hour)).all(used => used == "9.00")
+    shown = run_command("status").stdout
+    expect shown.contains("\nnow                 200.00      46.00  ")
+    expect shown.contains("\nLowest   200.00 at Sat 12:00 UTC\n")
+    expect shown.lines().count(line => line.contains(":00  ")) == 24
+
+    enter(["expect 15 --from 2027-01-09T12:00 --hours 48"])
+    expect_spare("46.00", "36.00")
+  })
+}
+
+test "a launch counts from seven days ahead, or eight for jobs with no allowance left"
+    with scenarios {
+  on_launch_day(() => {
+    learn_steady_day(12m / 4)
+    (from, spare, others) = each(
+      ("2027-01-16T09:00", "64.00", "54.00"),
+      ("2027-01-16T12:00", "179.50", "54.00"),
+      ("2027-01-16T13:00", "190.00", "54.00"),
+      ("2027-01-17T12:00", "190.00", "169.50"),
+      ("2027-01-17T13:00", "190.00", "180.00"),
+      ("9999-01-01T00:00", "190.00", "180.00"),
+    )
+
+    enter(["mark backup.sh --daily 10", "expect 54 --from {from} --hours 3"])
+    expect_spare(spare, others)
+  })
+}
+
+test "jobs leave what a week of days that use more than they earn will need" with scenarios {
+  on_launch_day(() => {
+    learn_day(hour => if 9 <= hour < 17 { 30m / 4 } else { 216s / 4 })
+    enter(["mark backup.sh --daily 10"])
+    expect_spare("42.40", "22.80")
+    expect run_command("status").stdout.contains("\nLowest   110.00 at Sat 17:00 UTC\n")
   })
 }
 

@@ -2,6 +2,7 @@
 // has a job that takes all the processor time that it can get.
 import ./ledger { Plan, units_per_credit }
 import ./machines { process, snapshot_of }
+import ./setup { Allowance }
 
 const step_ms = 30_000
 const steps_per_hour = 120
@@ -15,6 +16,7 @@ data Server {
   busy_ms: Int = 0,
   job_ms: Int = 0,
   announced: Announcement? = none,
+  allowances: Map<Mark, Allowance> = Map(),  // for other jobs, which never run
 }
 
 // All of these are in credits.
@@ -33,7 +35,8 @@ fn Server.play_day(edit self, percent_at: fn(Int) -> Int, has_job: Bool = true) 
   var day = Day { lowest: @credits }
   entered = Setup {
     opening: @rationer.history.opening,
-    marks: [:name("backup")],
+    marks: [Mark.name("backup")] + @allowances.keys(),
+    allowances: @allowances,
     announced: @announced,
   }
 
@@ -167,4 +170,41 @@ test "on a day with an announced rush, the job never causes a shortage" (
   var twin = copy server
   without_job = twin.play_day(hour => percents[hour], has_job: false).lowest
   expect server.play_day(hour => percents[hour]).lowest >= min(without_job, 20.0) - 0.001
+}
+
+// A server that has learned this day, and has a balance of 200 as the next one begins.
+fn server_that_knows(percent_at: fn(Int) -> Int) -> Server {
+  var learner = new_server(200, cap: 288, reserve: 10)
+  _ = learner.play_day(percent_at, has_job: false)
+  var server = new_server(200, cap: 288, reserve: 10)
+  server.rationer.history.daily = learner.rationer.history.daily
+  server
+}
+
+// A weekday uses 30 credits an hour from 09:00 to 17:00, and any other hour uses 3.6.
+fn office_hours(since_saturday_noon: Int) -> Int {
+  hour = since_saturday_noon + 12
+  if hour / 24 % 7 >= 2 and 9 <= hour % 24 < 17 { 50 } else { 6 }
+}
+
+test "the job gets some credits each week, but not at the weekend what the week needs" {
+  set_time_limit(120s)
+  var server = server_that_knows(hour => office_hours(48 + hour))
+  if each(false, true) { server.allowances[:name("report")] = 10 * units_per_credit }
+  for _ in 0..3 {
+    days = List
+      .filled_by(7, at => at)
+      .map(day => { server.play_day(hour => office_hours(24 * day + hour)) })
+
+    expect days.all(day => day.lowest > 0.0) and days.any(day => day.job_got > 1.0)
+  }
+}
+
+test "the job runs four days before a launch, and leaves what that needs" {
+  var server = server_that_knows(_ => 15)
+  server.announce(90, start_hour: 4 * 24, hours: 3)
+  for day in 0..=4 {
+    played = server.play_day(hour => if day == 4 and hour < 3 { 90 } else { 15 })
+    expect played.lowest >= 9.0 and (day > 0 or played.job_got > 1.0)
+  }
 }

@@ -50,7 +50,7 @@ pub fn Verdict.barred(self, marks: [Mark]) -> List<Mark> {
 // A shorter turn would be lost in the time that a round itself takes.
 const shortest_turn_ms = 50
 
-// Whether keeping every processor busy for a turn does no harm to the forecast for the next day.
+// Whether keeping every processor busy for a turn does no harm to the forecast for the next week.
 spec fn affords(
   turn_ms: Int,
   processors: Int,
@@ -60,8 +60,8 @@ spec fn affords(
   recent: Sample?,
 ) -> Bool {
   rate = history.account.plan.rate
-  next_day = forecast(history.daily, announced, rate, now, recent, quarters: 96)
-  is_harmless(processors * 6000 * turn_ms, history.account, gains(next_day, rate))
+  week = forecast(history.daily, announced, rate, now, recent, quarters: 7 * 96)
+  is_harmless(processors * 6000 * turn_ms, history.account, gains(week, rate))
 }
 
 // Whether the jobs with no allowance left may share in a turn.
@@ -76,9 +76,9 @@ spec fn is_open_to_all(
 ) -> Bool {
   account = rationer.history.account
   rate = account.plan.rate
-  two_days = forecast(rationer.history.daily, announced, rate, now, recent, quarters: 192)
+  eight_days = forecast(rationer.history.daily, announced, rate, now, recent, quarters: 8 * 96)
   set_aside == 0
-    or is_harmless(processors * 6000 * turn_ms + set_aside, account, gains(two_days, rate))
+    or is_harmless(processors * 6000 * turn_ms + set_aside, account, gains(eight_days, rate))
     or account.balance + rate * rationer.interval.ms() > account.plan.cap
 }
 

@@ -1,9 +1,7 @@
 # Notes
 
 ## Open questions about the spec
-- **Should jobs save up for an announced rush that's more than a day away?** Taken as no, since the ticket's case 4 shows Spare 190.00 with the launch 30 hours off. The forecast still looks one day ahead, or two for the jobs that wait for allowances. So a rush that needs more than a day's savings can run short, although it was announced in good time.
-- **May an announcement lower the forecast?** Taken as no, because of rule 6. Each of its quarters of an hour is expected to use the announced figure or what was expected anyway, whichever is more. That goes for the guess at a quarter that hasn't been learned, too.
-- **Does `expect --clear` succeed before any figures are entered?** Taken as yes, since there's no announcement then. It saves nothing.
+None.
 
 ## Rules that must always hold
 1. My balance is what I entered, plus what was earned, less what was used, in whole units. It never exceeds the cap or goes below zero. After more than five minutes unwatched, it's never higher than the same use would have left it, whenever in that time it came.
@@ -14,13 +12,13 @@
 6. The forecast expects each time of day to be as busy as it has been in the last week, or as I've announced if that's more, and doesn't count background work.
 7. Away from the cap, a job with no allowance left never gets a turn that could take what's set aside.
 8. A job with allowance left gets every turn, but never my reserve.
-9. Jobs get no credits that the forecast needs for a rush that I've announced.
+9. Jobs get no credits that the forecast needs in the next seven days, whether the rush is learned or announced.
 10. An announcement changes the use that's expected in no other hours, not even the same ones on another day.
 
 ## Other rules
 - A unit is a fraction of a credit so small that a millisecond's earnings and a millisecond's use are both whole.
 - Background work may use credits that would overflow before the rush, even if the forecast falls below the reserve anyway.
-- Credits have to last for the next day. If the foreground alone uses more than the server earns, jobs may get credits that it would have used on a later day.
+- Credits have to last for seven days from the end of the current quarter of an hour. If the foreground alone uses more than the server earns, jobs may get credits that it would have used after that.
 - The reserve is a tenth of the first cap that she enters, until she sets it. Any reserve up to the cap is accepted, though one that equals the cap leaves jobs nothing, not even overflow.
 - A job runs until it's noticed, so rule 2 has the limits that README.md lists.
 - The pattern is kept by quarters of an hour of the UTC day. A quarter counts once it has been watched for five minutes, and the "last week" is the latest day on which it was watched and the seven such days before.
@@ -28,6 +26,8 @@
 - A run expects the foreground to go on as it is for up to a minute, within the current quarter. So jobs may borrow up to a minute's overflow, and a surprise pauses them sooner. `status` goes by the pattern and the announcement alone.
 - What a quarter was expected to use and hasn't yet is still expected before it ends. That counts only the part of it that a run has watched, and goes for an announced rush too, even one that's announced partway through the quarter.
 - An announced figure is the foreground's whole use, and isn't added to the pattern's. It may be 0, and is spread evenly over its hours.
+- An announcement doesn't lower the guess at a quarter that hasn't been learned, either.
+- `expect --clear` succeeds before any figures are entered, and saves nothing.
 - An announcement is refused, and its line leaves `status`, from the instant that its last hour ends. It may begin at any later time, up to the year 9999.
 - Jobs run for a turn of `--interval`. At the cap, a turn may be as short as 50 ms. Allowances don't change whether there's a turn, or how long it is.
 - A mark may have a daily allowance. `--daily 0` or `unmark` removes it, and `set` or marking again without `--daily` keeps it. It may exceed the cap.
@@ -36,7 +36,7 @@
 - `status` shows a mark's use as it was last saved, which is every minute and when a run ends. A run that's killed loses up to a minute of it. The run itself goes by the count at each round.
 - A job has allowance left while its mark's use today is below that mark's allowance. It then runs in every turn, so it may overrun by one.
 - What's set aside is the sum of all the allowances, in full, whatever has been used. A mark on a pid whose process has ended sets nothing aside, even before its parent has waited for it.
-- Any other job runs in a turn only if nothing is set aside, or a forecast that's 24 hours longer leaves enough spare for every processor throughout the turn and for all that's set aside, or one interval's earnings would take the balance above the cap.
+- Any other job runs in a turn only if nothing is set aside, or a forecast of eight days leaves enough spare for every processor throughout the turn and for all that's set aside, or one interval's earnings would take the balance above the cap.
 - While jobs have to wait, even if others have a turn, a run also looks for new ones every 40 ms. It does so for 15 seconds, rounded up to whole rounds, after it starts, and after a round finds a new job, or a process whose children have ended with 40 ms of use or more.
 - What a job uses after the last round that sees it counts under its parent's mark, or as foreground if its parent isn't a job.
 - If a child ends in the very middle of a reading, its parent's mark may be charged too much, by at most what the whole machine used in one round.

@@ -20,7 +20,7 @@ Build it with `stet release -o out/credits`, and put out/ on your PATH. Then, as
     19:00       54.00   139.38      70.80  █████████░░░░░░░░░
     20:00       54.00    97.38      28.80  ████░░░░░░░░░
 
-*Foreground* is the use expected since the row above. *Balance* is what's left if no job runs, and *With jobs* if they take all that they may.
+*Foreground* is the use expected since the row above. *Balance* is what's left if no job runs, and *With jobs* if they take all that they may. Jobs leave what the next seven days need, so *With jobs* and Spare may allow for a rush that's beyond the chart and Lowest, which cover one day.
 
 - A name is a program's or a script's file name, and `mark` says how many processes it covers now. `mark --pid PID` marks one process, and `unmark` takes either kind back.
 - A script also goes by its name after options, as in `python3 -u job.py` or `bash -eu job.sh`, if each is one dash followed by one or more of these letters:
@@ -31,7 +31,7 @@ Build it with `stet release -o out/credits`, and put out/ on your PATH. Then, as
 - A process is believed about its name. If that has 15 bytes or more and its arguments don't show it, as when they're replaced by a title, mark its pid or its parent. Do the same for such a program, other than a script, if it's started by a path with a space in a folder's name.
 - `set`, `mark`, `unmark` and `expect` take effect during a run. Your provider measures a little differently, so correct the balance now and then.
 - A `set` that leaves the reserve below what half an hour earns succeeds, but warns on standard error that a rush may run short.
-- The first day is for learning, and jobs get little but overflow until much of it has passed.
+- The first day is for learning, and jobs get little but overflow until most of it has passed.
 - When a run ends, its jobs are resumed, by a watchdog process if it was killed. If both were killed, `credits resume` or the next run takes them over.
 - Files are kept in `$XDG_STATE_HOME/credits`, or else `~/.local/state/credits`.
 
@@ -46,7 +46,7 @@ Jobs are paused with SIGSTOP, perhaps for hours, and keep their locks and connec
     Spare    20.00 for background jobs now
     Others   10.00 of that for jobs with no allowance left
 
-- A job with allowance left runs whenever any job may. The others get only what a two-day forecast leaves above the reserve and all the allowances in full, or what's about to overflow. An allowance is no ceiling: a job that has used it up goes on like any other.
+- A job with allowance left runs whenever any job may. The others get only what an eight-day forecast leaves above the reserve and all the allowances in full, or what's about to overflow. An allowance is no ceiling: a job that has used it up goes on like any other.
 - A job counts under the nearest mark with an allowance, on itself or an ancestor, or else under the nearest mark.
 - A marked script with no allowance may be paused before it starts a job that has one. If that would hold up your backup, give the allowance to the script.
 
@@ -63,18 +63,18 @@ The pattern knows only last week. If you know better, say how many credits an ho
 - There's one announcement at a time, and a new one replaces it. It survives `set` and a restart.
 - It only raises the forecast: a quarter of an hour that was expected to be busier still is.
 - It teaches the pattern nothing, but what's really used is learned as always. So after a big launch, jobs leave credits for one like it each day for a week.
-- **Jobs leave credits for an announced hour only once it's in the forecast, a day ahead,** or two days for those that wait for allowances. Until then they may spend down to the reserve. If the rush needs more than a day can save, hold them back sooner with a higher `--reserve`.
+- **Jobs leave credits for an announced hour only once it's in the forecast, seven days ahead,** or eight for those that wait for allowances. Until then they may spend down to the reserve. If the rush needs more than a week can save, hold them back sooner with a higher `--reserve`.
 
 ## What's proved
 A run works in *rounds*. Each takes a *reading* of /proc, and then either pauses the jobs or gives them a *turn* to run until the next round. The proofs start from what was read from /proc and from the saved files, and end at the calls that send a signal or save a file.
 - **The balance.** `set` takes the figures just as you entered them. Between two readings, the balance changes by exactly what was earned and used, in whole units. It stays between zero and the cap, and so do the projected balances.
 - **Time unwatched.** If two readings are more than five minutes apart, the earnings come first and the use last. So the balance is never higher than the same use would have left it, whenever in that time it came. A reboot is the exception: whatever was earned and used between the last saved reading and the reboot is left out, so the balance may be too high.
-- **The forecast** covers the rest of this quarter of an hour and the 24 hours after it. Each later quarter is expected to be as busy as on the busiest day that's remembered, or to use twice what it earns if none is. Learning a quarter's use keeps the seven days before it, and changes no other time of day.
+- **The forecast** covers the rest of this quarter of an hour and the seven days after it. Each later quarter is expected to be as busy as on the busiest day that's remembered, or to use twice what it earns if none is. Learning a quarter's use keeps the seven days before it, and changes no other time of day.
 - **An announcement** raises the forecast to your figure in the hours that you gave, wherever it was lower. It never lowers the forecast, and changes no other hours, not even the same ones on another day. Jobs aren't held back for the part of it that's still beyond the forecast.
 - **The rest of this quarter** is expected to be at least as busy as it's remembered, and at least as announced. What an announced quarter has fallen short while a run watched it is still expected too. Only that least total is proved, and not that the estimate is never too high, or how it's spread over the minutes.
 - **Whether there's a turn.** Each round goes by the latest figures, announcement and reading. It gives a turn only if the jobs could keep every processor busy throughout it, and still leave each point of the forecast at or above the reserve, or no lower than it would have been anyway. Whenever that's true of a whole `--interval`, the turn is that long.
 - **What's set aside** is the sum of the allowances, apart from those on a process that has ended.
-- **Who a turn is for.** It's for every job if nothing is set aside, or a two-day forecast could bear both the turn and all that's set aside, or one interval's earnings would pass the cap. Otherwise it's for just the jobs with allowance left, going by the use that has been counted. So away from the cap, a turn for every job leaves the reserve and all that's set aside.
+- **Who a turn is for.** It's for every job if nothing is set aside, or an eight-day forecast could bear both the turn and all that's set aside, or one interval's earnings would pass the cap. Otherwise it's for just the jobs with allowance left, going by the use that has been counted. So away from the cap, a turn for every job leaves the reserve and all that's set aside.
 - **A mark's use.** A job's mark is the one that "Allowances" describes, and on one process a pid's mark comes before a name's. What's charged to a mark adds up through a UTC date, and starts from zero on another.
 - **The jobs** are all the processes in a reading that are marked or descend from one that is. But init, the run, its ancestors and its watchdog are never jobs, and a mark on one of them may cover nothing.
 - **Pausing and resuming.** Unless a round fails, it resumes every job that the run has paused and that the turn is for, and sends SIGSTOP to every other running job that it may signal. No job is paused during a turn that's for it. While a run goes on, no job is resumed without such a turn, except a stopped parent that's woken along with its child. The run never asks for the next round later than the end of the turn, or of the interval if there's no turn. How long the round then takes to pause the jobs isn't proved.

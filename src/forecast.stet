@@ -13,6 +13,10 @@ const lead_ms = 60_000
 // what it earns.
 pub const unknown_factor = 2
 
+// Jobs leave what this many quarters of an hour need, after the current one. With a whole week,
+// they can't spend at the weekend what the working days will use.
+pub const horizon = 7 * slots_per_day
+
 // A period of time, and the units that the foreground is expected to use in it.
 pub data Stretch { ms: Int, used: Int }
 

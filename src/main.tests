@@ -218,10 +218,10 @@ test "status shows what the allowances leave for other jobs" with scenarios {
 }
 
 test "other jobs go by a forecast that's a day longer" with scenarios {
-  with_allowances("--rate 1 --cap 288 --balance 100", () => {
+  with_allowances("--rate 1 --cap 288 --balance 244", () => {
     move_clock(12h - Duration.from_ms(Clock.now().ms() % 24h.ms()))
     expect_spare("65.75", "26.75")
-    enter(["set --balance 60"])
+    enter(["set --balance 204"])
     expect_spare("25.75", "0.00")
   })
 }
@@ -632,8 +632,8 @@ test "an allowance never reaches into the reserve" with scenarios {
   })
 }
 
-test "only jobs with allowance left get what tomorrow may need" with scenarios {
-  with_allowances("--rate 1 --cap 288 --balance 60", () => {
+test "only jobs with allowance left get what the eighth day may need" with scenarios {
+  with_allowances("--rate 1 --cap 288 --balance 204", () => {
     Exec.register("/proc/self/exe", Script {})  // test/pausing.py tries the real watchdog.
     move_clock(12h - Duration.from_ms(Clock.now().ms() % 24h.ms()))
     var load = Workload {}

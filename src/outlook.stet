@@ -1,7 +1,7 @@
 // The projected balance for the next day.
 import ./announcement { Announcement }
 import ./budget { Gain }
-import ./forecast { forecast, gains }
+import ./forecast { forecast, gains, horizon }
 import ./ledger { Account, Units }
 import ./pattern { Pattern, Sample, slots_per_day }
 
@@ -22,14 +22,14 @@ pub fn project(
   claim result.size == 97
   claim every point in result { 0 <= point.with_jobs <= point.balance <= account.plan.cap }
 
-  // What's spare at the end of the day depends on the day after it.
-  stretches = forecast(daily, announced, account.plan.rate, now, none, quarters: 2 * slots_per_day)
+  // What's spare at the end of the day depends on the week after it.
+  stretches = forecast(daily, announced, account.plan.rate, now, none, slots_per_day + horizon)
   ahead = gains(stretches, account.plan.rate)
   var point = Point { time: now, used: 0, balance: account.balance, with_jobs: account.balance }
   var points = List<Point>()
   for at in 0..slots_per_day + 1 {
-    next_day = ahead[at..at + slots_per_day + 1]
-    point.with_jobs -= budget.spare(Account { ..account, balance: point.with_jobs }, next_day)
+    week = ahead[at..at + horizon + 1]
+    point.with_jobs -= budget.spare(Account { ..account, balance: point.with_jobs }, week)
     points.push(point)
     point = Point {
       time: point.time + Duration.from_ms(stretches[at].ms),
@@ -43,7 +43,7 @@ pub fn project(
 }
 
 // What jobs with no allowance left may spend now. They look a day further ahead than the others, or
-// they'd spend tonight what tomorrow's rush needs, and leave nothing for tomorrow's allowances.
+// they'd spend tonight what tomorrow's forecast needs, and leave nothing for tomorrow's allowances.
 pub fn spare_for_others(
   account: Account,
   daily: Pattern,
@@ -53,8 +53,8 @@ pub fn spare_for_others(
   set_aside: i128,
 ) -> Units {
   rate = account.plan.rate
-  two_days = gains(forecast(daily, announced, rate, now, recent, quarters: 2 * slots_per_day), rate)
-  Units(max(budget.spare(account, two_days) - set_aside, 0))
+  ahead = gains(forecast(daily, announced, rate, now, recent, horizon + slots_per_day), rate)
+  Units(max(budget.spare(account, ahead) - set_aside, 0))
 }
 
 fn after(balance: Units, gain: Gain, cap: Units) -> Units { (balance + gain).clamp(0, cap) }

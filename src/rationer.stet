@@ -1,7 +1,7 @@
 // One round's reasoning: charge for what was used, learn from it, and decide whether jobs may run.
 import ./announcement { Announcement }
 import ./budget { Gain, is_harmless }
-import ./forecast { forecast, gains }
+import ./forecast { forecast, gains, horizon }
 import ./foreground
 import ./history { History }
 import ./jobs { Mark, Own, first_mark, nearest }
@@ -161,7 +161,7 @@ pub fn Rationer.round(
   @previous = snapshot
 
   rate = @history.account.plan.rate
-  ahead = gains(forecast(@history.daily, entered.announced, rate, now, recent), rate)
+  ahead = gains(forecast(@history.daily, entered.announced, rate, now, recent, horizon), rate)
   turn_ms =
     turn_length(@history.account, ahead, snapshot.processors, @interval.ms()) else return :pause
   set_aside = entered.set_aside(snapshot)

@@ -2,6 +2,7 @@
 // has a job that takes all the processor time that it can get.
 import ./ledger { Plan, units_per_credit }
 import ./machines { process, snapshot_of }
+import ./pattern { slot_ms }
 import ./setup { Allowance }
 
 const step_ms = 30_000
@@ -174,10 +175,12 @@ test "on a day with an announced rush, the job never causes a shortage" (
 
 // A server that has learned this day, and has a balance of 200 as the next one begins.
 fn server_that_knows(percent_at: fn(Int) -> Int) -> Server {
-  var learner = new_server(200, cap: 288, reserve: 10)
-  _ = learner.play_day(percent_at, has_job: false)
   var server = new_server(200, cap: 288, reserve: 10)
-  server.rationer.history.daily = learner.rationer.history.daily
+  for quarter in -96..0 {
+    busy_ms = percent_at((quarter + 96) / 4) * slot_ms / 100
+    server.rationer.history.daily.learn(quarter, Sample { watched_ms: slot_ms, busy_ms })
+  }
+
   server
 }
 

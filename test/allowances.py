@@ -3,7 +3,7 @@
 import os
 import re
 
-from helpers import alias, credits, is_stopped, pid_in, start, start_run, stat_fields, wait_for
+from helpers import alias, credits, is_stopped, pid_in, start, start_run, ticks, wait_for
 
 nightly, backup = (f"{name}-{os.getpid()}.sh" for name in ["nightly", "backup"])
 gzip = alias("sh", "gzip")
@@ -36,8 +36,7 @@ expect_paused("only the backup and its gzip run", waiting)
 expect_paused("the backup has used its allowance", waiting + allowed)
 run.terminate()
 assert run.wait(30) == 0
-ticks = sum(map(int, stat_fields(allowed[1])[11:13]))
-assert 0.03 <= used(backup) <= ticks / 6000, credits("status")
+assert 0.03 <= used(backup) <= ticks(allowed[1]) / 6000, credits("status")
 assert used(gzip) < 0.02 and used(nightly) == 0, credits("status")
 
 run = start_run()

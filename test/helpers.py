@@ -2,9 +2,11 @@
 import atexit
 import contextlib
 import os
+import pathlib
 import shutil
 import signal
 import subprocess
+import sys
 import time
 
 PROGRAM = os.environ["PROGRAM"]
@@ -28,8 +30,39 @@ def start(*command, **options):
     return process
 
 
-def start_run():
-    return start(PROGRAM, "run", "--interval", "100ms")
+def start_run(**options):
+    return start(PROGRAM, "run", "--interval", "100ms", **options)
+
+
+def start_logged_run():
+    """Returns a run, and a function that gives the lines that it has printed so far."""
+    with open("log", "w") as log:
+        run = start_run(stdout=log, stderr=log)
+    return run, lambda: pathlib.Path("log").read_text().splitlines()
+
+
+def script(name, text):
+    """Writes a script under a name that nothing else has, and returns that."""
+    name = f"{os.getpid()}-{name}"
+    pathlib.Path(name).write_text(text)
+    os.chmod(name, 0o755)
+    return name
+
+
+def crawler():
+    """Writes a script that keeps a processor busy for a minute, and puts its pid in `crawler`."""
+    return script("crawl.py", f"""#!{sys.executable}
+import os, pathlib, time
+pathlib.Path("crawler").write_text(str(os.getpid()))
+while time.process_time() < 60: pass
+""")
+
+
+def start_in_tmux(command):
+    """Uses a tmux server of its own, which is killed when the script ends."""
+    tmux = ["tmux", "-f", "/dev/null", "-S", "tmux.socket"]
+    atexit.register(subprocess.run, tmux + ["kill-server"], stderr=subprocess.DEVNULL)
+    subprocess.run(tmux + ["new", "-d", command], check=True, env={**os.environ, "SHELL": "/bin/bash"})
 
 
 def alias(program, suffix):
@@ -46,6 +79,10 @@ def stat_fields(pid):
 
 def is_stopped(pid):
     return stat_fields(pid)[0] == "T"
+
+
+def ticks(pid):
+    return sum(map(int, stat_fields(pid)[11:13]))
 
 
 def was_ever_stopped(child):

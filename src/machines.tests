@@ -23,9 +23,9 @@ pub fn snapshot_of(all: [Process], uptime_ms: Int = 0, busy_ms: Int = 0) -> Snap
 }
 
 // What /proc/PID/stat has for a process.
-pub fn stat_line(of: Process) -> Text {
+pub fn stat_line(of: Process, group: Int = 1, session: Int = 1) -> Text {
   state = if of.is_stopped { "T" } else { "S" }
   name = of.name else panic("the kernel has a name for every process")
-  "{of.id.pid} ({name.first_bytes(15)}) {state} {of.parent_pid} 1 1 0 -1 4194304 0 0 0 0 "
-    + "{of.own_ms / 10} 0 {of.reaped_ms / 10} 0 20 0 1 0 {of.id.started} 3133440 409\n"
+  "{of.id.pid} ({name.first_bytes(15)}) {state} {of.parent_pid} {group} {session} 0 -1 "
+    + "4194304 0 0 0 0 {of.own_ms / 10} 0 {of.reaped_ms / 10} 0 20 0 1 0 {of.id.started} 3133440 409\n"
 }

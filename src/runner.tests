@@ -318,3 +318,96 @@ test "while others have a turn, a new job is paused at once unless it has allowa
     expect (Fs.list.calls.size > looks) == has_to_wait
   })
 }
+
+// Shows a process with this name in the kernel, and these arguments, separated by "|".
+fn show_program(shown: Process, arguments: Str, group: Int, session: Int) {
+  show(shown)
+  Fs.write_file("/proc/{shown.id.pid}/stat", stat_line(shown, group, session))
+  Fs.write_file("/proc/{shown.id.pid}/cmdline", arguments.bytes.replace("|", [0]))
+}
+
+// A caller leads group and session 30, and starts process 31 in the group and the session that are
+// given here. `reacts` is whether it goes on, or wakes that process, when it sees it stopped.
+table Caller | kernel_name: Str | arguments: Str          | group: Int | session: Int | reacts: Bool {
+  terminal   | "bash"           | "bash|"                 | 31         | 30           | true
+  pipeline   | "zsh"            | "zsh|"                  | 29         | 30           | true
+  login      | "bash"           | "-bash|"                | 31         | 30           | true
+  under_su   | "dash"           | "-su|"                  | 31         | 30           | true
+  fish       | "fish"           | "/usr/bin/fish|"        | 31         | 30           | true
+  set_m      | "nightly"        | "/bin/bash|./nightly|"  | 31         | 30           | true
+  tmux       | "tmux: server"   | "tmux|new|-d|"          | 31         | 31           | true
+  script     | "nightly"        | "/bin/bash|./nightly|"  | 30         | 30           | false
+  setsid     | "bash"           | "bash|"                 | 31         | 31           | false
+  timeout    | "timeout"        | "timeout|4h|./backup|"  | 30         | 30           | false
+  supervisor | "python3"        | "python3|jobs.py|bash|" | 31         | 30           | false
+}
+
+// The kernel names a process before it fills in its arguments, and env has yet to start the shell.
+table Job   | kernel_name: Str | arguments: Str                  | may_be_script: Bool {
+  sh        | "backup"         | "/bin/sh|./backup|"             | true
+  ksh       | "backup"         | "/bin/ksh93|./backup|-c|"       | true
+  options   | "backup"         | "/bin/bash|--norc|-l|./backup|" | true
+  by_name   | "bash"           | "bash|-eu|backup|"              | true
+  in_exec   | "backup"         | ""                              | true
+  in_env    | "backup"         | "/usr/bin/env|bash|./backup|"   | true
+  python    | "backup"         | "/usr/bin/python3|./backup|"    | false
+  program   | "backup"         | "./backup|sh|job.sh|"           | false
+  command   | "backup"         | "/bin/sh|-ec|sleep 9; true|"    | false
+  no_script | "backup"         | "/bin/bash|"                    | false
+}
+
+fn show_family(caller: Caller, job: Job, script_ms: Int = 0) {
+  show_program(process(30, 1, caller.kernel_name), caller.arguments, 30, 30)
+  shown = process(31, 30, job.kernel_name, script_ms)
+  show_program(shown, job.arguments, caller.group, caller.session)
+  show_program(process(32, 31, "sleep"), "sleep|2|", caller.group, caller.session)
+}
+
+test "no caller that would react sees a shell script stopped, and every other job is paused" {
+  set_up(0)
+  (caller, job) = (each(Caller.all), each(Job.all))
+  show_family(caller, job)
+  during_run(() => pass(500ms))
+  expect sent()
+    == if caller.reacts and job.may_be_script {
+      "stop 32, cont 32"
+    } else {
+      "stop 31, stop 32, cont 32, cont 31"
+    }
+}
+
+test "a script is paused if its caller is, since that can't go on" {
+  set_up(0)
+  mark("nightly")
+  show_family(:set_m, :sh)
+  during_run(() => pass(500ms))
+  expect sent() == "stop 30, stop 31, stop 32, cont 32, cont 31, cont 30"
+}
+
+test "a script with job control that's left alone doesn't see its own scripts stopped" {
+  set_up(0)
+  show_family(:terminal, :sh)
+  show_program(process(33, 31, "copy.sh"), "/bin/sh|./copy.sh|", 33, 30)
+  show_program(process(34, 33, "cp"), "cp|data|copy|", 33, 30)
+  during_run(() => pass(500ms))
+  expect sent() == "stop 32, stop 34, cont 34, cont 32"
+}
+
+test "a script that's left alone has its use counted, and its next child paused at once" {
+  set_up(0)
+  caller = each(Caller.terminal, :tmux)
+  show_family(caller, :sh)
+  during_run(() => {
+    pass(500ms)
+    set_counters(1000, 300)
+    show_family(caller, :sh, script_ms: 300)
+    pass(750ms)
+    show(process(41, 31, "cp"))
+    pass(40ms)
+    expect sent().ends_with("stop 41") and not sent().contains("31")
+  })
+
+  history = store.load_history("state", store.load_setup("state"))
+  expect history.tally.used(:name("backup"), Clock.now()) == 300 * units_per_busy_ms
+  expect history.daily.seen_in(quarter_at(Clock.now()))?.busy_ms == 0
+}

@@ -1,19 +1,20 @@
 # Notes
 
 ## Open questions about the spec
-None.
+- **What should happen to a marked script that has `set -m` itself, when a shell with job control or tmux starts it?** It's left alone, as the ticket says, so it goes on when a program that it calls is paused. Pausing it would have its caller go on instead, and pausing nothing would spend the reserve. README.md warns of it.
 
 ## Rules that must always hold
 1. My balance is what I entered, plus what was earned, less what was used, in whole units. It never exceeds the cap or goes below zero. After more than five minutes unwatched, it's never higher than the same use would have left it, whenever in that time it came.
 2. Background work gets only credits that the forecast leaves above my reserve, or that would overflow unused. It never makes the rush run short.
 3. Background work isn't kept waiting while there are such credits to pay for it, except that a job with no allowance left waits for as long as rule 7 needs.
-4. A foreground process is never paused, even if its arguments mention a marked script.
+4. A foreground process, such as my shell or tmux, is never paused, even if its arguments mention a marked script.
 5. A job that was paused is never forgotten, however the program ends and whatever I mark, even if it stays paused while others run.
 6. The forecast expects each time of day to be as busy as it has been in the last week, or as I've announced if that's more, and doesn't count background work.
 7. Away from the cap, a job with no allowance left never gets a turn that could take what's set aside.
 8. A job with allowance left gets every turn, but never my reserve.
 9. Jobs get no credits that the forecast needs in the next seven days, whether the rush is learned or announced.
 10. An announcement changes the use that's expected in no other hours, not even the same ones on another day.
+11. A marked shell script waits without its caller going on.
 
 ## Other rules
 - A unit is a fraction of a credit so small that a millisecond's earnings and a millisecond's use are both whole.
@@ -46,6 +47,8 @@ None.
 - The kernel keeps only 15 bytes of a name, so one of that length or more is taken from the process's arguments. If it isn't there, as when they've been replaced by a title, the process matches no name. A first argument with a slash after a space is taken for a title. The process can still be marked by its pid or through an ancestor.
 - A mark on a pid covers that one process, and not a later owner of the pid. It stays listed until it's unmarked.
 - `mark` refuses what the command itself runs under, such as her shell or sshd. A run ignores marks on init, itself, its ancestors and its watchdog. Its other children can be jobs, as after `backup.sh & exec credits run`. The run doesn't wait for them, so `status` counts one that has ended until the run ends too.
+- A job that's a shell script isn't paused itself if its parent is tmux, or is a shell in the same session and another process group. It's paused all the same if that parent is a job that has to wait, and isn't such a script too.
+- The shells for that are sh, ash, bash, rbash, dash, ksh, mksh, zsh, csh, tcsh and fish. One that's given `-c`, `-s` or no file isn't running a script.
 - A job that someone else stopped is left stopped, unless it's the parent of one that's being resumed. Such a parent is woken even if it isn't a job, since `su` and `sudo` need that, and even if its child was killed during the pause. If this user may not wake it, that's reported once, and the run goes on. If it's a job that has to wait, it's kept paused instead, and is woken with the others that wait.
 - A job that this user may not signal is reported once, and from then on counts as foreground, and under no mark. If another user's run left it paused, it stays on the list, and `resume` or `run` exits with 1.
 - When two readings of the kernel's counters are more than five minutes apart, the earnings are added first, up to the cap, and then all the use is taken off, down to zero. Over a shorter gap, the use is spread evenly. After a reboot, the gap is the time since the boot.

@@ -37,6 +37,16 @@ Build it with `stet release -o out/credits`, and put out/ on your PATH. Then, as
 
 Jobs are paused with SIGSTOP, perhaps for hours, and keep their locks and connections meanwhile. Mark only work that the foreground never waits for, and mark the outermost script, since `su` and `sudo` stop themselves along with their child. If root started them, run `credits` as root too, or it can't wake them. Start jobs from cron, a service or `setsid`, since a paused job that was started from a terminal is killed when that closes, or when the script that started it ends, even if that has become the run by `exec`.
 
+### Jobs from a terminal or tmux
+A shell with job control, such as one at a terminal or a script with `set -m`, takes a paused command for one that has finished. So when such a shell or tmux starts a marked shell script, the run pauses what the script starts, and leaves the script itself alone. Its use still counts under its mark.
+
+**Such a shell still goes on when any other program is paused, and that can lose data.** `./backup.py; rm data` removes the data before it's copied. Call that program from a shell script, and mark the script:
+
+    #!/bin/sh
+    ./backup.py
+
+That script mustn't have `set -m`, or call the program by `exec`. Start it directly, since `su` and `sudo` stop along with it, and the shell then goes on.
+
 ### Allowances
 `mark NAME --daily 10`, or the same with `--pid`, gives a mark an allowance of 10 credits a UTC day. `--daily 0` removes it, and marking again without `--daily` keeps it. `status` shows each mark's use, as a run last saved it, up to a minute ago:
 

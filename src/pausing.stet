@@ -45,8 +45,6 @@ pub fn Pauser.can_pause(self, id: ProcessId) -> Bool {
   not @refused.has(id)
 }
 
-pub fn Pauser.holds(self, pid: Int) -> Bool { @held.any(id => id.pid == pid) }
-
 // Whether the process has been sent SIGCONT, or turned out to be gone or running. Init can't stop.
 spec fn is_resumed(id: ProcessId) -> Bool {
   id.pid == 1

@@ -16,6 +16,10 @@ pub data Process {
   has_ended: Bool = false,  // it stays in /proc until its parent waits for it
   own_ms: BusyMs = 0,
   reaped_ms: BusyMs = 0,  // the time of the descendants that have ended and been waited for
+
+  // Whether it's a shell script that a shell with job control or tmux has started. If it stopped,
+  // such a shell would go on to its next command, and tmux would wake it and all that it started.
+  is_supervised_script: Bool = false,
 }
 
 pub fn Process.is_running(self) -> Bool { not @is_stopped and not @has_ended }

@@ -25,6 +25,9 @@ table Interpreter | plain_letters: Str | is_shell: Bool {
   php             | ""                 | false
 }
 
+// Any of these may have job control, though a script goes by its name under only some of them.
+type Shell = sh | ash | bash | rbash | dash | ksh | mksh | zsh | csh | tcsh | fish
+
 pub fn read_meter() -> Meter {
   Meter {
     boot: io.read_text("/proc/sys/kernel/random/boot_id").trim(),
@@ -36,10 +39,18 @@ pub fn read_meter() -> Meter {
 }
 
 pub fn read_snapshot() -> Snapshot {
-  var by_pid = Map<Int, Process>()
+  var statuses = Map<Int, Status>()
   for name in io.list_names("/proc") {
     pid = Pid.of(name.to_int() else continue) else continue
-    if read_process(pid) is some(process) { by_pid[pid] = process }
+    if read_status(pid) is some(status) { statuses[pid] = status }
+  }
+
+  var by_pid = Map<Int, Process>()
+  for pid, status in statuses {
+    is_supervised_script = statuses.get(status.process.parent_pid) is some(parent)
+      and supervises(parent, status)
+      and may_be_shell_script(status)
+    by_pid[pid] = Process { ..status.process, is_supervised_script }
   }
 
   processors = parse_processors(io.read_text("/proc/stat"))
@@ -54,13 +65,16 @@ pub fn read_latest_pid() -> Int {
 }
 
 // Returns none for a kernel thread, and for a process that has ended or is hidden from this user.
-pub fn read_process(pid: Pid) -> Process? {
+// Only a snapshot says whether it's a supervised script.
+pub fn read_process(pid: Pid) -> Process? { read_status(pid)?.process }
+
+fn read_status(pid: Pid) -> Status? {
   stat = try read_unless_gone("/proc/{pid}/stat")
   status = parse_status(pid, stat) else fail error.other("can't understand /proc/{pid}/stat")
   if status.is_kernel_thread { return none }
   short_name = status.short_name
   interpreter = interpreter_named(short_name)
-  if short_name.size < short_name_bytes and interpreter is none { return status.process }
+  if short_name.size < short_name_bytes and interpreter is none { return status }
   arguments = try read_unless_gone("/proc/{pid}/cmdline")
   name = if interpreter is some(running) {
     script_name(running, arguments) else status.process.name
@@ -68,7 +82,42 @@ pub fn read_process(pid: Pid) -> Process? {
     full_name(short_name, arguments)
   }
 
-  Process { ..status.process, name }
+  Status { ..status, process: Process { ..status.process, name } }
+}
+
+// Job control puts each command in a process group of its own, within the shell's session.
+fn supervises(parent: Status, child: Status) -> Bool {
+  if parent.process.name is some("tmux" | "tmux: server") { return true }
+  if child.group == parent.group or child.session != parent.session { return false }
+  arguments = read_unless_gone("/proc/{parent.process.id.pid}/cmdline") else return false
+  is_shell(parent.short_name, arguments)
+}
+
+// A process has its script's name for an instant before it has any arguments, and `env` has it
+// until it starts the interpreter. One that's caught then is judged again at the next look.
+fn may_be_shell_script(status: Status) -> Bool {
+  arguments = read_unless_gone("/proc/{status.process.id.pid}/cmdline") else return false
+  if arguments.is_empty() { return not status.has_lost_first_thread }
+  words = arguments.split(0).list()
+  if file_name(words[0]) == "env" { return true }
+  if not is_shell(status.short_name, arguments) { return false }
+
+  // With -c or -s, the commands don't come from a file.
+  for word in words[1..] {
+    if not word.starts_with("-") { return not word.is_empty() }
+    if not word.starts_with("--") and (word.has('c') or word.has('s')) { return false }
+  }
+
+  false
+}
+
+// A shell that runs a script may have the script's name, and a login shell any first argument.
+fn is_shell(short_name: [u8], arguments: [u8]) -> Bool {
+  names_shell(short_name) or names_shell(file_name(arguments.cut(0).0))
+}
+
+fn names_shell(name: [u8]) -> Bool {
+  name.trim_chars(version_chars).utf8() is some(plain) and Shell.from_name(plain) is not none
 }
 
 fn read_unless_gone(file: Path) -> List<u8>? {
@@ -82,7 +131,14 @@ fn read_unless_gone(file: Path) -> List<u8>? {
   }
 }
 
-data Status { process: Process, short_name: [u8], is_kernel_thread: Bool }
+data Status {
+  process: Process,
+  short_name: List<u8>,
+  group: Int,
+  session: Int,
+  is_kernel_thread: Bool,
+  has_lost_first_thread: Bool,  // then /proc no longer shows its arguments
+}
 
 // A process chooses its own name, which may hold spaces and brackets, so it ends at the last ")".
 fn parse_status(pid: Pid, stat: [u8]) -> Status? {
@@ -92,7 +148,8 @@ fn parse_status(pid: Pid, stat: [u8]) -> Status? {
   if fields.size < 20 { return none }
 
   // The state is the first thread's, and others may outlive that one.
-  has_ended = fields[0] is "Z" | "X" and (try fields[17].to_int()) <= 1
+  has_lost_first_thread = fields[0] is "Z" | "X"
+  has_ended = has_lost_first_thread and (try fields[17].to_int()) <= 1
   process = Process {
     id: ProcessId { pid, started: try fields[19].to_int() },
     parent_pid: try fields[1].to_int(),
@@ -104,7 +161,14 @@ fn parse_status(pid: Pid, stat: [u8]) -> Status? {
   }
 
   flags = try fields[6].to_int()
-  Status { process, short_name, is_kernel_thread: (flags & kernel_thread_flag) != 0 }
+  Status {
+    process,
+    short_name,
+    group: try fields[2].to_int(),
+    session: try fields[3].to_int(),
+    is_kernel_thread: (flags & kernel_thread_flag) != 0,
+    has_lost_first_thread,
+  }
 }
 
 // A script that's started through env or as `python3 job.py` has its interpreter's name. After any

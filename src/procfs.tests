@@ -229,3 +229,11 @@ test "a process goes by the script that follows plain options, and never by a la
     expect name_of("{before}|{other}{after}") == program.own_name()
   }
 }
+
+test "a program whose first thread has ended has no arguments, but isn't about to be a script"
+    with Fs, Disk, FileInfo, FileControl = FakeDisk.new() {
+  state = each("R", "Z")
+  line = "7 (backup) {state} 3 7 3 0 -1 4227084 101 0 0 0 1 2 4 8 20 0 2 0 6125 0 0\n"
+  Fs.write_file("/proc/7/cmdline", "")
+  expect may_be_shell_script(parse_status(7, line) else panic("it's a line")) == (state == "R")
+}

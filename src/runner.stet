@@ -14,7 +14,14 @@ import ./watchdog
 // The kernel's counters make up the balance after a crash, so saving needn't be frequent.
 const save_every = 1m
 
-type Runner { folder: Path, own: Own, rationer: Rationer, pauser: Pauser, lookout: Lookout }
+type Runner {
+  folder: Path,
+  own: Own,
+  rationer: Rationer,
+  pauser: Pauser,
+  lookout: Lookout,
+  waiting: Set<Int> = Set(),  // the pids of the jobs that have to wait, paused or not
+}
   claim every method { @own == old @own }
 
 // The time until the next round. `barred` has the marks of the jobs to look out for in it.
@@ -70,7 +77,8 @@ fn Runner.start(folder: Path, interval: Interval, pauser: Pauser) -> Runner {
   Runner { folder, own: Own { pid: unix.Process.pid(), watchdog_pid }, rationer, pauser, lookout }
 }
 
-// Whether, at the latest look, the process is no longer a job or has a place in this turn.
+// Whether, at the latest look, the process is no longer a job, has a place in this turn or is a
+// script that waits by having its children paused.
 spec fn may_go_on(id: ProcessId, verdict: Verdict, own: Own) -> Bool {
   last store.load_setup returned entered
     and last procfs.read_snapshot returned snapshot
@@ -78,6 +86,7 @@ spec fn may_go_on(id: ProcessId, verdict: Verdict, own: Own) -> Bool {
       process.id != id
         or not jobs.has_to_wait(process, snapshot, entered.marks, own)
         or verdict.admits(process, snapshot, own)
+        or process.is_supervised_script
     }
 }
 
@@ -86,6 +95,19 @@ spec fn is_left_out(id: ProcessId, verdict: Verdict, own: Own) -> Bool {
   last procfs.read_snapshot returned snapshot and any _, process in snapshot.by_pid {
     process.id == id and not verdict.admits(process, snapshot, own)
   }
+}
+
+// Whether, at the latest look, the process isn't a supervised script, or else its caller is a job.
+spec fn is_safe_to_stop(id: ProcessId) -> Bool {
+  last store.load_setup returned entered
+    and last procfs.read_snapshot returned snapshot
+    and any _, process in snapshot.by_pid {
+      process.id == id
+        and (not process.is_supervised_script or any _, caller in snapshot.by_pid {
+          caller.id.pid == process.parent_pid
+            and jobs.can_wait(caller.id.pid, caller.id.started, snapshot, entered.marks)
+        })
+    }
 }
 
 fn Runner.repeat(edit self, signals: sockets.SignalQueue) {
@@ -104,6 +126,9 @@ fn Runner.repeat(edit self, signals: sockets.SignalQueue) {
   claim before pausing.resume_with_wrappers(id, _, _) {
     last Rationer.round returned verdict and may_go_on(id, verdict, old @own)
   }
+
+  // No shell in the foreground sees its script stopped, and takes that for the script's end.
+  claim before pausing.stop(id) { is_safe_to_stop(id) }
 
   // The first round is saved, or `status` and `set` would add this run's time to the gap before it.
   var next_save = Clock.monotonic()
@@ -130,7 +155,7 @@ fn Runner.wait_out(edit self, period: Period, signals: sockets.SignalQueue) -> u
 
     boot = @rationer.previous.meter.boot
     is_sighted = @lookout.glance(process => {
-      (period.barred.any(mark => mark.matches(process, boot)) or @pauser.holds(process.parent_pid))
+      (period.barred.any(mark => mark.matches(process, boot)) or @waiting.has(process.parent_pid))
         and not period.verdict.admits(process, @rationer.previous, @own)
     })
 
@@ -145,7 +170,27 @@ fn Runner.pause_newcomers(edit self, verdict: Verdict) {
   entered = store.load_setup(@folder)
   snapshot = procfs.read_snapshot()
   found = @find_jobs(snapshot, entered.marks)
-  @pauser.pause_only(left_out(found, verdict, snapshot, @own))
+  @hold_back(left_out(found, verdict, snapshot, @own))
+}
+
+fn Runner.hold_back(edit self, waiting: [Process]) {
+  @waiting = Set.of(waiting.map(job => Int(job.id.pid)))
+  @pauser.pause_only(to_pause(waiting))
+}
+
+// A supervised script is left alone, and waits because what it starts is paused. But if its caller
+// is paused first, that can't react, so there's no harm in pausing the script too.
+fn to_pause(waiting: [Process]) -> List<Process> {
+  claim every job in result { waiting.has(job) }
+  claim every job in waiting {
+    result.has(job)
+      == (not job.is_supervised_script or any caller in waiting {
+        caller.id.pid == job.parent_pid and not caller.is_supervised_script
+      })
+  }
+
+  paused = Set.of(waiting.filter(job => not job.is_supervised_script).map(job => Int(job.id.pid)))
+  waiting.filter(job => not job.is_supervised_script or paused.has(job.parent_pid))
 }
 
 fn left_out(found: [Process], verdict: Verdict, snapshot: Snapshot, own: Own) -> List<Process> {
@@ -159,14 +204,15 @@ fn Runner.find_jobs(self, snapshot: Snapshot, marks: [Mark]) -> List<Process> {
   jobs.find(snapshot, marks, @own).filter(job => @pauser.can_pause(job.id))
 }
 
-// Whether each job that was running at the latest look has a place in the turn, or else has been
-// sent SIGSTOP, if that's allowed.
+// Whether each job that was running at the latest look has a place in the turn or is a supervised
+// script, or else has been sent SIGSTOP, if that's allowed.
 spec fn has_paused_rest(verdict: Verdict, pauser: Pauser, own: Own) -> Bool {
   last store.load_setup returned entered
     and last procfs.read_snapshot returned snapshot
     and every _, job in snapshot.by_pid {
       not jobs.has_to_wait(job, snapshot, entered.marks, own)
         or verdict.admits(job, snapshot, own)
+        or job.is_supervised_script
         or job.is_stopped
         or job.has_ended
         or not pauser.can_pause(job.id)
@@ -216,7 +262,7 @@ fn Runner.round(edit self) -> Period {
   is_alert = @lookout.review(@rationer.previous, snapshot, found)
   verdict = @rationer.round(entered, snapshot, found, @own, Clock.now())
   began = Clock.monotonic()
-  @pauser.pause_only(left_out(found, verdict, snapshot, @own))
+  @hold_back(left_out(found, verdict, snapshot, @own))
   end = match verdict {
     :run(turn_ms, _) => began + Duration.from_ms(turn_ms)
     :pause => Clock.monotonic() + @rationer.interval

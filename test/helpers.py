@@ -50,12 +50,8 @@ def script(name, text):
 
 
 def crawler():
-    """Writes a script that keeps a processor busy for a minute, and puts its pid in `crawler`."""
-    return script("crawl.py", f"""#!{sys.executable}
-import os, pathlib, time
-pathlib.Path("crawler").write_text(str(os.getpid()))
-while time.process_time() < 60: pass
-""")
+    """Writes a script that keeps a processor busy for a minute."""
+    return script("crawl.py", f"#!{sys.executable}\nimport time\nwhile time.process_time() < 60: pass\n")
 
 
 def start_in_tmux(command):
@@ -108,3 +104,16 @@ def pid_in(file):
     wait_for(f"{file} is written", lambda: os.path.exists(file) and os.path.getsize(file) > 0)
     with open(file) as written:
         return int(written.read())
+
+
+def pid_of(script_name):
+    """Waits for a script to start. It may be paused before it could write its pid down."""
+    def running():
+        for name in filter(str.isdigit, os.listdir("/proc")):
+            with contextlib.suppress(FileNotFoundError, ProcessLookupError):
+                arguments = pathlib.Path(f"/proc/{name}/cmdline").read_bytes().split(b"\0")
+                if arguments[1:2] == [f"./{script_name}".encode()]:
+                    yield int(name)
+
+    wait_for(f"{script_name} has started", lambda: any(running()))
+    return min(running(), key=lambda pid: (int(stat_fields(pid)[19]), pid))

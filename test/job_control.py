@@ -6,7 +6,7 @@ import pty
 import time
 
 from helpers import (
-    children_of, crawler, credits, is_stopped, pid_in, script, start, start_in_tmux,
+    children_of, crawler, credits, is_stopped, pid_of, script, start, start_in_tmux,
     start_logged_run, ticks, wait_for, was_ever_stopped,
 )
 
@@ -19,12 +19,16 @@ wrap = script("wrap.sh", f"#!/bin/sh\n./{crawl}; true\n")
 credits("set", "--rate", 0, "--cap", 1000, "--balance", 10, "--reserve", 10)
 for name in [backup, crawl, wrap]:
     credits("mark", name)
-run, printed = start_logged_run()
 
 for folder in ["typed", "scripted", "detached"]:
     os.mkdir(folder)
     os.symlink(f"../{backup}", f"{folder}/{backup}")
     pathlib.Path(folder, "data").write_text("precious")
+
+# This one gets a head start, or it could be paused before it has a child.
+detached = start("bash", "-c", f"setsid {commands}", cwd="detached")
+wait_for("it has a child", lambda: any(children_of(pid_of(backup))))
+run, printed = start_logged_run()
 
 keyboard, terminal = pty.openpty()
 typed = start(
@@ -34,10 +38,9 @@ typed = start(
 )
 os.write(keyboard, commands.encode())
 scripted = start("../" + script("m.sh", f"#!/bin/bash\nset -m\n{commands}"), cwd="scripted")
-detached = start("bash", "-c", f"setsid {commands}", cwd="detached")
 start_in_tmux(f"./{wrap}")
 
-crawling = pid_in("crawler")
+crawling = pid_of(crawl)
 wait_for("the crawler is paused", lambda: is_stopped(crawling))
 time.sleep(1)
 before = ticks(crawling)

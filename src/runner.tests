@@ -411,3 +411,145 @@ test "a script that's left alone has its use counted, and its next child paused 
   expect history.tally.used(:name("backup"), Clock.now()) == 300 * units_per_busy_ms
   expect history.daily.seen_in(quarter_at(Clock.now()))?.busy_ms == 0
 }
+
+// A machine whose processes obey the signals that they're sent, within a hundredth of a second.
+data Machine { jobs: List<Process> = [], started: Int = 0, obeyed: Int = 0, ms: Int = 0 }
+
+fn Machine.start(edit self, name: Str) {
+  @jobs.push(process(40 + @started, 1, name))
+  show(@jobs[@jobs.size - 1])
+  @started += 1
+}
+
+fn Machine.pass(edit self, ms: Int) {
+  for _ in 0..ms / 5 {
+    pass(5ms)
+    for signal in ProcessControl.sent_signals[@obeyed..] {
+      edit job = @jobs.first_where(each => each.id.pid == signal.pid) else continue
+      job.is_stopped = signal.what == :stop
+      Fs.write_file("/proc/{job.id.pid}/stat", stat_line(job))
+    }
+
+    @obeyed = ProcessControl.sent_signals.size
+    @ms += 5
+  }
+}
+
+type Remains = nothing | zombie | reused_pid
+
+fn end(job: Process, remains: Remains) {
+  file = "/proc/{job.id.pid}/stat"
+  match remains {
+    :nothing => io.remove("/proc/{job.id.pid}/stat") catch e { panic("{e}") }
+    :zombie => Fs.write_file(
+      file,
+      stat_line(process(job.id.pid, 1, job.name else "")).replace(") S ", ") Z "),
+    )
+    :reused_pid => Fs.write_file(file, stat_line(Process {
+      ..process(job.id.pid, 1, "web"),
+      id: ProcessId { ..job.id, started: 101 },
+    }))
+  }
+}
+
+fn set_spare(spare_ms: Int) {
+  _ = store.change_setup("state", current => {
+    var entered = current else panic("it's set up")
+    entered.opening.balance = spare_ms * units_per_busy_ms
+    entered
+  }) catch e {
+    panic("{e}")
+  }
+}
+
+type Name = crawl | report
+type Tenths = Int where 1 <= it <= 12
+type Event = nothing | start(Name) | end(which: u8, Remains) | give_credits | take_credits
+type Events = List<(Tenths, Event)> where it.size <= 12
+
+// Returns the round and the mark of each job that ends during a pause.
+fn Machine.play(edit self, events: Events) -> Set<(Int, Text)> {
+  var lost = Set<(Int, Text)>()
+  @pass(55)
+  for (tenths, event) in events {
+    @pass(100 * tenths)
+    match event {
+      :nothing => {}
+      :start(name) => @start(name.name)
+      :end(which, remains) => if not @jobs.is_empty() {
+        job = @jobs.remove(which % @jobs.size)
+        if job.is_stopped { lost.add((@ms / 1000, job.name else "")) }
+        end(job, remains)
+      }
+      :give_credits => set_spare(10_000)
+      :take_credits => set_spare(0)
+    }
+  }
+
+  lost
+}
+
+test "each paused job is resumed or she's told that it ended, once for a mark in a round" (
+  events: Events,
+  does_run_fail: Bool,
+) {
+  set_up(0)
+  sim.set_max_delay(0ms)
+  for name in Name.all { mark(name.name) }
+  (_, lost) = tasks.all(
+    () => run("state", 1s) catch e { expect does_run_fail and "{e}".contains("is damaged") },
+    () => {
+      var machine = Machine {}
+      for name in ["crawl", "crawl", "report"] { machine.start(name) }
+      lost_in_play = machine.play(events)
+      if does_run_fail { Fs.write_file("state/setup.json", "[") } else { Signals.after(0s, :term) }
+      machine.pass(1000)
+      expect machine.jobs.all(job => not job.is_stopped)
+      lost_in_play
+    },
+  )
+
+  told = lost.map(((_, name)) => "credits: a job marked {name} ended while paused")
+  expect Log.lines.sorted() == told.sorted()
+}
+
+test "a job that finishes as it's being paused, or that someone else stopped, isn't reported" {
+  set_up(0)
+  job = Process { ..process(31, 30, "backup"), is_stopped: each(false, true) }
+  show(job)
+  during_run(() => {
+    pass(if job.is_stopped { 2.5s } else { 1ms })
+    end(job, each(Remains.all))
+    pass(2s)
+  })
+
+  expect Log.lines == []
+}
+
+test "a job that's woken only to die is reported under the mark that it counts under" {
+  set_up(0)
+  child = process(32, 31, "gzip")
+  show(child)
+  mark("gzip")
+  during_run(() => {
+    pass(500ms)
+    show_stopped(process(31, 30, "backup"))
+    show_stopped(child)
+    pass(1s)
+    mark("backup", daily_ms: 10)
+    show(child)
+    pass(1s)
+    end(child, :zombie)
+    pass(3s)
+  })
+
+  expect Log.lines == ["credits: a job marked backup ended while paused"]
+}
+
+test "a run tells of a job that a killed one left paused, and that has ended since" {
+  set_up(0)
+  var killed = Pauser.recover("state", "first")
+  killed.pause_only([process(31, 30, "backup"), process(32, 31, "gzip")])
+  during_run(() => pass(2s))
+  expect Log.lines == ["credits: process 32 has ended, and an earlier run may have left it paused"]
+}

@@ -8,7 +8,7 @@
 2. Background work gets only credits that the forecast leaves above my reserve, or that would overflow unused. It never makes the rush run short.
 3. Background work isn't kept waiting while there are such credits to pay for it, except that a job with no allowance left waits for as long as rule 7 needs.
 4. A foreground process, such as my shell or tmux, is never paused, even if its arguments mention a marked script.
-5. A job that was paused is never forgotten, however the program ends and whatever I mark, even if it stays paused while others run.
+5. A job that was paused is resumed in the end, or I'm told that it ended. It's never forgotten, however the program ends and whatever I mark, even if it stays paused while others run.
 6. The forecast expects each time of day to be as busy as it has been in the last week, or as I've announced if that's more, and doesn't count background work.
 7. Away from the cap, a job with no allowance left never gets a turn that could take what's set aside.
 8. A job with allowance left gets every turn, but never my reserve.
@@ -50,6 +50,8 @@
 - A job that's a shell script isn't paused itself if its parent is tmux, or is a shell in the same session and another process group. It's paused all the same if that parent is a job that has to wait, and isn't such a script too.
 - The shells for that are sh, ash, bash, rbash, dash, ksh, mksh, zsh, csh, tcsh and fish. One that's given `-c`, `-s` or no file isn't running a script.
 - A job that someone else stopped is left stopped, unless it's the parent of one that's being resumed. Such a parent is woken even if it isn't a job, since `su` and `sudo` need that, and even if its child was killed during the pause. If this user may not wake it, that's reported once, and the run goes on. If it's a job that has to wait, it's kept paused instead, and is woken with the others that wait.
+- A run sees a job paused if it has sent it SIGSTOP and finds it stopped, 40 ms later or at any later look. If the job then ends before the run resumes it, even after something else has woken it, that's reported at the next round or as the run ends, under the mark that it last counted under.
+- `resume` and a starting run give the pid of each process on the saved list that has ended. The list has no marks.
 - A job that this user may not signal is reported once, and from then on counts as foreground, and under no mark. If another user's run left it paused, it stays on the list, and `resume` or `run` exits with 1.
 - When two readings of the kernel's counters are more than five minutes apart, the earnings are added first, up to the cap, and then all the use is taken off, down to zero. Over a shorter gap, the use is spread evenly. After a reboot, the gap is the time since the boot.
 - Time without a run teaches the pattern nothing. Nothing is earned or charged between the last saved reading and a reboot. A run saves after its first round, and then every minute.

@@ -35,7 +35,7 @@ Build it with `stet release -o out/credits`, and put out/ on your PATH. Then, as
 - When a run ends, its jobs are resumed, by a watchdog process if it was killed. If both were killed, `credits resume` or the next run takes them over.
 - Files are kept in `$XDG_STATE_HOME/credits`, or else `~/.local/state/credits`.
 
-Jobs are paused with SIGSTOP, perhaps for hours, and keep their locks and connections meanwhile. Mark only work that the foreground never waits for, and mark the outermost script, since `su` and `sudo` stop themselves along with their child. If root started them, run `credits` as root too, or it can't wake them. Start jobs from cron, a service or `setsid`, since a paused job that was started from a terminal is killed when that closes, or when the script that started it ends, even if that has become the run by `exec`.
+Jobs are paused with SIGSTOP, perhaps for hours, and keep their locks and connections meanwhile. Mark only work that the foreground never waits for, and mark the outermost script, since `su` and `sudo` stop themselves along with their child. If root started them, run `credits` as root too, or it can't wake them. Start jobs from cron, a service or `setsid`, since a paused job that was started from a terminal is killed when that closes, or when the script that started it ends, even if that has become the run by `exec`. Under `timeout`, that isn't enough: see "Limits".
 
 ### Jobs from a terminal or tmux
 A shell with job control, such as one at a terminal or a script with `set -m`, takes a paused command for one that has finished. So when such a shell or tmux starts a marked shell script, the run pauses what the script starts, and leaves the script itself alone. Its use still counts under its mark.
@@ -105,6 +105,12 @@ Outside the balance's arithmetic, an overflow or a bad index is checked at run t
 
 ## Limits
 **After a long gap with no run, the balance may be far too low until you correct it** with `credits set --balance`. The counters can't tell when the use came, so after more than five minutes it's all taken to have come last. A week that used 336 credits leaves 0, even if the server is really at its cap. If that leaves a credit or more below what an even spread gives, `status` says so under the balance, and a starting run says so once on standard error.
+
+**A paused job is killed when its caller ends, if it's in a process group of its own.** That happens to `timeout 4h ./backup.sh &` when the script with that line ends, even under `setsid`. Use `timeout --foreground`, or have the script `wait` for the job. When a job that the run has seen paused is gone before the run resumes it, the run says so on standard error, at most once for each mark in a round:
+
+    credits: a job marked backup.sh ended while paused
+
+It doesn't tell of a job that ends within about 40 ms of being paused, or in the last round of a run that's killed. If the watchdog was killed too, `credits resume` or the next run gives the pid of each paused job that has ended.
 
 The reserve is the margin for these, and a balance that's at the reserve can fall below it.
 - **A job runs until it's noticed, even when nothing is spare.** That takes up to one `--interval` of `run`, a second by default, so a lone short job may run to its end. While short-lived processes keep coming, it takes about 40 ms, and the run costs 1 to 2% of a processor in place of 0.25%. In one trial, 40 jobs of a tenth of a second were all paused, and had cost 0.03 credits.

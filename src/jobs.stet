@@ -1,4 +1,5 @@
 // Which processes are background jobs. Every other process is in the foreground.
+import printf
 import ./processes { Process, ProcessId, Snapshot }
 
 // The owner's word that a process can wait, along with its descendants.
@@ -8,6 +9,13 @@ pub fn Mark.matches(self, process: Process, boot: Str) -> Bool {
   match self {
     :name(name) => name == process.name
     :process(marked_boot, id) => marked_boot == boot and id == process.id
+  }
+}
+
+pub fn Mark.label(self) -> Text {
+  match self {
+    :name(name) => printf.replace_control_chars(name)
+    :process(_, id) => "pid {id.pid}"
   }
 }
 

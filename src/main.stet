@@ -14,6 +14,7 @@ import ./report
 import ./runner
 import ./setup { Figures, Refusal, Setup, Target, Terms }
 import ./store
+import ./vigil
 import ./watchdog
 
 // The foreground is never paused. Apart from SIGCONT, the only signal that's ever sent is SIGSTOP,
@@ -151,6 +152,7 @@ fn resume(folder: Path, after: Pid?) {
   if after is some(pid) { watchdog.wait_for_end(pid) }
   _lock = store.lock(folder)
   var pauser = Pauser.recover(folder, procfs.read_meter().boot)
+  vigil.tell_of_inherited(pauser.held)
   pauser.resume_all()
 }
 

@@ -915,6 +915,20 @@ test "other jobs wait for a launch tomorrow evening, while one with an allowance
   })
 }
 
+test "resume tells of a listed job that has ended, and takes it off the list" with scenarios {
+  on_server(() => {
+    write_file(
+      "/state/credits/paused/first",
+      `{"ids":[{"pid":31,"started":100},{"pid":33,"started":100}]}`,
+    )
+    expect run_command("resume") == CommandResult {
+      stderr: "credits: process 33 has ended, and an earlier run may have left it paused\n",
+    }
+
+    expect run_command("resume") == CommandResult {}
+  })
+}
+
 table Concurrent | arguments: Str {
   mark           | "mark backup"
   allow          | "mark backup --daily 10"

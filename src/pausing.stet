@@ -14,9 +14,9 @@ Paused is Json { is_saved = true }
 
 pub type Pauser {
   file: Path,
-  held: List<ProcessId>,            // the processes that we may have paused, parents first
-  refused: Set<ProcessId> = Set(),  // those that this user isn't allowed to signal
-  unwoken: Set<ProcessId> = Set(),  // the stopped wrappers that have been reported
+  pub readonly held: List<ProcessId>,  // the processes that we may have paused, parents first
+  refused: Set<ProcessId> = Set(),     // those that this user isn't allowed to signal
+  unwoken: Set<ProcessId> = Set(),     // the stopped wrappers that have been reported
 }
 
 // Takes over whatever an earlier run left paused. The caller has to hold the store's lock.

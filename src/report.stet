@@ -1,5 +1,4 @@
 // The text that `status` prints, and the warnings of the other commands.
-import printf
 import unicode
 import zone
 import ./amounts { credits_text, rate_text }
@@ -54,11 +53,7 @@ pub fn mark_lines(
 }
 
 pub fn mark_line(mark: Mark, snapshot: Snapshot, own_pid: Int) -> Text {
-  label = match mark {
-    :name(name) => printf.replace_control_chars(name)
-    :process(_, id) => "pid {id.pid}"
-  }
-
+  label = mark.label()
   covered = jobs.find(snapshot, [mark], Own { pid: own_pid })
   if covered.is_empty() { return "Marked   {label}: no process now" }
   paused = covered.count(job => job.is_stopped)

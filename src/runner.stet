@@ -8,7 +8,9 @@ import ./processes { Process, ProcessId, Snapshot }
 import ./procfs
 import ./rationer { Interval, Rationer, Verdict }
 import ./report
+import ./setup { Setup }
 import ./store
+import ./vigil { Vigil }
 import ./watchdog
 
 // The kernel's counters make up the balance after a crash, so saving needn't be frequent.
@@ -20,7 +22,7 @@ type Runner {
   rationer: Rationer,
   pauser: Pauser,
   lookout: Lookout,
-  waiting: Set<Int> = Set(),  // the pids of the jobs that have to wait, paused or not
+  vigil: Vigil,
 }
   claim every method { @own == old @own }
 
@@ -40,6 +42,7 @@ pub fn run(folder: Path, interval: Interval) {
 
   _lock = store.lock(folder)
   var pauser = Pauser.recover(folder, procfs.read_meter().boot)
+  vigil.tell_of_inherited(pauser.held)
   var runner = Runner.start(folder, interval, pauser) catch e {
     pauser.resume_all() catch also { Log.line("credits: {also}") }
     fail e
@@ -47,10 +50,12 @@ pub fn run(folder: Path, interval: Interval) {
 
   sockets.receive_signals([:int, :term, :hup, :quit, :tstp], signals => {
     runner.repeat(signals) catch e {
+      runner.vigil.finish()
       runner.pauser.resume_all() catch also { Log.line("credits: {also}") }
       fail e
     }
 
+    runner.vigil.finish()
     runner.pauser.resume_all()
     store.save_history(folder, runner.rationer.history)
   })
@@ -74,7 +79,8 @@ fn Runner.start(folder: Path, interval: Interval, pauser: Pauser) -> Runner {
   rationer = Rationer { history, previous, interval }
   lookout = Lookout()
   watchdog_pid = watchdog.start()
-  Runner { folder, own: Own { pid: unix.Process.pid(), watchdog_pid }, rationer, pauser, lookout }
+  own = Own { pid: unix.Process.pid(), watchdog_pid }
+  Runner { folder, own, rationer, pauser, lookout, vigil: Vigil() }
 }
 
 // Whether, at the latest look, the process is no longer a job, has a place in this turn or is a
@@ -150,12 +156,15 @@ fn Runner.repeat(edit self, signals: sockets.SignalQueue) {
 fn Runner.wait_out(edit self, period: Period, signals: sockets.SignalQueue) -> unix.SignalKind? {
   loop {
     left = max(period.end - Clock.monotonic(), 0s)
-    if period.barred.is_empty() or left <= glance_every { return signals.next(wait: left) }
+    is_idle = period.barred.is_empty() and not @vigil.has_stops_to_confirm()
+    if is_idle or left <= glance_every { return signals.next(wait: left) }
     if signals.next(wait: glance_every) is some(signal) { return signal }
+    @vigil.confirm_stops()
+    if period.barred.is_empty() { continue }
 
     boot = @rationer.previous.meter.boot
     is_sighted = @lookout.glance(process => {
-      (period.barred.any(mark => mark.matches(process, boot)) or @waiting.has(process.parent_pid))
+      (period.barred.any(mark => mark.matches(process, boot)) or @vigil.has(process.parent_pid))
         and not period.verdict.admits(process, @rationer.previous, @own)
     })
 
@@ -170,12 +179,12 @@ fn Runner.pause_newcomers(edit self, verdict: Verdict) {
   entered = store.load_setup(@folder)
   snapshot = procfs.read_snapshot()
   found = @find_jobs(snapshot, entered.marks)
-  @hold_back(left_out(found, verdict, snapshot, @own))
+  @hold_back(left_out(found, verdict, snapshot, @own), entered, snapshot)
 }
 
-fn Runner.hold_back(edit self, waiting: [Process]) {
-  @waiting = Set.of(waiting.map(job => Int(job.id.pid)))
+fn Runner.hold_back(edit self, waiting: [Process], entered: Setup, snapshot: Snapshot) {
   @pauser.pause_only(to_pause(waiting))
+  @vigil.follow(waiting, @pauser.held, entered, snapshot, @own)
 }
 
 // A supervised script is left alone, and waits because what it starts is paused. But if its caller
@@ -262,7 +271,8 @@ fn Runner.round(edit self) -> Period {
   is_alert = @lookout.review(@rationer.previous, snapshot, found)
   verdict = @rationer.round(entered, snapshot, found, @own, Clock.now())
   began = Clock.monotonic()
-  @hold_back(left_out(found, verdict, snapshot, @own))
+  @hold_back(left_out(found, verdict, snapshot, @own), entered, snapshot)
+  @vigil.tell_of_ended()
   end = match verdict {
     :run(turn_ms, _) => began + Duration.from_ms(turn_ms)
     :pause => Clock.monotonic() + @rationer.interval

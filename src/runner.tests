@@ -553,3 +553,66 @@ test "a run tells of a job that a killed one left paused, and that has ended sin
   during_run(() => pass(2s))
   expect Log.lines == ["credits: process 32 has ended, and an earlier run may have left it paused"]
 }
+
+// What a round decides, and whether the job or its short-lived children use the processor after it.
+data Round { has_credits: u8, own_ticks: Tick, reaped_ticks: Tick }
+type Tick = Int where 0 <= it <= 1
+type Rounds = List<Round> where it.size <= 16
+
+test "she's told once of a job that works through three pauses in a row, and of no other" (
+  rounds: Rounds,
+  is_script: Bool,
+) {
+  set_up(0)
+  show(process(30, 1, "tmux: server"))
+  arguments = if is_script { "/bin/sh|./backup|" } else { "./backup|" }
+  show_program(process(31, 30, "backup"), arguments, 31, 31)
+  during_run(() => {
+    var job = process(31, 30, "backup"), in_a_row = 0, is_due = false, is_pausing = true
+    var pauses = 1
+    pass(500ms)
+    for at, round in rounds {
+      job.own_ms += 10 * round.own_ticks
+      job.reaped_ms += 10 * round.reaped_ticks
+      set_counters(1000 * (at + 1), job.own_ms + job.reaped_ms)
+      show_program(job, arguments, 31, 31)
+      in_a_row = if is_pausing and round.own_ticks + round.reaped_ticks > 0 {
+        in_a_row + 1
+      } else {
+        0
+      }
+
+      if in_a_row == 3 { is_due = true }
+
+      is_pausing = round.has_credits % 4 != 3
+      if is_pausing { pauses += 1 }
+      set_spare(if is_pausing { 0 } else { 10_000 + at })
+      pass(1s)
+      expect Log.lines.size == if is_due { 1 } else { 0 }
+    }
+
+    expect Log.lines.all(
+      line => line == "credits: a job marked backup (process 31) won't stay paused"
+    )
+    expect sent().count("stop 31") == if is_script { 0 } else { pauses }
+  })
+}
+
+test "each process that won't stay paused is told of, and its end isn't taken for a loss" {
+  set_up(0)
+  during_run(() => {
+    pass(500ms)
+    for started in [100, 101] {
+      job = Process { ..process(31, 30, "backup"), id: ProcessId { pid: 31, started } }
+
+      // The run happens to look before it's woken, at first and again at the end.
+      for second in 0..7 {
+        show(Process { ..job, own_ms: 1000 * second, is_stopped: second is 1 | 6 })
+        pass(1s)
+      }
+    }
+  })
+
+  expect Log.lines
+    == List.filled(2, copy "credits: a job marked backup (process 31) won't stay paused")
+}

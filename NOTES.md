@@ -51,6 +51,7 @@
 - The shells for that are sh, ash, bash, rbash, dash, ksh, mksh, zsh, csh, tcsh and fish. One that's given `-c`, `-s` or no file isn't running a script.
 - A job that someone else stopped is left stopped, unless it's the parent of one that's being resumed. Such a parent is woken even if it isn't a job, since `su` and `sudo` need that, and even if its child was killed during the pause. If this user may not wake it, that's reported once, and the run goes on. If it's a job that has to wait, it's kept paused instead, and is woken with the others that wait.
 - A run sees a job paused if it has sent it SIGSTOP and finds it stopped, 40 ms later or at any later look. If the job then ends before the run resumes it, even after something else has woken it, that's reported at the next round or as the run ends, under the mark that it last counted under.
+- A job won't stay paused once it, or its children that have ended, have used the processor after each of three rounds in a row that had it wait. That goes for a script that's left alone too. It's reported once for a process in a run, and its end isn't reported while it goes on so.
 - `resume` and a starting run give the pid of each process on the saved list that has ended. The list has no marks.
 - A job that this user may not signal is reported once, and from then on counts as foreground, and under no mark. If another user's run left it paused, it stays on the list, and `resume` or `run` exits with 1.
 - When two readings of the kernel's counters are more than five minutes apart, the earnings are added first, up to the cap, and then all the use is taken off, down to zero. Over a shorter gap, the use is spread evenly. After a reboot, the gap is the time since the boot.

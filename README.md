@@ -112,6 +112,12 @@ Outside the balance's arithmetic, an overflow or a bad index is checked at run t
 
 It doesn't tell of a job that ends within about 40 ms of being paused, or in the last round of a run that's killed. If the watchdog was killed too, `credits resume` or the next run gives the pid of each paused job that has ended.
 
+**A job that something keeps waking spends your reserve.** tmux wakes whatever it has started, as after `tmux new -d ./crawl.py`. Have tmux start a marked shell script that calls the job. If a job goes on using the processor through three rounds in a row that pause it, the run says so on standard error, once for that process. It goes on trying to pause it, and counts its use under its mark.
+
+    credits: a job marked crawl.py (process 1234) won't stay paused
+
+You're told the same of a shell script that's left alone, if it does the work itself, or in commands that are too short to be caught. Start such a script by `setsid`, cron or a service.
+
 The reserve is the margin for these, and a balance that's at the reserve can fall below it.
 - **A job runs until it's noticed, even when nothing is spare.** That takes up to one `--interval` of `run`, a second by default, so a lone short job may run to its end. While short-lived processes keep coming, it takes about 40 ms, and the run costs 1 to 2% of a processor in place of 0.25%. In one trial, 40 jobs of a tenth of a second were all paused, and had cost 0.03 credits.
 - A job that ends unnoticed is learned as foreground, unless its parent is a job. If something starts many short jobs and nothing else, mark that instead, so that none starts during a pause.

@@ -269,6 +269,7 @@ fn Runner.round(edit self) -> Period {
   snapshot = procfs.read_snapshot()
   found = @find_jobs(snapshot, entered.marks)
   is_alert = @lookout.review(@rationer.previous, snapshot, found)
+  @vigil.review(@rationer.previous, snapshot, found)
   verdict = @rationer.round(entered, snapshot, found, @own, Clock.now())
   began = Clock.monotonic()
   @hold_back(left_out(found, verdict, snapshot, @own), entered, snapshot)

@@ -1,17 +1,31 @@
 // Keeps an eye on the jobs that have to wait, and tells the owner of those that don't.
 import system
+import ./foreground
 import ./jobs { Mark, Own }
 import ./processes { Process, ProcessId, Snapshot }
 import ./procfs
 import ./setup { Setup }
 
-// A job that's seen paused stays so here even if it wakes, since it may have been woken to die.
-data Waiter { id: ProcessId, mark: Mark, was_seen_paused: Bool }
+// Any job may use a little time in the round that pauses it, before the signal reaches it.
+const busy_rounds_to_warn = 3
+
+data Waiter {
+  id: ProcessId,
+  mark: Mark,
+  was_seen_paused: Bool,  // this stays true if it wakes, since it may have been woken to die
+  busy_rounds: Int,       // how many rounds in a row it has gone on using the processor
+}
+
+fn Waiter.wont_stay_paused(self) -> Bool { @busy_rounds >= busy_rounds_to_warn }
+
+// Whether its end would be a loss to tell of.
+fn Waiter.is_paused(self) -> Bool { @was_seen_paused and not @wont_stay_paused() }
 
 pub type Vigil {
   by_pid: Map<Int, Waiter> = Map(),  // the jobs that have to wait, paused or not
   stopping: List<ProcessId> = [],    // those that have just been sent SIGSTOP
   ended: Set<Mark> = Set(),          // the marks of those that ended while paused, not yet told of
+  warned: Set<ProcessId> = Set(),    // the processes that she's been told won't stay paused
 }
 
 pub fn Vigil.new() -> Vigil { Vigil {} }
@@ -29,7 +43,7 @@ pub fn Vigil.follow(
 ) {
   earlier = replace(edit @by_pid, Map())
   for _, waiter in earlier {
-    if waiter.was_seen_paused and snapshot.find(waiter.id)?.has_ended != false {
+    if waiter.is_paused() and snapshot.find(waiter.id)?.has_ended != false {
       @ended.add(waiter.mark)
     }
   }
@@ -37,16 +51,40 @@ pub fn Vigil.follow(
   paused = Set.of(held)
   for job in waiting {
     if job.has_ended { continue }
-    was_seen_before =
-      earlier.get(job.id.pid) is some(before) and before.id == job.id and before.was_seen_paused
+    before = if earlier.get(job.id.pid) is some(known) and known.id == job.id {
+      some(known)
+    } else {
+      none
+    }
+
     @by_pid[job.id.pid] = Waiter {
       id: job.id,
       mark: entered.mark_of(job, snapshot, own) else panic("every job is under a mark"),
-      was_seen_paused: paused.has(job.id) and (job.is_stopped or was_seen_before),
+      was_seen_paused: paused.has(job.id) and (job.is_stopped or before?.is_paused() == true),
+      busy_rounds: before?.busy_rounds else 0,
     }
   }
 
   @stopping = waiting.filter(job => job.is_running() and paused.has(job.id)).map(job => job.id)
+}
+
+// Compares two rounds' snapshots, and tells of each job that has gone on working through its
+// pauses. That includes a supervised script that does the work itself. `jobs` are those of the
+// later one.
+pub fn Vigil.review(edit self, earlier: Snapshot, later: Snapshot, jobs: [Process]) {
+  @warned.retain(id => later.find(id) is not none)
+  for at, busy_ms in foreground.jobs_ms(earlier, later, jobs) {
+    id = jobs[at].id
+    edit waiter = @by_pid.get(id.pid) else continue
+
+    // A job that has started since the last round hasn't been through a whole one.
+    if waiter.id != id or earlier.find(id) is none { continue }
+    waiter.busy_rounds = if busy_ms > 0 { waiter.busy_rounds + 1 } else { 0 }
+    if waiter.wont_stay_paused() and @warned.add(id) {
+      label = system.unquoted_line(waiter.mark.label())
+      Log.line("credits: a job marked {label} (process {id.pid}) won't stay paused")
+    }
+  }
 }
 
 pub fn Vigil.has_stops_to_confirm(self) -> Bool { not @stopping.is_empty() }
@@ -71,7 +109,7 @@ pub fn Vigil.tell_of_ended(edit self) {
 // Has a last look, before a run that's ending resumes its jobs.
 pub fn Vigil.finish(edit self) {
   for _, waiter in @by_pid {
-    if waiter.was_seen_paused and is_gone(waiter.id) { @ended.add(waiter.mark) }
+    if waiter.is_paused() and is_gone(waiter.id) { @ended.add(waiter.mark) }
   }
 
   @tell_of_ended()

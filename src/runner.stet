@@ -183,6 +183,14 @@ fn Runner.pause_newcomers(edit self, verdict: Verdict) {
 }
 
 fn Runner.hold_back(edit self, waiting: [Process], entered: Setup, snapshot: Snapshot) {
+  claim if succeeds {
+    every job in waiting {
+      job.is_supervised_script
+        or not job.is_running()
+        or ProcessControl.signal_exact(job.id.pid, job.id.started, :stop) called
+    }
+  }
+
   @pauser.pause_only(to_pause(waiting))
   @vigil.follow(waiting, @pauser.held, entered, snapshot, @own)
 }

@@ -84,7 +84,7 @@ pub fn forecast(
   rate: Rate,
   now: Moment,
   recent: Sample?,
-  quarters: Size = slots_per_day,
+  quarters: Size,
 ) -> List<Stretch> {
   spec later = result.size - quarters
   claim later > 0 and finish_quarter(result[..later], daily, now)

@@ -18,7 +18,7 @@ fn at(time: Duration) -> Moment { Moment.epoch() + time }
 const idle = Sample { watched_ms: 1000, busy_ms: 0 }
 
 test "the rush is expected at the same time of day" {
-  stretches = forecast(noon_rush(), none, rate, at(11h + 20m), none)
+  stretches = forecast(noon_rush(), none, rate, at(11h + 20m), none, quarters: 96)
   expect stretches.first_items(5) == [
     Stretch { ms: 10 * minute_ms, used: 0 },
     Stretch { ms: slot_ms, used: 0 },
@@ -30,7 +30,7 @@ test "the rush is expected at the same time of day" {
 }
 
 test "a time of day that hasn't been watched is expected to use twice what it earns" {
-  stretches = forecast(Pattern(), none, rate, at(0s), none)
+  stretches = forecast(Pattern(), none, rate, at(0s), none, quarters: 96)
   expect gains(stretches, rate).all(gain => gain == -rate * slot_ms)
 }
 
@@ -58,10 +58,10 @@ test "a surprise is expected to go on for a minute" {
 
 test "a forecast covers a whole day, and a lull never lowers its total" (seconds: i32, ms: u8) {
   now = Moment.from_ms(Int(seconds) * 1000 + ms)
-  stretches = forecast(noon_rush(), none, rate, now, idle)
+  stretches = forecast(noon_rush(), none, rate, now, idle, quarters: 96)
   expect 24h < Duration.from_ms(stretches.sum(stretch => stretch.ms)) <= 24h + 15m
   expect stretches.sum(stretch => stretch.used)
-    == forecast(noon_rush(), none, rate, now, none).sum(stretch => stretch.used)
+    == forecast(noon_rush(), none, rate, now, none, quarters: 96).sum(stretch => stretch.used)
 }
 
 test "an announcement raises its own hours to its figure, and lowers nothing" {

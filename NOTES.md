@@ -21,7 +21,7 @@
 - Background work may use credits that would overflow before the rush, even if the forecast falls below the reserve anyway.
 - Credits have to last for seven days from the end of the current quarter of an hour. If the foreground alone uses more than the server earns, jobs may get credits that it would have used after that.
 - The reserve is a tenth of the first cap that she enters, until she sets it. Any reserve up to the cap is accepted, though one that equals the cap leaves jobs nothing, not even overflow.
-- A job runs until it's noticed, so rule 2 has the limits that README.md lists.
+- A job runs until it's noticed, and some can't be kept paused, so rules 2 and 9 have the limits that README.md lists. So do rules 5 and 11.
 - The pattern is kept by quarters of an hour of the UTC day. A quarter counts once it has been watched for five minutes, and the "last week" is the latest day on which it was watched and the seven such days before.
 - A quarter that hasn't been learned is expected to use twice what it earns.
 - A run expects the foreground to go on as it is for up to a minute, within the current quarter. So jobs may borrow up to a minute's overflow, and a surprise pauses them sooner. `status` goes by the pattern and the announcement alone.

@@ -72,7 +72,7 @@ The pattern knows only last week. If you know better, say how many credits an ho
 
 - There's one announcement at a time, and a new one replaces it. It survives `set` and a restart.
 - It only raises the forecast: a quarter of an hour that was expected to be busier still is.
-- It teaches the pattern nothing, but what's really used is learned as always. So after a big launch, jobs leave credits for one like it each day for a week.
+- It teaches the pattern nothing, but what's really used is learned as always. So for a week after a big launch, jobs leave credits for one like it on each of the next seven days, and may get nothing but overflow.
 - **Jobs leave credits for an announced hour only once it's in the forecast, seven days ahead,** or eight for those that wait for allowances. Until then they may spend down to the reserve. If the rush needs more than a week can save, hold them back sooner with a higher `--reserve`.
 
 ## What's proved
@@ -87,7 +87,8 @@ A run works in *rounds*. Each takes a *reading* of /proc, and then either pauses
 - **Who a turn is for.** It's for every job if nothing is set aside, or an eight-day forecast could bear both the turn and all that's set aside, or one interval's earnings would pass the cap. Otherwise it's for just the jobs with allowance left, going by the use that has been counted. So away from the cap, a turn for every job leaves the reserve and all that's set aside.
 - **A mark's use.** A job's mark is the one that "Allowances" describes, and on one process a pid's mark comes before a name's. What's charged to a mark adds up through a UTC date, and starts from zero on another.
 - **The jobs** are all the processes in a reading that are marked or descend from one that is. But init, the run, its ancestors and its watchdog are never jobs, and a mark on one of them may cover nothing.
-- **Pausing and resuming.** Unless a round fails, it resumes every job that the run has paused and that the turn is for, and sends SIGSTOP to every other running job that it may signal. No job is paused during a turn that's for it. While a run goes on, no job is resumed without such a turn, except a stopped parent that's woken along with its child. The run never asks for the next round later than the end of the turn, or of the interval if there's no turn. How long the round then takes to pause the jobs isn't proved.
+- **Pausing and resuming.** Unless a round fails, it resumes every job that the run has paused and that the turn is for, and sends SIGSTOP to every other running job that it may signal, apart from the scripts below. No job is paused during a turn that's for it. While a run goes on, no job is resumed without such a turn, except one of those scripts, or a stopped parent that's woken along with its child. The run never asks for the next round later than the end of the turn, or of the interval if there's no turn. How long the round then takes to pause the jobs isn't proved.
+- **Scripts that are left alone.** If a reading says that a shell with job control or tmux started a shell script, the script isn't sent SIGSTOP, unless its parent is marked too or descends from a process that is. Telling which scripts those are is only tested.
 - **The foreground.** The only signals sent to other processes are SIGCONT and SIGSTOP. SIGSTOP goes only to a process that, at the latest reading, is marked or descends from one that is. This trusts the names in that reading.
 - **The saved list of paused jobs.** A process is on it before it's paused. It comes off only once it has been sent SIGCONT, or has turned out to be gone, running or beyond this user's right to pause. A new run starts from the list that it reads, and then tries to resume every job whether it ends or fails. Nothing is paused until the watchdog has been started.
 
@@ -97,16 +98,18 @@ A run works in *rounds*. Each takes a *reading* of /proc, and then either pauses
 - **Keeping** the figures, the marks, the allowances, the announcement, the pattern and each mark's use, through a `set` and a restart; and that `set` and `status` carry on from the balance that a run has saved.
 - **Timing:** expecting a learned rush that's late, short turns at the cap, and noticing jobs between rounds.
 - **Resuming** a process once it's unmarked, and the jobs of a run that was killed: that the list survives, and that the watchdog or `credits resume` wakes them. Also waking `su` and `sudo`, and keeping them paused if they have to wait.
-- **What `status` prints,** including Spare and Others, and the warnings.
+- **Callers:** that a real bash waits for a script that's left alone, that tmux doesn't wake its children, and that a script is paused if its caller is.
+- **Telling you** of a job that ended while paused, or that won't stay paused.
+- **What `status` prints,** including Spare, Others and With jobs, and the warnings.
 
-The tests play whole days on a simulated server, and crash the program as it pauses and resumes. The scripts in test/ and slow/ use real processes. Saved files are checked as they're read.
+The tests play whole days and weeks on a simulated server, and crash the program as it pauses and resumes. The scripts in test/ and slow/ use real processes, and need bash and tmux. Saved files are checked as they're read.
 
 Outside the balance's arithmetic, an overflow or a bad index is checked at run time. It would end the run, and leave the jobs to the watchdog.
 
 ## Limits
 **After a long gap with no run, the balance may be far too low until you correct it** with `credits set --balance`. The counters can't tell when the use came, so after more than five minutes it's all taken to have come last. A week that used 336 credits leaves 0, even if the server is really at its cap. If that leaves a credit or more below what an even spread gives, `status` says so under the balance, and a starting run says so once on standard error.
 
-**A paused job is killed when its caller ends, if it's in a process group of its own.** That happens to `timeout 4h ./backup.sh &` when the script with that line ends, even under `setsid`. Use `timeout --foreground`, or have the script `wait` for the job. When a job that the run has seen paused is gone before the run resumes it, the run says so on standard error, at most once for each mark in a round:
+**A paused job is killed when its caller ends, if it's in a process group of its own within the caller's session.** That happens to `timeout 4h ./backup.sh &` when the script with that line ends, even under `setsid`. Use `timeout --foreground`, or have the script `wait` for the job. When a job that the run has seen paused is gone before the run resumes it, the run says so on standard error, at most once for each mark in a round:
 
     credits: a job marked backup.sh ended while paused
 

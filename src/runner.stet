@@ -191,6 +191,11 @@ fn Runner.hold_back(edit self, waiting: [Process], entered: Setup, snapshot: Sna
     }
   }
 
+  claim before pausing.resume_with_wrappers(id, _, _) {
+    (old @pauser).can_pause(id)
+      and every job in waiting { job.id != id or job.is_supervised_script }
+  }
+
   @pauser.pause_only(to_pause(waiting))
   @vigil.follow(waiting, @pauser.held, entered, snapshot, @own)
 }

@@ -1,12 +1,10 @@
 import system { FakeDisk }
-import ./machines { process, stat_line }
+import unix { FakeProcess, ProcessControl }
+import ./machines { InFakes, Kernel, process, show, start, stopped }
 
-with Fs, Disk, FileInfo, FileControl = FakeDisk.new()
-
-fn start(started: Process) {
-  Fs.write_file("/proc/{started.id.pid}/stat", stat_line(started))
-  Fs.write_file("/proc/loadavg", "0.00 0.00 0.00 1/90 {started.id.pid}\n")
-}
+with Fs, Disk, FileInfo, FileControl = FakeDisk.new(),
+  ProcessControl = FakeProcess {},
+  Kernel = InFakes {}
 
 fn new_lookout() -> Lookout {
   start(process(500, 1, "web"))
@@ -22,11 +20,7 @@ test "a new job is sighted until it's paused, and no other process is" {
   start(process(502, 1, "backup"))
   start(process(510, 1, "web"))
   expect lookout.sees_backup()
-  Fs.write_file("/proc/502/stat", stat_line(Process {
-    ..process(502, 1, "backup"),
-    is_stopped: true,
-  }))
-
+  show(stopped(process(502, 1, "backup")))
   expect not lookout.sees_backup()
 }
 
@@ -35,7 +29,7 @@ test "a process is watched for four glances, in case it becomes a job" {
   start(process(501, 1, "cron"))
   glances = each(0..6)
   for _ in 0..glances { expect not lookout.sees_backup() }
-  start(process(501, 1, "backup"))
+  show(process(501, 1, "backup"))
   expect lookout.sees_backup() == (glances < 4)
 }
 
@@ -45,6 +39,6 @@ test "when pids wrap around or leap, it calls for one full look and watches the 
   start(process(pid, 1, "cron"))
   expect lookout.sees_backup()
   expect not lookout.sees_backup()
-  start(process(pid, 1, "backup"))
+  show(process(pid, 1, "backup"))
   expect lookout.sees_backup()
 }

@@ -7,24 +7,20 @@ import server/scenarios {
 }
 import sim
 import time
-import ./machines { process, stat_line }
+import ./machines { InScenario, Kernel, Remains, boot, end, process, set_counters, show, start }
 import ./pattern { Sample, slot_ms, slots_per_day }
-import ./processes { Process, ProcessId }
+import ./processes { Process }
+
+with scenarios, Kernel = InScenario {}
 
 const setup_file = "/state/credits/setup.json"
 
-fn set_counters(uptime: Duration, busy: Duration) {
-  write_file("/proc/uptime", "{uptime.seconds()}.00 0.00\n")
-  write_file("/proc/stat", "cpu  {busy.ms() / 10} 0 0 0 0 0 0 0 0 0\ncpu0 0\ncpu1 0\nintr 0\n")
-}
-
 fn on_new_server(scene: fn()) {
   scenarios.run(main, autostart: false, settings: ["XDG_STATE_HOME=/state"], () => {
-    write_file("/proc/sys/kernel/random/boot_id", "first\n")
-    write_file("/proc/loadavg", "0.00 0.00 0.00 1/3 32\n")
-    set_counters(1h, 0s)
+    Exec.register("/proc/self/exe", Script {})  // test/pausing.py tries the real watchdog.
+    boot("first", 1h)
     for each in [process(1, 0, "init"), process(31, 1, "backup"), process(32, 31, "gzip")] {
-      write_file("/proc/{each.id.pid}/stat", stat_line(each))
+      start(each)
     }
 
     scene()
@@ -48,7 +44,7 @@ const warned = CommandResult {
 
 fn status_line(index: Int) -> Text { copy run_command("status").stdout.lines()[index] }
 
-test "the balance follows measured use" with scenarios {
+test "the balance follows measured use" {
   on_server(() => {
     set_counters(3h, 30m)
     expect status_line(0) == "Balance  94.00 of 288.00 credits"
@@ -57,7 +53,7 @@ test "the balance follows measured use" with scenarios {
   })
 }
 
-test "status projects each hour of the next day, and warns of a shortage" with scenarios {
+test "status projects each hour of the next day, and warns of a shortage" {
   on_server(() => {
     shown = run_command("status").stdout
     expect shown.contains("The rest is a cautious guess: 2 times what the server earns")
@@ -67,7 +63,7 @@ test "status projects each hour of the next day, and warns of a shortage" with s
   })
 }
 
-test "status copes with the smallest and the largest figures" with scenarios {
+test "status copes with the smallest and the largest figures" {
   on_new_server(() => {
     amount = each(0, 1_000_000)
     expect run_command("set --rate {each(0, 10_000)} --cap {amount} --balance {amount}").exit_code
@@ -77,7 +73,7 @@ test "status copes with the smallest and the largest figures" with scenarios {
   })
 }
 
-test "a new rate applies from now on, and a lower cap cuts the balance" with scenarios {
+test "a new rate applies from now on, and a lower cap cuts the balance" {
   on_server(() => {
     set_counters(2h, 0s)
     expect run_command("set --rate 81.6") == warned
@@ -88,7 +84,7 @@ test "a new rate applies from now on, and a lower cap cuts the balance" with sce
   })
 }
 
-test "set warns whenever it leaves a reserve of less than half an hour's earnings" with scenarios {
+test "set warns whenever it leaves a reserve of less than half an hour's earnings" {
   on_new_server(() => {
     expect run_command("set --rate 12 --cap 59 --balance 0") == warned
     expect run_command("set --reserve 5.99") == warned
@@ -101,14 +97,14 @@ test "set warns whenever it leaves a reserve of less than half an hour's earning
   })
 }
 
-test "the first figures have to be complete" with scenarios {
+test "the first figures have to be complete" {
   on_new_server(() => {
     expect run_command(each("status", "mark backup", "run", "set --rate 12 --cap 288"))
       == refused("first enter the figures, as in: credits set --rate 12 --cap 288 --balance 100")
   })
 }
 
-test "impossible figures change nothing" with scenarios {
+test "impossible figures change nothing" {
   on_server(() => {
     before = read_file(setup_file)
     expect run_command("set --balance 288.000001") == refused("the balance can't be above the cap")
@@ -121,7 +117,7 @@ test "impossible figures change nothing" with scenarios {
   })
 }
 
-test "a damaged file is reported, and isn't overwritten" with scenarios {
+test "a damaged file is reported, and isn't overwritten" {
   on_server(() => {
     write_file(setup_file, "[")
     outcome = run_command("set --rate 12 --cap 288 --balance 100")
@@ -130,7 +126,7 @@ test "a damaged file is reported, and isn't overwritten" with scenarios {
   })
 }
 
-test "marks are added once, kept by set, listed and removed" with scenarios {
+test "marks are added once, kept by set, listed and removed" {
   on_server(() => {
     for _ in 0..2 {
       expect run_command("mark backup").stdout == "Marked   backup: 2 processes, 0 paused\n"
@@ -146,7 +142,7 @@ test "marks are added once, kept by set, listed and removed" with scenarios {
   })
 }
 
-test "a name can be marked before it runs, but a pid can't" with scenarios {
+test "a name can be marked before it runs, but a pid can't" {
   on_server(() => {
     expect run_command("mark reindex").stdout == "Marked   reindex: no process now\n"
     expect run_command("mark --pid 99") == refused("no process that can be paused has that pid")
@@ -156,7 +152,7 @@ test "a name can be marked before it runs, but a pid can't" with scenarios {
   })
 }
 
-test "an allowance is checked as a balance is, but may exceed the cap" with scenarios {
+test "an allowance is checked as a balance is, but may exceed the cap" {
   on_server(() => {
     expect run_command("mark backup --daily 1000000").stdout
       == "Marked   backup: 2 processes, 0 paused\n"
@@ -202,7 +198,7 @@ fn with_allowances(figures: Str, scene: fn()) {
   })
 }
 
-test "status shows what the allowances leave for other jobs" with scenarios {
+test "status shows what the allowances leave for other jobs" {
   with_allowances("--rate 0 --cap 100 --balance 30", () => {
     shown = run_command("status").stdout
     expect shown.contains("Marked   backup.sh: no process now, used 0.00 of 10.00 today\n")
@@ -217,7 +213,7 @@ test "status shows what the allowances leave for other jobs" with scenarios {
   })
 }
 
-test "other jobs go by a forecast that's a day longer" with scenarios {
+test "other jobs go by a forecast that's a day longer" {
   with_allowances("--rate 1 --cap 288 --balance 244", () => {
     move_clock(12h - Duration.from_ms(Clock.now().ms() % 24h.ms()))
     expect_spare("65.75", "26.75")
@@ -226,10 +222,7 @@ test "other jobs go by a forecast that's a day longer" with scenarios {
   })
 }
 
-type Ending = is_zombie | pid_is_reused | reboot
-
-test "files from before allowances open, and a pid's allowance ends with its process"
-    with scenarios {
+test "files from before allowances open, and a pid's allowance ends with its process" {
   on_new_server(() => {
     account = `{"plan":{"rate":0,"cap":36000000000,"reserve":3600000000},"balance":10800000000,`
       + `"meter":{"boot":"first","uptime_ms":3600000,"busy_ms":0}}`
@@ -244,29 +237,20 @@ test "files from before allowances open, and a pid's allowance ends with its pro
     enter(["mark --pid 32 --daily 5"])
     expect_spare("20.00", "15.00")
 
-    gzip = process(32, 31, "gzip")
-    match each(Ending.all) {
-      :is_zombie => write_file("/proc/32/stat", stat_line(gzip).replace(") S ", ") Z "))
-      :pid_is_reused => write_file("/proc/32/stat", stat_line(Process {
-        ..gzip,
-        id: ProcessId { pid: 32, started: 101 },
-      }))
-      :reboot => write_file("/proc/sys/kernel/random/boot_id", "second\n")
-    }
-
+    has_rebooted = each(false, true)
+    if has_rebooted { boot("second", 1h) } else { end(process(32, 31, "gzip"), each(Remains.all)) }
     expect_spare("20.00", none)
   })
 }
 
 fn show_work(backup: Duration, gzip: Duration) {
   set_counters(1h, backup + gzip)
-  write_file("/proc/31/stat", stat_line(process(31, 1, "backup", backup.ms())))
-  write_file("/proc/32/stat", stat_line(process(32, 31, "gzip", gzip.ms())))
+  show(process(31, 1, "backup", backup.ms()))
+  show(process(32, 31, "gzip", gzip.ms()))
 }
 
-test "a mark's use is kept until the date changes, and only a run adds to it" with scenarios {
+test "a mark's use is kept until the date changes, and only a run adds to it" {
   on_server(() => {
-    Exec.register("/proc/self/exe", Script {})  // test/pausing.py tries the real watchdog.
     enter(["set --rate 0", "mark backup", "mark gzip"])
     var watcher = start_command("run --interval 20s")
     wait(30s)
@@ -293,9 +277,8 @@ test "a mark's use is kept until the date changes, and only a run adds to it" wi
   })
 }
 
-test "run learns as it watches, keeps that when it ends, and runs only once" with scenarios {
+test "run learns as it watches, keeps that when it ends, and runs only once" {
   on_server(() => {
-    Exec.register("/proc/self/exe", Script {})  // test/pausing.py tries the real watchdog.
     watcher = start_command("run --interval 20s")
     for minute in 1..=8 {
       wait(1m)
@@ -311,9 +294,8 @@ test "run learns as it watches, keeps that when it ends, and runs only once" wit
   })
 }
 
-test "a balance that's entered during a run isn't lost, even to a kill" with scenarios {
+test "a balance that's entered during a run isn't lost, even to a kill" {
   on_server(() => {
-    Exec.register("/proc/self/exe", Script {})  // test/pausing.py tries the real watchdog.
     watcher = start_command("run --interval 20s")
     set_counters(2h, 0s)
     wait(2m)
@@ -326,9 +308,8 @@ test "a balance that's entered during a run isn't lost, even to a kill" with sce
   })
 }
 
-test "changing the reserve doesn't bring back credits that overflowed" with scenarios {
+test "changing the reserve doesn't bring back credits that overflowed" {
   on_server(() => {
-    Exec.register("/proc/self/exe", Script {})  // test/pausing.py tries the real watchdog.
     _watcher = start_command("run --interval 20s")
 
     // Two quiet days reach the cap, and then a rush of two hours uses 216 more than it earns.
@@ -361,7 +342,7 @@ fn leave_unwatched(balance: Int, time: Duration, busy: Duration) {
   set_counters(1h + time, busy)
 }
 
-test "after more than five minutes unwatched, the use is taken to have come last" with scenarios {
+test "after more than five minutes unwatched, the use is taken to have come last" {
   on_server(() => {
     (entered, time, busy, balance, is_doubted) = each(
       (288, 12h, 162m, "126.00", true),
@@ -378,11 +359,10 @@ test "after more than five minutes unwatched, the use is taken to have come last
   })
 }
 
-test "set and run carry on from the cautious balance, after a reboot too" with scenarios {
+test "set and run carry on from the cautious balance, after a reboot too" {
   on_server(() => {
-    Exec.register("/proc/self/exe", Script {})  // test/pausing.py tries the real watchdog.
     leave_unwatched(288, 12h, 162m)
-    if each(false, true) { write_file("/proc/sys/kernel/random/boot_id", "second\n") }
+    if each(false, true) { boot("second", 13h, 162m) }
     if each(false, true) {
       expect run_command("set --reserve 40") == CommandResult {}
     } else {
@@ -397,10 +377,8 @@ test "set and run carry on from the cautious balance, after a reboot too" with s
   })
 }
 
-test "the time since a run started doesn't count as unwatched, even in its first minute"
-    with scenarios {
+test "the time since a run started doesn't count as unwatched, even in its first minute" {
   on_server(() => {
-    Exec.register("/proc/self/exe", Script {})  // test/pausing.py tries the real watchdog.
     leave_unwatched(288, 12h, 162m)
     _watcher = start_command("run --interval 20s")
     wait(30s)
@@ -409,9 +387,8 @@ test "the time since a run started doesn't count as unwatched, even in its first
   })
 }
 
-test "a run says nothing of a gap that has cost less than a credit" with scenarios {
+test "a run says nothing of a gap that has cost less than a credit" {
   on_server(() => {
-    Exec.register("/proc/self/exe", Script {})  // test/pausing.py tries the real watchdog.
     leave_unwatched(288, 6m, 30s)
     watcher = start_command("run --interval 20s")
     wait(2m)
@@ -438,11 +415,9 @@ fn Provider.after_set(self, reserve: F64) -> CommandResult {
   if reserve < F64(@rate) / 2.0 { warned } else { CommandResult {} }
 }
 
-test "whatever happens and whatever she enters, the balance is the provider's" (events: Events)
-    with scenarios {
+test "whatever happens and whatever she enters, the balance is the provider's" (events: Events) {
   set_time_limit(120s)
   on_server(() => {
-    Exec.register("/proc/self/exe", Script {})  // test/pausing.py tries the real watchdog.
     var provider = Provider {}, watcher = start_command("run --interval 1m"), reserve = 28.8
 
     // Each history begins with some overflow, which the counters alone don't show.
@@ -454,9 +429,8 @@ test "whatever happens and whatever she enters, the balance is the provider's" (
         :reboot => {
           watcher.signal(:kill)
           expect watcher.wait_for_exit(1s) is not none
-          write_file("/proc/sys/kernel/random/boot_id", "boot-{at}\n")
+          boot("boot-{at}")
           provider = Provider { ..provider, hours: 0, used: 0 }
-          set_counters(0s, 0s)
           watcher = start_command("run --interval 1m")
         }
         :new_rate => {
@@ -484,9 +458,8 @@ test "whatever happens and whatever she enters, the balance is the provider's" (
   })
 }
 
-test "a slow save doesn't make a turn longer" with scenarios {
+test "a slow save doesn't make a turn longer" {
   on_server(() => {
-    Exec.register("/proc/self/exe", Script {})  // test/pausing.py tries the real watchdog.
     expect run_command("set --rate 0") == CommandResult {}
     expect run_command("mark backup").exit_code == 0
     _watcher = start_command("run --interval 20s")
@@ -516,13 +489,7 @@ fn Workload.start(edit self, name: Str) { @jobs.push(process(40 + @jobs.size, 1,
 fn Workload.work(edit self, time: Duration) -> List<F64> {
   before = @jobs.map(job => job.own_ms)
   for _ in 0..time.seconds() {
-    for job in @jobs {
-      write_file("/proc/{job.id.pid}/stat", stat_line(Process {
-        ..job,
-        is_stopped: is_paused(job),
-      }))
-    }
-
+    for job in @jobs { show(Process { ..job, is_stopped: is_paused(job) }) }
     set_counters(1h + @elapsed, Duration.from_ms(@jobs.sum(job => job.own_ms)))
     wait(1s)
     @elapsed += 1s
@@ -558,10 +525,9 @@ fn shown_after(words: Str) -> F64 {
 
 const backup_paused = "backup.sh: 1 process, 1 paused, used "
 
-test "a crawler leaves the allowances, and each job then gets its own" with scenarios {
+test "a crawler leaves the allowances, and each job then gets its own" {
   set_time_limit(120s)
   with_allowances("--rate 0 --cap 100 --balance 30", () => {
-    Exec.register("/proc/self/exe", Script {})  // test/pausing.py tries the real watchdog.
     var load = Workload {}
     _watcher = start_run()
     load.start("crawl.py")
@@ -578,10 +544,9 @@ test "a crawler leaves the allowances, and each job then gets its own" with scen
 
 type Relief = midnight | larger_allowance | larger_balance
 
-test "a used allowance stays used, until midnight or more credits" with scenarios {
+test "a used allowance stays used, until midnight or more credits" {
   set_time_limit(120s)
   with_allowances("--rate 0 --cap 100 --balance 22", () => {
-    Exec.register("/proc/self/exe", Script {})  // test/pausing.py tries the real watchdog.
     var load = Workload {}, watcher = start_run()
     load.start("backup.sh")
     load.expect_shares(10m + 5s, [10.0])
@@ -619,9 +584,8 @@ test "a used allowance stays used, until midnight or more credits" with scenario
   })
 }
 
-test "an allowance never reaches into the reserve" with scenarios {
+test "an allowance never reaches into the reserve" {
   with_allowances("--rate 0 --cap 100 --balance 10", () => {
-    Exec.register("/proc/self/exe", Script {})  // test/pausing.py tries the real watchdog.
     var load = Workload {}
     _watcher = start_run()
     load.start("backup.sh")
@@ -632,9 +596,8 @@ test "an allowance never reaches into the reserve" with scenarios {
   })
 }
 
-test "only jobs with allowance left get what the eighth day may need" with scenarios {
+test "only jobs with allowance left get what the eighth day may need" {
   with_allowances("--rate 1 --cap 288 --balance 204", () => {
-    Exec.register("/proc/self/exe", Script {})  // test/pausing.py tries the real watchdog.
     move_clock(12h - Duration.from_ms(Clock.now().ms() % 24h.ms()))
     var load = Workload {}
     _watcher = start_run()
@@ -646,10 +609,9 @@ test "only jobs with allowance left get what the eighth day may need" with scena
   })
 }
 
-test "other jobs get what would overflow, until a job with an allowance needs it" with scenarios {
+test "other jobs get what would overflow, until a job with an allowance needs it" {
   set_time_limit(120s)
   with_allowances("--rate 12 --cap 20 --balance 20", () => {
-    Exec.register("/proc/self/exe", Script {})  // test/pausing.py tries the real watchdog.
     learn_steady_day(0s)
     expect_spare("10.00", "0.00")
     var load = Workload {}, got = 0.0
@@ -710,8 +672,7 @@ fn expected_line() -> Text? {
   copy run_command("status").stdout.lines().first_where(line => line.starts_with("Expected"))
 }
 
-test "an announcement is shown above Spare, is kept by other commands, and can be cleared"
-    with scenarios {
+test "an announcement is shown above Spare, is kept by other commands, and can be cleared" {
   on_launch_day(() => {
     before = run_command("status")
     expect run_command(launch) == CommandResult {}
@@ -725,7 +686,7 @@ test "an announcement is shown above Spare, is kept by other commands, and can b
   })
 }
 
-test "an announcement may be made, and is shown, until its last hour ends" with scenarios {
+test "an announcement may be made, and is shown, until its last hour ends" {
   on_launch_day(() => {
     set_clock(21h - 1ms)
     enter([launch])
@@ -736,7 +697,7 @@ test "an announcement may be made, and is shown, until its last hour ends" with 
   })
 }
 
-test "a refused announcement changes nothing" with scenarios {
+test "a refused announcement changes nothing" {
   on_launch_day(() => {
     enter([launch])
     before = (read_file(setup_file), run_command("status"))
@@ -770,8 +731,7 @@ test "a refused announcement changes nothing" with scenarios {
   })
 }
 
-test "before the first figures, nothing can be announced and there's nothing to clear"
-    with scenarios {
+test "before the first figures, nothing can be announced and there's nothing to clear" {
   on_new_server(() => {
     set_clock(12h)
     expect run_command(launch)
@@ -783,7 +743,7 @@ test "before the first figures, nothing can be announced and there's nothing to 
   })
 }
 
-test "status copes with the smallest, the largest and the latest announcement" with scenarios {
+test "status copes with the smallest, the largest and the latest announcement" {
   on_launch_day(() => {
     (rate, date) = (each(0, 10_000), each("2027-01-08", "9999-12-31"))
     enter(["expect {rate} --from {date}T23:00 --hours 48"])
@@ -800,7 +760,7 @@ fn foreground_at(hours: [Int]) -> List<Text> {
   })
 }
 
-test "status allows for the launch, until another announcement replaces it" with scenarios {
+test "status allows for the launch, until another announcement replaces it" {
   on_launch_day(() => {
     expect_spare("190.00", none)
     enter([launch])
@@ -815,7 +775,7 @@ test "status allows for the launch, until another announcement replaces it" with
   })
 }
 
-test "only what's left of the launch is expected, and not again on Sunday" with scenarios {
+test "only what's left of the launch is expected, and not again on Sunday" {
   on_launch_day(() => {
     enter([launch])
     set_clock(20h)
@@ -831,8 +791,7 @@ test "only what's left of the launch is expected, and not again on Sunday" with 
   })
 }
 
-test "jobs leave the credits for a launch tomorrow evening, though the chart ends before it"
-    with scenarios {
+test "jobs leave the credits for a launch tomorrow evening, though the chart ends before it" {
   on_launch_day(() => {
     enter(["mark backup.sh --daily 10"])
     expect_spare("190.00", "180.00")
@@ -849,8 +808,7 @@ test "jobs leave the credits for a launch tomorrow evening, though the chart end
   })
 }
 
-test "a launch counts from seven days ahead, or eight for jobs with no allowance left"
-    with scenarios {
+test "a launch counts from seven days ahead, or eight for jobs with no allowance left" {
   on_launch_day(() => {
     learn_steady_day(12m / 4)
     (from, spare, others) = each(
@@ -867,7 +825,7 @@ test "a launch counts from seven days ahead, or eight for jobs with no allowance
   })
 }
 
-test "jobs leave what a week of days that use more than they earn will need" with scenarios {
+test "jobs leave what a week of days that use more than they earn will need" {
   on_launch_day(() => {
     learn_day(hour => if 9 <= hour < 17 { 30m / 4 } else { 216s / 4 })
     enter(["mark backup.sh --daily 10"])
@@ -876,10 +834,8 @@ test "jobs leave what a week of days that use more than they earn will need" wit
   })
 }
 
-test "a run pauses a job for the launch, even after a restart, and resumes it once that's cleared"
-    with scenarios {
+test "a run pauses a job for the launch, even after a restart, and resumes it once that's cleared" {
   on_launch_day(() => {
-    Exec.register("/proc/self/exe", Script {})  // test/pausing.py tries the real watchdog.
     scenarios.main_host().set_clock_speed(100)
     enter(["set --balance 100", "mark crawl.py --daily {each(0, 10)}"])
     var load = Workload {}, watcher = start_run()
@@ -899,10 +855,8 @@ test "a run pauses a job for the launch, even after a restart, and resumes it on
   })
 }
 
-test "other jobs wait for a launch tomorrow evening, while one with an allowance runs"
-    with scenarios {
+test "other jobs wait for a launch tomorrow evening, while one with an allowance runs" {
   on_launch_day(() => {
-    Exec.register("/proc/self/exe", Script {})  // test/pausing.py tries the real watchdog.
     scenarios.main_host().set_clock_speed(100)
     enter(["set --balance 50", "mark crawl.py", "mark backup.sh --daily 10"])
     var load = Workload {}
@@ -915,7 +869,7 @@ test "other jobs wait for a launch tomorrow evening, while one with an allowance
   })
 }
 
-test "resume tells of a listed job that has ended, and takes it off the list" with scenarios {
+test "resume tells of a listed job that has ended, and takes it off the list" {
   on_server(() => {
     write_file(
       "/state/credits/paused/first",
@@ -943,14 +897,14 @@ table Concurrent | arguments: Str {
 test "two commands at once act as if one ran after the other" (
   first: Concurrent,
   second: Concurrent,
-) with scenarios {
+) {
   on_server(() => check_concurrent(first.arguments, second.arguments))
 }
 
-test "whatever fails, the figures are the old ones or the new ones" with scenarios {
+test "whatever fails, the figures are the old ones or the new ones" {
   on_server(() => check_all_or_nothing("set --rate 6 --balance 50"))
 }
 
-test "whatever fails, an announcement is saved whole or not at all" with scenarios {
+test "whatever fails, an announcement is saved whole or not at all" {
   on_server(() => check_all_or_nothing("expect 54 --from 2999-01-09T18:00 --hours 3"))
 }

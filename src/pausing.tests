@@ -1,19 +1,14 @@
 import sim
 import system { FakeDisk, FakeLog }
 import unix { FakeProcess }
-import ./machines { id_of, process, stat_line }
+import ./machines { InFakes, Kernel, Remains, end, id_of, process, sent, show, stopped }
 
 with Fs, Disk, FileInfo, FileControl = FakeDisk.new(),
   ProcessControl = FakeProcess { live_pids: [30, 31, 32] },
-  Log = FakeLog.new()
+  Log = FakeLog.new(),
+  Kernel = InFakes {}
 
 fn backup() -> List<Process> { [process(31, 30, "backup"), process(32, 31, "gzip")] }
-
-fn stopped(job: Process) -> Process { Process { ..job, is_stopped: true } }
-
-fn sent() -> Text {
-  ProcessControl.sent_signals.map(signal => "{signal.what.name} {signal.pid}").join(", ")
-}
 
 fn new_pauser(boot: Str = "first") -> Pauser { Pauser.recover("state", boot) }
 
@@ -56,8 +51,8 @@ test "a job that someone else stopped is left alone" {
 test "a wrapper that stopped itself along with its job is woken with it" {
   var pauser = new_pauser()
   pauser.pause_only([backup()[0]])
-  Fs.write_file("/proc/30/stat", stat_line(stopped(process(30, 1, "su"))))
-  Fs.write_file("/proc/31/stat", stat_line(backup()[0]))
+  show(stopped(process(30, 1, "su")))
+  show(backup()[0])
   pauser.resume_all()
   expect sent() == "stop 31, cont 31, cont 30"
 }
@@ -66,9 +61,7 @@ test "a stopped job that has to wait isn't woken with its child, and isn't forgo
   var pauser = new_pauser()
   pauser.pause_only([backup()[1]])
   family = [process(30, 1, "nightly")] + backup()
-  for job in family {
-    Fs.write_file("/proc/{job.id.pid}/stat", stat_line(stopped(job)))
-  }
+  for job in family { show(stopped(job)) }
 
   waiting = each(1, 2)
   for _ in 0..2 { pauser.pause_only(family.first_items(waiting).map(stopped)) }
@@ -78,37 +71,24 @@ test "a stopped job that has to wait isn't woken with its child, and isn't forgo
   expect sent().contains("cont 31") and sent().ends_with("cont 30")
 }
 
-// An ended process stays in /proc until its parent waits for it, which a stopped one can't.
-fn end(job: Process) {
-  Fs.write_file("/proc/{job.id.pid}/stat", stat_line(job).replace(") S ", ") Z "))
-  ProcessControl.live_pids.retain(pid => pid != job.id.pid)
-}
-
-type Fate = lives | ends_in_pause | ended_before | pid_is_reused
-
 test "whatever becomes of a job, just the ancestors that stopped along with it are woken" {
-  fate = each(Fate.all)
+  had_ended = each(false, true)
+  remains = each<Remains?>(none, :zombie, :next_owner)  // With none, it's left as it was paused.
   stopped_above = each(0..=2)
   job = process(32, 31, "backup")
-  Fs.write_file("/proc/32/stat", stat_line(job))
-  if fate == :ended_before { end(job) }
+  if had_ended { end(job, :zombie) } else { show(job) }
   var pauser = new_pauser()
   pauser.pause_only([procfs.read_process(32) else panic("it's in /proc")])
 
   for at, above in [process(31, 30, "su"), process(30, 1, "sudo")] {
-    shown = Process { ..above, is_stopped: at < stopped_above }
-    Fs.write_file("/proc/{above.id.pid}/stat", stat_line(shown))
+    show(Process { ..above, is_stopped: at < stopped_above })
   }
 
-  if fate == :ends_in_pause { end(job) }
-  if fate == :pid_is_reused {
-    end(Process { ..job, id: ProcessId { pid: 32, started: 101 } })
-  }
-
+  if remains is some(left) { end(job, left) }
   if each(false, true) { pauser.resume_all() } else { recover_and_resume() }
 
   // If we never paused their child, then someone else has stopped them.
-  woken = if fate is :lives | :ends_in_pause { stopped_above } else { 0 }
+  woken = if had_ended or remains == :next_owner { 0 } else { stopped_above }
   expect sent().contains("cont 31") == (woken >= 1) and sent().contains("cont 30") == (woken == 2)
 }
 
@@ -151,8 +131,8 @@ test "another user's stopped wrapper that has to wait doesn't end the run" {
   var pauser = new_pauser()
   pauser.pause_only([backup()[0]])
   sudo = stopped(process(30, 1, "sudo"))
-  Fs.write_file("/proc/30/stat", stat_line(sudo))
-  Fs.write_file("/proc/31/stat", stat_line(backup()[0]))
+  show(sudo)
+  show(backup()[0])
   ProcessControl.signal_exact.answer_next(:done)
   ProcessControl.signal_exact.answer_next(:failed(:denied))
   pauser.pause_only([sudo])
@@ -164,7 +144,7 @@ test "another user's stopped wrapper that has to wait doesn't end the run" {
 test "a user who may not resume a paused job doesn't take it off the list" {
   var as_root = new_pauser()
   as_root.pause_only([backup()[0]])
-  Fs.write_file("/proc/31/stat", stat_line(stopped(backup()[0])))
+  show(stopped(backup()[0]))
   ProcessControl.signal_exact.answer_next(:failed(:denied))
   expect recover_and_resume() fails error.Error { .. }
   recover_and_resume()
@@ -179,7 +159,7 @@ test "another user's process that was never paused comes off the list" {
   // Either this run knows that it was refused, or the next one sees that it's running.
   has_crashed = each(false, true)
   if has_crashed { pauser = new_pauser() }
-  Fs.write_file("/proc/31/stat", stat_line(Process { ..backup()[0], is_stopped: not has_crashed }))
+  show(Process { ..backup()[0], is_stopped: not has_crashed })
   ProcessControl.signal_exact.answer_next(:failed(:denied))
   pauser.resume_all()
   expect new_pauser().held == []

@@ -1,5 +1,10 @@
 import system { FakeDisk }
-import ./machines { process, stat_line }
+import unix { FakeProcess, ProcessControl }
+import ./machines { InFakes, Kernel, boot, process, show, show_program, stat_line }
+
+with Fs, Disk, FileInfo, FileControl = FakeDisk.new(),
+  ProcessControl = FakeProcess {},
+  Kernel = InFakes {}
 
 test parse_uptime {
   "61.25 197.35\n" => 61_250
@@ -93,68 +98,53 @@ test "whatever its arguments or its title mention, a program doesn't pass for an
   expect completed(arguments) != "backup-database"
 }
 
-test "a program with a title doesn't go by the first 15 bytes of its name"
-    with Fs, Disk, FileInfo, FileControl = FakeDisk.new() {
+test "a program with a title doesn't go by the first 15 bytes of its name" {
   web = process(7, 1, "own-fifteen-abc-web")
-  Fs.write_file("/proc/7/stat", stat_line(web))
-  Fs.write_file("/proc/7/cmdline", "title: worker")
+  show_program(web, "title: worker")
   expect read_process(7) == Process { ..web, name: none }
 }
 
-test "a shell's child that becomes an editor between two reads doesn't go by the file's name"
-    with Fs, Disk, FileInfo, FileControl = FakeDisk.new() {
-  Fs.write_file("/proc/7/stat", stat_line(process(7, 1, "bash")))
-  Fs.write_file("/proc/7/cmdline", "vim backup.sh".bytes.replace(" ", [0]))
+test "a shell's child that becomes an editor between two reads doesn't go by the file's name" {
+  show_program(process(7, 1, "bash"), "vim|backup.sh")
   expect read_process(7) == process(7, 1, "bash")
 }
 
-test "if a process's name and its arguments disagree, an option has to be plain for both"
-    with Fs, Disk, FileInfo, FileControl = FakeDisk.new() {
+test "if a process's name and its arguments disagree, an option has to be plain for both" {
   (name, program) = each(("bash", "python3"), ("python3", "bash"))
-  Fs.write_file("/proc/7/stat", stat_line(process(7, 1, name)))
-  Fs.write_file("/proc/7/cmdline", "{program} -s backup.sh".bytes.replace(" ", [0]))
+  show_program(process(7, 1, name), "{program}|-s|backup.sh")
   expect read_process(7) == process(7, 1, name)
 }
 
-test "a snapshot leaves out kernel threads, and processes that are gone or hidden"
-    with Fs, Disk, FileInfo, FileControl = FakeDisk.new() {
-  Fs.write_file("/proc/sys/kernel/random/boot_id", "first\n")
-  Fs.write_file("/proc/uptime", "5.00 0.00\n")
-  Fs.write_file("/proc/stat", "cpu  1 0 0 0 0 0 0\ncpu0 1\n")
-  Fs.write_file("/proc/1/stat", stat_line(process(1, 0, "init")))
+test "a snapshot leaves out kernel threads, and processes that are gone or hidden" {
+  boot("first")
+  show(process(1, 0, "init"))
   Fs.write_file("/proc/2/stat", stat_line(process(2, 0, "kthreadd")).replace("4194304", "2129984"))
   Fs.write_file("/proc/3/cmdline", "")
-  Fs.write_file("/proc/4/stat", stat_line(process(4, 1, "secret")))
-  Fs.write_file("/proc/5/stat", stat_line(process(5, 1, "backup-database-nightly")))
-  Fs.write_file("/proc/5/cmdline", "backup-database-nightly")
+  show(process(4, 1, "secret"))
+  show_program(process(5, 1, "backup-database-nightly"), "backup-database-nightly")
   Fs.denied = ["/proc/4/stat"]
   expect read_snapshot().by_pid.values()
     == [process(1, 0, "init"), process(5, 1, "backup-database-nightly")]
 }
 
-test "an interpreter goes by its script's name, and an editor doesn't"
-    with Fs, Disk, FileInfo, FileControl = FakeDisk.new() {
+test "an interpreter goes by its script's name, and an editor doesn't" {
   for (program, arguments, name) in [
-    ("bash", "./backup.sh --all", "backup.sh"),
+    ("bash", "./backup.sh|--all", "backup.sh"),
     ("python3.12", "/opt/reindex.py", "reindex.py"),
-    ("node", "-r backup.js server.js", "node"),
+    ("node", "-r|backup.js|server.js", "node"),
     ("bash", "", "bash"),
     ("vim", "backup.sh", "vim"),
   ] {
-    Fs.write_file("/proc/7/stat", stat_line(process(7, 1, program)))
-    Fs.write_file("/proc/7/cmdline", "{program} {arguments}".bytes.replace(" ", [0]))
+    show_program(process(7, 1, program), "{program}|{arguments}")
     expect read_process(7) == process(7, 1, name)
   }
 }
 
 // The name of a process that has these arguments, separated by "|".
 fn name_of(arguments: Str) -> Text? {
-  with Fs, Disk, FileInfo, FileControl = FakeDisk.new() {
-    program = file_name(arguments.cut('|').0).utf8_lossy()
-    Fs.write_file("/proc/7/stat", stat_line(process(7, 1, program)))
-    Fs.write_file("/proc/7/cmdline", "{arguments}|".bytes.replace("|", [0]))
-    read_process(7)?.name
-  }
+  program = file_name(arguments.cut('|').0).utf8_lossy()
+  show_program(process(7, 1, program), "{arguments}|")
+  read_process(7)?.name
 }
 
 test name_of {
@@ -230,8 +220,7 @@ test "a process goes by the script that follows plain options, and never by a la
   }
 }
 
-test "a program whose first thread has ended has no arguments, but isn't about to be a script"
-    with Fs, Disk, FileInfo, FileControl = FakeDisk.new() {
+test "a program whose first thread has ended has no arguments, but isn't about to be a script" {
   state = each("R", "Z")
   line = "7 (backup) {state} 3 7 3 0 -1 4227084 101 0 0 0 1 2 4 8 20 0 2 0 6125 0 0\n"
   Fs.write_file("/proc/7/cmdline", "")

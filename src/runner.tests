@@ -8,7 +8,10 @@ import system { FakeDisk, FakeLog }
 import tasks
 import unix { FakeProcess }
 import ./ledger { Account, Plan, units_per_busy_ms }
-import ./machines { process, stat_line }
+import ./machines {
+  InFakes, Kernel, Remains, boot, end, process, sent, set_counters, show, show_program, start,
+  stopped,
+}
 import ./pattern { Sample, quarter_at }
 import ./setup { Setup }
 
@@ -16,33 +19,20 @@ with Fs, Disk, FileInfo, FileControl = FakeDisk.new(),
   unix.Process, ProcessControl = FakeProcess {},
   Signals = FakeSignals.new(),
   Exec = FakeExec.new(),
-  Log = FakeLog.new()
-
-fn set_counters(uptime_ms: Int, busy_ms: Int) {
-  Fs.write_file("/proc/uptime", "{uptime_ms / 1000}.{(uptime_ms % 1000).zero_pad(3)} 0.00\n")
-  Fs.write_file("/proc/stat", "cpu  {busy_ms / 10} 0 0 0 0 0 0\ncpu0 0\ncpu1 0\n")
-}
-
-fn show(shown: Process) {
-  Fs.write_file("/proc/{shown.id.pid}/stat", stat_line(shown))
-  Fs.write_file("/proc/loadavg", "0.00 0.00 0.00 1/3 {shown.id.pid}\n")
-  ProcessControl.live_pids.push_unique(shown.id.pid)
-}
+  Log = FakeLog.new(),
+  Kernel = InFakes {}
 
 // Nothing is earned, and the balance would keep one processor busy for `spare_ms`.
 fn set_up(spare_ms: Int) {
-  Fs.write_file("/proc/sys/kernel/random/boot_id", "first\n")
-  set_counters(0, 0)
-  show(process(20, 1, "web"))
-  show(process(31, 30, "backup"))
+  boot("first")
+  start(process(20, 1, "web"))
+  start(process(31, 30, "backup"))
   Exec.register("/proc/self/exe", Script {})
   plan = Plan { rate: 0, cap: 1_000_000 * units_per_busy_ms, reserve: 0 }
   opening = Account { plan, balance: spare_ms * units_per_busy_ms, meter: procfs.read_meter() }
   io.make_folders("state")
   _ = store.change_setup("state", _ => Setup { opening, marks: [:name("backup")] })
 }
-
-fn show_stopped(shown: Process) { show(Process { ..shown, is_stopped: true }) }
 
 fn during_run(scene: fn()) {
   sim.set_max_delay(0ms)  // A round takes no time, so that the times are exact.
@@ -57,10 +47,6 @@ fn during_run(scene: fn()) {
 
 fn pass(time: Duration) { _ = tasks.sleep(time) }
 
-fn sent() -> Text {
-  ProcessControl.sent_signals.map(signal => "{signal.what.name} {signal.pid}").join(", ")
-}
-
 test "a job that takes every processor runs for the whole turns that are paid for, and no longer" {
   (spare_ms, turns) = each((1999, 0), (2000, 1), (7999, 3))
   set_up(spare_ms)
@@ -70,7 +56,7 @@ test "a job that takes every processor runs for the whole turns that are paid fo
     while sent() == "" {
       ran_ms += 100
       expect ran_ms <= turns * 1000
-      set_counters(ran_ms, 2 * ran_ms)
+      set_counters(1ms * ran_ms, 2ms * ran_ms)
       show(process(31, 1, "backup", 2 * ran_ms))
       pass(100ms)
     }
@@ -97,7 +83,7 @@ test "a run goes on if a wrapper has stopped that it isn't allowed to wake" {
   set_up(0)
   during_run(() => {
     pass(500ms)
-    show_stopped(process(30, 1, "su"))
+    show(stopped(process(30, 1, "su")))
     for _ in 0..2 {
       ProcessControl.signal_exact.answer_next(:done)
       ProcessControl.signal_exact.answer_next(:failed(:denied))
@@ -126,7 +112,7 @@ test "the watchdog isn't paused, even if it's marked" {
   during_run(() => {
     pass(250ms)
     watchdog_pid = Exec.pid.calls[0].result else panic("the watchdog has started")
-    show(process(watchdog_pid, unix.Process.pid(), "backup"))
+    start(process(watchdog_pid, unix.Process.pid(), "backup"))
     pass(2s)
   })
 
@@ -154,9 +140,9 @@ test "between two rounds, a new job or a paused job's new child is paused at onc
   newcomer = each(process(41, 1, "backup"), process(41, 31, "gzip"))
   during_run(() => {
     pass(250ms)
-    show_stopped(process(31, 1, "backup"))
-    show(process(40, 20, "web"))
-    show(newcomer)
+    show(stopped(process(31, 1, "backup")))
+    start(process(40, 20, "web"))
+    start(newcomer)
     pass(40ms)
     expect sent().ends_with("stop 41") and not sent().contains("40")
   })
@@ -172,15 +158,15 @@ test "it only looks between rounds for 15 seconds after a sign of short jobs" {
   delay = each(1s, 15s, 16s)
   during_run(() => {
     pass(20.5s)
-    show_stopped(process(31, 1, "backup"))
+    show(stopped(process(31, 1, "backup")))
     match sign {
       :nothing => {}
-      :job_started => show_stopped(process(40, 1, "backup"))
+      :job_started => start(stopped(process(40, 1, "backup")))
       :child_ended => show(process(20, 1, "web", reaped_ms: 40))
     }
 
     pass(delay)
-    show(process(41, 1, "backup"))
+    start(process(41, 1, "backup"))
     pass(40ms)
     expect sent().ends_with("stop 41") == (sign != :nothing and delay <= 15s)
     pass(500ms)
@@ -192,7 +178,7 @@ test "a job that starts during a turn is left to run" {
   set_up(10_000)
   during_run(() => {
     pass(250ms)
-    show(process(41, 1, "backup"))
+    start(process(41, 1, "backup"))
     pass(2s)
   })
 
@@ -203,7 +189,7 @@ test "a run learns the foreground's use, and not the jobs'" {
   set_up(10_000)
   during_run(() => {
     pass(500ms)
-    set_counters(1000, 1300)
+    set_counters(1s, 1300ms)
     show(process(31, 1, "backup", 1000))
     pass(1s)
   })
@@ -218,11 +204,11 @@ test "what a job uses after the last round that sees it counts under its parent'
   show(process(32, 31, "gzip"))
   during_run(() => {
     pass(500ms)
-    set_counters(1000, 700)
+    set_counters(1s, 700ms)
     show(process(32, 31, "gzip", 700))
     pass(1s)
-    set_counters(2000, 900)
-    io.remove_tree("/proc/32") catch e { panic("{e}") }
+    set_counters(2s, 900ms)
+    end(process(32, 31, "gzip"), :nothing)
     show(process(31, 30, "backup", reaped_ms: 900))
     pass(1s)
   })
@@ -259,8 +245,8 @@ test "a job with allowance left runs, with its children, under a parent that sta
   during_run(() => {
     pass(500ms)
     expect sent() == "stop 30, stop 40"
-    show_stopped(process(30, 1, "nightly"))
-    show_stopped(process(40, 1, "gzip"))
+    show(stopped(process(30, 1, "nightly")))
+    show(stopped(process(40, 1, "gzip")))
     pass(3s)
     expect sent() == "stop 30, stop 40"
   })
@@ -274,15 +260,15 @@ test "a job that has used its allowance is paused, until she raises it" {
   mark("report", daily_ms: 9000)
   during_run(() => {
     pass(500ms)
-    set_counters(1000, 990)
+    set_counters(1s, 990ms)
     show(process(31, 30, "backup", 990))
     pass(1s)
     expect sent() == ""
-    set_counters(2000, 1000)
+    set_counters(2s, 1000ms)
     show(process(31, 30, "backup", 1000))
     pass(1s)
     expect sent() == "stop 31"
-    show_stopped(process(31, 30, "backup", 1000))
+    show(stopped(process(31, 30, "backup", 1000)))
     mark("backup", daily_ms: 1001)
     pass(1s)
     expect sent() == "stop 31, cont 31"
@@ -294,7 +280,7 @@ test "while others have a turn, a new job is paused at once unless it has allowa
   mark("backup", daily_ms: 9000)
   mark("report", daily_ms: 10)
   mark("gzip")
-  show(process(33, 1, "report"))
+  start(process(33, 1, "report"))
   (newcomer, has_to_wait) = each(
     (process(41, 1, "gzip"), true),
     (process(41, 33, "sort"), true),
@@ -308,22 +294,15 @@ test "while others have a turn, a new job is paused at once unless it has allowa
     pass(500ms)
     show(process(33, 1, "report", 10))
     pass(750ms)
-    show_stopped(process(33, 1, "report", 10))
+    show(stopped(process(33, 1, "report", 10)))
     looks = Fs.list.calls.size
-    show(newcomer)
+    start(newcomer)
     pass(40ms)
     expect sent() == if has_to_wait { "stop 33, stop 41" } else { "stop 33" }
 
     // A backup that starts many marked children mustn't cost a full look for each.
     expect (Fs.list.calls.size > looks) == has_to_wait
   })
-}
-
-// Shows a process with this name in the kernel, and these arguments, separated by "|".
-fn show_program(shown: Process, arguments: Str, group: Int, session: Int) {
-  show(shown)
-  Fs.write_file("/proc/{shown.id.pid}/stat", stat_line(shown, group, session))
-  Fs.write_file("/proc/{shown.id.pid}/cmdline", arguments.bytes.replace("|", [0]))
 }
 
 // A caller leads group and session 30, and starts process 31 in the group and the session that are
@@ -399,10 +378,10 @@ test "a script that's left alone has its use counted, and its next child paused 
   show_family(caller, :sh)
   during_run(() => {
     pass(500ms)
-    set_counters(1000, 300)
+    set_counters(1s, 300ms)
     show_family(caller, :sh, script_ms: 300)
     pass(750ms)
-    show(process(41, 31, "cp"))
+    start(process(41, 31, "cp"))
     pass(40ms)
     expect sent().ends_with("stop 41") and not sent().contains("31")
   })
@@ -417,7 +396,7 @@ data Machine { jobs: List<Process> = [], started: Int = 0, obeyed: Int = 0, ms: 
 
 fn Machine.start(edit self, name: Str) {
   @jobs.push(process(40 + @started, 1, name))
-  show(@jobs[@jobs.size - 1])
+  start(@jobs[@jobs.size - 1])
   @started += 1
 }
 
@@ -427,28 +406,11 @@ fn Machine.pass(edit self, ms: Int) {
     for signal in ProcessControl.sent_signals[@obeyed..] {
       edit job = @jobs.first_where(each => each.id.pid == signal.pid) else continue
       job.is_stopped = signal.what == :stop
-      Fs.write_file("/proc/{job.id.pid}/stat", stat_line(job))
+      show(job)
     }
 
     @obeyed = ProcessControl.sent_signals.size
     @ms += 5
-  }
-}
-
-type Remains = nothing | zombie | reused_pid
-
-fn end(job: Process, remains: Remains) {
-  file = "/proc/{job.id.pid}/stat"
-  match remains {
-    :nothing => io.remove("/proc/{job.id.pid}/stat") catch e { panic("{e}") }
-    :zombie => Fs.write_file(
-      file,
-      stat_line(process(job.id.pid, 1, job.name else "")).replace(") S ", ") Z "),
-    )
-    :reused_pid => Fs.write_file(file, stat_line(Process {
-      ..process(job.id.pid, 1, "web"),
-      id: ProcessId { ..job.id, started: 101 },
-    }))
   }
 }
 
@@ -533,8 +495,8 @@ test "a job that's woken only to die is reported under the mark that it counts u
   mark("gzip")
   during_run(() => {
     pass(500ms)
-    show_stopped(process(31, 30, "backup"))
-    show_stopped(child)
+    show(stopped(process(31, 30, "backup")))
+    show(stopped(child))
     pass(1s)
     mark("backup", daily_ms: 10)
     show(child)
@@ -574,7 +536,7 @@ test "she's told once of a job that works through three pauses in a row, and of 
     for at, round in rounds {
       job.own_ms += 10 * round.own_ticks
       job.reaped_ms += 10 * round.reaped_ticks
-      set_counters(1000 * (at + 1), job.own_ms + job.reaped_ms)
+      set_counters(1s * (at + 1), 1ms * (job.own_ms + job.reaped_ms))
       show_program(job, arguments, 31, 31)
       in_a_row = if is_pausing and round.own_ticks + round.reaped_ticks > 0 {
         in_a_row + 1

@@ -13,8 +13,10 @@ pub const setup_file = "/state/credits/setup.json"
 pub const history_file = "/state/credits/history.json"
 pub const paused_file = "/state/credits/paused/first"
 
-pub fn on_new_server(scene: fn()) {
-  scenarios.run(main, autostart: false, settings: ["XDG_STATE_HOME=/state"], () => {
+pub fn on_new_server(scene: fn()) { on_new_server_with(["XDG_STATE_HOME=/state"], scene) }
+
+pub fn on_new_server_with(environment: [Str], scene: fn()) {
+  scenarios.run(main, autostart: false, settings: environment, () => {
     Exec.register("/proc/self/exe", Script {})  // test/pausing.py tries the real watchdog.
     boot("first", 1h)
     for each in [process(1, 0, "init"), process(31, 1, "backup"), process(32, 31, "gzip")] {

@@ -2,10 +2,12 @@
 """Pauses and resumes real processes."""
 import os
 import signal
+import subprocess
 import sys
 
 from helpers import (
-    alias, children_of, credits, is_stopped, pid_in, start, start_run, wait_for, was_ever_stopped,
+    PROGRAM, alias, children_of, credits, is_stopped, pid_in, start, start_run, wait_for,
+    was_ever_stopped,
 )
 
 job_name = alias("sh", "job")
@@ -27,6 +29,11 @@ credits("mark", job_name)
 run = start_run()
 expect_paused()
 assert f"{job_name}: 2 processes, 2 paused" in credits("status")
+
+# `resume` doesn't wake the jobs of a run that's still going.
+refusal = subprocess.run([PROGRAM, "resume"], capture_output=True, text=True)
+assert (refusal.returncode, refusal.stderr) == (1, "credits: `credits run` is running\n"), refusal
+assert all(map(is_stopped, family)) and run.poll() is None
 
 # A run takes up new figures and marks, and Ctrl-Z doesn't stop it.
 run.send_signal(signal.SIGTSTP)

@@ -37,6 +37,16 @@ test "a name can be marked before it runs, but a pid can't" {
   })
 }
 
+test "a name with a line break is shown on one line, and can be unmarked" {
+  on_server(() => {
+    expect run_command("mark 'a\nb'")
+      == CommandResult { stdout: "Marked   a\u{FFFD}b: no process now\n" }
+    expect status_line(3) == "Marked   a\u{FFFD}b: no process now, used 0.00 today"
+    expect run_command("unmark 'a\nb'") == CommandResult {}
+    expect status_line(3) == "Marked   nothing"
+  })
+}
+
 test "a mark's use is kept until the date changes, and only a run adds to it" {
   on_server(() => {
     enter(["set --rate 0", "mark backup", "mark gzip"])

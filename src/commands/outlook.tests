@@ -33,3 +33,13 @@ test "jobs leave what a week of days that use more than they earn will need" {
     expect run_command("status").stdout.contains("\nLowest   110.00 at Sat 17:00 UTC\n")
   })
 }
+
+test "status says when the balance is below the reserve, and not when it's just at it" {
+  on_steady_day(() => {
+    (balance, warning) = each((5, ": below the reserve even without jobs"), (10, ""))
+    enter(["set --balance {balance}"])
+    expect_spare("0.00", none)
+    expect run_command("status").stdout
+      .contains("\nLowest   {balance}.00 at Sat 12:00 UTC{warning}\n")
+  })
+}

@@ -1,9 +1,9 @@
-// The saved files: damage, failures, and commands that run at the same time.
+// The saved files: where they are, damage, failures, and commands that run at the same time.
 import server/scenarios {
-  check_all_or_nothing, check_concurrent, read_file, run_command, write_file,
+  CommandResult, check_all_or_nothing, check_concurrent, read_file, run_command, write_file,
 }
 import ../machines { InScenario, Kernel }
-import ../main { on_server, setup_file }
+import ../main { enter, history_file, on_new_server_with, on_server, refused, setup_file }
 
 with scenarios, Kernel = InScenario {}
 
@@ -18,12 +18,36 @@ table Concurrent | arguments: Str {
   status         | "status"
 }
 
+test "without XDG_STATE_HOME, the files are under the home folder" {
+  on_new_server_with(["HOME=/home/ann"], () => {
+    expect run_command("set --rate 0 --cap 100 --balance 50") == CommandResult {}
+    expect read_file("/home/ann/.local/state/credits/setup.json") is not none
+  })
+}
+
+test "without HOME either, there's nowhere to keep them" {
+  on_new_server_with([], () => expect run_command("status") == refused("HOME: it isn't set"))
+}
+
 test "a damaged file is reported, and isn't overwritten" {
   on_server(() => {
     write_file(setup_file, "[")
     outcome = run_command("set --rate 12 --cap 288 --balance 100")
     expect outcome.exit_code == 1 and outcome.stderr.contains("is damaged")
     expect read_file(setup_file) == "["
+  })
+}
+
+test "a damaged history stops only the commands that read it, and isn't overwritten" {
+  on_server(() => {
+    write_file(history_file, "[")
+    for command in ["status", "set --balance 5"] {
+      outcome = run_command(command)
+      expect outcome.exit_code == 1 and outcome.stderr.contains("is damaged")
+    }
+
+    enter(["mark reindex"])
+    expect read_file(history_file) == "["
   })
 }
 

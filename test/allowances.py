@@ -1,17 +1,13 @@
 #!/usr/bin/env python3
 """Runs a real job on its allowance, under a parent that stays paused."""
-import os
 import re
 
-from helpers import alias, credits, is_stopped, pid_in, start, start_run, ticks, wait_for
+from helpers import alias, credits, is_stopped, pid_in, script, start, start_run, ticks, wait_for
 
-nightly, backup = (f"{name}-{os.getpid()}.sh" for name in ["nightly", "backup"])
 gzip = alias("sh", "gzip")
 BUSY = "ulimit -t 60; while :; do :; done"
-with open(nightly, "w") as script:
-    script.write(f"sh {backup} & echo $! > backup; wait\n")
-with open(backup, "w") as script:
-    script.write(f"./{gzip} -c '{BUSY}' & echo $! > gzip; wait\n")
+backup = script("backup.sh", f"./{gzip} -c '{BUSY}' & echo $! > gzip; wait\n")
+nightly = script("nightly.sh", f"sh {backup} & echo $! > backup; wait\n")
 
 waiting = [start("sh", nightly).pid, start(f"./{gzip}", "-c", BUSY).pid]
 allowed = [pid_in("backup"), pid_in("gzip")]

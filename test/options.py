@@ -1,20 +1,17 @@
 #!/usr/bin/env python3
 """Checks which real scripts go by their names when their interpreters are given options."""
-import os
 import subprocess
 import sys
 
-from helpers import credits, is_stopped, start, start_run, wait_for, was_ever_stopped
+from helpers import credits, is_stopped, script, start, start_run, wait_for, was_ever_stopped
 
-job_py, job_sh = f"job-{os.getpid()}.py", f"job-{os.getpid()}.sh"
 sleeper = "import time\ntime.sleep(120)\n"
-for name, text in [(job_py, sleeper), ("web.py", sleeper), (job_sh, "sleep 120\ntrue\n")]:
-    with open(name, "w") as script:
-        script.write(text)
+job_py, web_py = script("job.py", sleeper), script("web.py", sleeper)
+job_sh = script("job.sh", "sleep 120\ntrue\n")
 
 foreground = [
-    start(sys.executable, "-u", "web.py", job_py),
-    start(sys.executable, "-W", job_py, "web.py", stderr=subprocess.DEVNULL),
+    start(sys.executable, "-u", web_py, job_py),
+    start(sys.executable, "-W", job_py, web_py, stderr=subprocess.DEVNULL),
     start("bash", "-ec", "sleep 60; true", job_sh),
     start("bash", "-s", job_sh, stdin=subprocess.PIPE),
 ]

@@ -4,12 +4,9 @@ import atexit
 import os
 import signal
 
-from helpers import children_of, credits, is_stopped, pid_in, start, wait_for
+from helpers import children_of, credits, is_stopped, pid_in, script, start, wait_for
 
-backup = f"backup-{os.getpid()}.sh"
-with open(backup, "w") as script:
-    script.write("#!/bin/sh\nsleep 120 &\necho $! > child\nwait\n")
-os.chmod(backup, 0o755)
+backup = script("backup.sh", "#!/bin/sh\nsleep 120 &\necho $! > child\nwait\n")
 
 credits("set", "--rate", 0, "--cap", 1000, "--balance", 0)
 credits("mark", backup)

@@ -1,14 +1,11 @@
 #!/usr/bin/env python3
 """Checks that short jobs that start between two rounds don't run when nothing is spare."""
-import os
 import sys
 
-from helpers import PROGRAM, alias, credits, is_stopped, start, wait_for
+from helpers import PROGRAM, alias, credits, is_stopped, script, start, wait_for
 
 long_name = alias("sleep", "long")
-short_name = f"short-{os.getpid()}.py"
-with open(short_name, "w") as script:
-    script.write("import time\nwhile time.process_time() < 0.5: pass\n")
+short_name = script("short.py", "import time\nwhile time.process_time() < 0.5: pass\n")
 
 long_job = start(f"./{long_name}", "120")
 credits("set", "--rate", 0, "--cap", 100, "--balance", 10)

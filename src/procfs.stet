@@ -3,30 +3,13 @@ import error
 import io
 import unix { FileInfo }
 import ./ledger { BusyMs, ElapsedMs, Meter }
+import ./names { file_name }
 import ./processes { Pid, Process, ProcessId, Processors, Snapshot }
 
 // /proc counts in hundredths of a second, whatever the kernel's own tick is.
 const ms_per_tick = 10
 
 const kernel_thread_flag = 0x20_0000  // PF_KTHREAD
-const short_name_bytes = 15
-const version_chars = ascii_set("0123456789.")
-
-// A plain option takes no value, and leaves the interpreter to run the script that follows it.
-table Interpreter | plain_letters: Str | is_shell: Bool {
-  sh              | "euxv"             | true
-  bash            | "euxv"             | true
-  dash            | "euxv"             | true
-  zsh             | "euxv"             | true
-  python          | "uBOEIs"           | false
-  perl            | "w"                | false
-  ruby            | "w"                | false
-  node            | ""                 | false
-  php             | ""                 | false
-}
-
-// Any of these may have job control, though a script goes by its name under only some of them.
-type Shell = sh | ash | bash | rbash | dash | ksh | mksh | zsh | csh | tcsh | fish
 
 pub fn read_meter() -> Meter {
   Meter {
@@ -72,35 +55,30 @@ fn read_status(pid: Pid) -> Status? {
   stat = try read_unless_gone("/proc/{pid}/stat")
   status = parse_status(pid, stat) else fail error.other("can't understand /proc/{pid}/stat")
   if status.is_kernel_thread { return none }
-  short_name = status.short_name
-  interpreter = interpreter_named(short_name)
-  if short_name.size < short_name_bytes and interpreter is none { return status }
-  arguments = try read_unless_gone("/proc/{pid}/cmdline")
-  name = if interpreter is some(running) {
-    script_name(running, arguments) else status.process.name
-  } else {
-    full_name(short_name, arguments)
-  }
-
+  if not names.needs_arguments(status.short_name) { return status }
+  name = names.name_from(status.short_name, try read_arguments(pid))
   Status { ..status, process: Process { ..status.process, name } }
 }
+
+// Each argument ends with a zero byte. Returns none if the process has gone.
+fn read_arguments(pid: Pid) -> List<u8>? { read_unless_gone("/proc/{pid}/cmdline") }
 
 // Job control puts each command in a process group of its own, within the shell's session.
 fn supervises(parent: Status, child: Status) -> Bool {
   if parent.process.name is some("tmux" | "tmux: server") { return true }
   if child.group == parent.group or child.session != parent.session { return false }
-  arguments = read_unless_gone("/proc/{parent.process.id.pid}/cmdline") else return false
-  is_shell(parent.short_name, arguments)
+  arguments = read_arguments(parent.process.id.pid) else return false
+  runs_shell(parent.short_name, arguments)
 }
 
 // A process has its script's name for an instant before it has any arguments, and `env` has it
 // until it starts the interpreter. One that's caught then is judged again at the next look.
 fn may_be_shell_script(status: Status) -> Bool {
-  arguments = read_unless_gone("/proc/{status.process.id.pid}/cmdline") else return false
+  arguments = read_arguments(status.process.id.pid) else return false
   if arguments.is_empty() { return not status.has_lost_first_thread }
   words = arguments.split(0).list()
   if file_name(words[0]) == "env" { return true }
-  if not is_shell(status.short_name, arguments) { return false }
+  if not runs_shell(status.short_name, arguments) { return false }
 
   // With -c or -s, the commands don't come from a file.
   for word in words[1..] {
@@ -112,12 +90,8 @@ fn may_be_shell_script(status: Status) -> Bool {
 }
 
 // A shell that runs a script may have the script's name, and a login shell any first argument.
-fn is_shell(short_name: [u8], arguments: [u8]) -> Bool {
-  names_shell(short_name) or names_shell(file_name(arguments.cut(0).0))
-}
-
-fn names_shell(name: [u8]) -> Bool {
-  name.trim_chars(version_chars).utf8() is some(plain) and Shell.from_name(plain) is not none
+fn runs_shell(short_name: [u8], arguments: [u8]) -> Bool {
+  names.is_shell(short_name) or names.is_shell(file_name(arguments.cut(0).0))
 }
 
 fn read_unless_gone(file: Path) -> List<u8>? {
@@ -170,54 +144,6 @@ fn parse_status(pid: Pid, stat: [u8]) -> Status? {
     has_lost_first_thread,
   }
 }
-
-// A script that's started through env or as `python3 job.py` has its interpreter's name. After any
-// but a plain option there's no telling which argument is the script, and a wrong guess could pause
-// the foreground.
-fn script_name(running: Interpreter, arguments: [u8]) -> Text? {
-  words = arguments.split(0).list()
-
-  // Since its name was read, a shell's child may have become `vim job.sh`, or another interpreter.
-  started = try interpreter_named(file_name(try words.first()))
-  options =
-    try words[1..].find_where(word => not (running.is_plain(word) and started.is_plain(word)))
-  script = words[1 + options]
-  if script.is_empty() or script.starts_with("-") { return none }
-
-  // A shell's options may go on with a plus, as in `bash -e +x job.sh`.
-  if running.is_shell and options > 0 and script.starts_with("+") { return none }
-  file_name(script).utf8_lossy()
-}
-
-fn Interpreter.is_plain(self, option: [u8]) -> Bool {
-  letters = option.strip_prefix("-") else return false
-  not letters.is_empty() and letters.all(letter => @plain_letters.bytes.has(letter))
-}
-
-// The kernel cuts a name short, so two programs could pass for each other. The whole name is in the
-// first argument, or for a script, after its interpreter's path and that one's option. Returns none
-// if it isn't there, as when a process has overwritten its arguments with a title.
-fn full_name(short_name: [u8], arguments: [u8]) -> Text? {
-  first = arguments.cut(0).0
-  after_space = first.cut(' ').1
-
-  // A path that's in a title, or follows one, could mean anything. A folder with a space in its
-  // name looks just the same.
-  if after_space is some(rest) and rest.has('/') { return none }
-  may_run_script = first.starts_with("/") and after_space is none
-  for argument in arguments.split(0).list().first_items(if may_run_script { 3 } else { 1 }) {
-    name = file_name(argument)
-    if name.starts_with(short_name) { return name.utf8_lossy() }
-  }
-
-  none
-}
-
-fn interpreter_named(name: [u8]) -> Interpreter? {
-  Interpreter.from_name(try name.trim_chars(version_chars).utf8())
-}
-
-fn file_name(path: [u8]) -> [u8] { path.cut_last('/').1 else path }
 
 fn parse_processors(stat: Str) -> Processors? {
   Processors.of(

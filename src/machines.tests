@@ -25,6 +25,7 @@ pub fn snapshot_of(all: [Process], uptime_ms: Int = 0, busy_ms: Int = 0) -> Snap
     meter: Meter { boot: "first", uptime_ms, busy_ms },
     processors: 2,
     by_pid: Map.of(all, each => (Int(each.id.pid), each)),
+    supervised_scripts: Set(),
   }
 }
 

@@ -16,15 +16,30 @@ pub data Process {
   has_ended: Bool = false,  // it stays in /proc until its parent waits for it
   own_ms: BusyMs = 0,
   reaped_ms: BusyMs = 0,  // the time of the descendants that have ended and been waited for
-
-  // Whether it's a shell script that a shell with job control or tmux has started. If it stopped,
-  // such a shell would go on to its next command, and tmux would wake it and all that it started.
-  is_supervised_script: Bool = false,
 }
 
 pub fn Process.is_running(self) -> Bool { not @is_stopped and not @has_ended }
 
-pub data Snapshot { meter: Meter, processors: Processors, by_pid: Map<Int, Process> }
+// A process, with what else the kernel says of it that's needed only while a snapshot is made.
+pub data Entry {
+  process: Process,
+  short_name: List<u8>,
+  group: Int,
+  session: Int,
+  is_kernel_thread: Bool,
+  has_lost_first_thread: Bool,  // then /proc no longer shows its arguments
+}
+
+pub data Snapshot {
+  meter: Meter,
+  processors: Processors,
+  by_pid: Map<Int, Process>,
+  supervised_scripts: Set<ProcessId>,  // supervision.stet says which those are
+}
+
+pub fn Snapshot.is_supervised_script(self, process: Process) -> Bool {
+  @supervised_scripts.has(process.id)
+}
 
 pub fn Snapshot.find(self, id: ProcessId) -> read Process? {
   process = try @by_pid.get(id.pid)

@@ -3,8 +3,9 @@ import error
 import io
 import unix { FileInfo }
 import ./ledger { BusyMs, ElapsedMs, Meter }
-import ./names { file_name }
-import ./processes { Pid, Process, ProcessId, Processors, Snapshot }
+import ./names
+import ./processes { Entry, Pid, Process, ProcessId, Processors, Snapshot }
+import ./supervision
 
 // /proc counts in hundredths of a second, whatever the kernel's own tick is.
 const ms_per_tick = 10
@@ -22,23 +23,24 @@ pub fn read_meter() -> Meter {
 }
 
 pub fn read_snapshot() -> Snapshot {
-  var statuses = Map<Int, Status>()
+  var entries = Map<Int, Entry>()
   for name in io.list_names("/proc") {
     pid = Pid.of(name.to_int() else continue) else continue
-    if read_status(pid) is some(status) { statuses[pid] = status }
+    if read_entry(pid) is some(entry) { entries[pid] = entry }
   }
 
-  var by_pid = Map<Int, Process>()
-  for pid, status in statuses {
-    is_supervised_script = statuses.get(status.process.parent_pid) is some(parent)
-      and supervises(parent, status)
-      and may_be_shell_script(status)
-    by_pid[pid] = Process { ..status.process, is_supervised_script }
+  var by_pid = Map<Int, Process>(), supervised_scripts = Set<ProcessId>()
+  for pid, entry in entries {
+    by_pid[pid] = entry.process
+    parent = entries.get(entry.process.parent_pid) else continue
+    if supervision.is_supervised_script(entry, parent, read_arguments) {
+      supervised_scripts.add(entry.process.id)
+    }
   }
 
   processors = parse_processors(io.read_text("/proc/stat"))
     else fail error.other("can't count the processors in /proc/stat")
-  Snapshot { meter: read_meter(), processors, by_pid }
+  Snapshot { meter: read_meter(), processors, by_pid, supervised_scripts }
 }
 
 // Returns the pid that was last given to a process or a thread. Some sandboxes always say 0.
@@ -48,51 +50,19 @@ pub fn read_latest_pid() -> Int {
 }
 
 // Returns none for a kernel thread, and for a process that has ended or is hidden from this user.
-// Only a snapshot says whether it's a supervised script.
-pub fn read_process(pid: Pid) -> Process? { read_status(pid)?.process }
+pub fn read_process(pid: Pid) -> Process? { read_entry(pid)?.process }
 
-fn read_status(pid: Pid) -> Status? {
+fn read_entry(pid: Pid) -> Entry? {
   stat = try read_unless_gone("/proc/{pid}/stat")
-  status = parse_status(pid, stat) else fail error.other("can't understand /proc/{pid}/stat")
-  if status.is_kernel_thread { return none }
-  if not names.needs_arguments(status.short_name) { return status }
-  name = names.name_from(status.short_name, try read_arguments(pid))
-  Status { ..status, process: Process { ..status.process, name } }
+  entry = parse_entry(pid, stat) else fail error.other("can't understand /proc/{pid}/stat")
+  if entry.is_kernel_thread { return none }
+  if not names.needs_arguments(entry.short_name) { return entry }
+  name = names.name_from(entry.short_name, try read_arguments(pid))
+  Entry { ..entry, process: Process { ..entry.process, name } }
 }
 
 // Each argument ends with a zero byte. Returns none if the process has gone.
 fn read_arguments(pid: Pid) -> List<u8>? { read_unless_gone("/proc/{pid}/cmdline") }
-
-// Job control puts each command in a process group of its own, within the shell's session.
-fn supervises(parent: Status, child: Status) -> Bool {
-  if parent.process.name is some("tmux" | "tmux: server") { return true }
-  if child.group == parent.group or child.session != parent.session { return false }
-  arguments = read_arguments(parent.process.id.pid) else return false
-  runs_shell(parent.short_name, arguments)
-}
-
-// A process has its script's name for an instant before it has any arguments, and `env` has it
-// until it starts the interpreter. One that's caught then is judged again at the next look.
-fn may_be_shell_script(status: Status) -> Bool {
-  arguments = read_arguments(status.process.id.pid) else return false
-  if arguments.is_empty() { return not status.has_lost_first_thread }
-  words = arguments.split(0).list()
-  if file_name(words[0]) == "env" { return true }
-  if not runs_shell(status.short_name, arguments) { return false }
-
-  // With -c or -s, the commands don't come from a file.
-  for word in words[1..] {
-    if not word.starts_with("-") { return not word.is_empty() }
-    if not word.starts_with("--") and (word.has('c') or word.has('s')) { return false }
-  }
-
-  false
-}
-
-// A shell that runs a script may have the script's name, and a login shell any first argument.
-fn runs_shell(short_name: [u8], arguments: [u8]) -> Bool {
-  names.is_shell(short_name) or names.is_shell(file_name(arguments.cut(0).0))
-}
 
 fn read_unless_gone(file: Path) -> List<u8>? {
   FileInfo.forget_causes()
@@ -105,17 +75,8 @@ fn read_unless_gone(file: Path) -> List<u8>? {
   }
 }
 
-data Status {
-  process: Process,
-  short_name: List<u8>,
-  group: Int,
-  session: Int,
-  is_kernel_thread: Bool,
-  has_lost_first_thread: Bool,  // then /proc no longer shows its arguments
-}
-
 // A process chooses its own name, which may hold spaces and brackets, so it ends at the last ")".
-fn parse_status(pid: Pid, stat: [u8]) -> Status? {
+fn parse_entry(pid: Pid, stat: [u8]) -> Entry? {
   (head, some(tail)) = stat.cut_last(')') else return none
   short_name = try head.cut('(').1
   fields = (try tail.utf8()).words().list()
@@ -135,7 +96,7 @@ fn parse_status(pid: Pid, stat: [u8]) -> Status? {
   }
 
   flags = try fields[6].to_int()
-  Status {
+  Entry {
     process,
     short_name,
     group: try fields[2].to_int(),

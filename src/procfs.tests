@@ -33,7 +33,7 @@ test parse_latest_pid {
 
 test "a real line from the kernel is understood" {
   line = "1974 (cat) T 1949 1949 1420 0 -1 4194304 101 0 0 0 1 2 4 8 20 0 1 0 6125 3133440 409\n"
-  expect parse_status(1974, line)?.process == Process {
+  expect parse_entry(1974, line)?.process == Process {
     id: ProcessId { pid: 1974, started: 6125 },
     parent_pid: 1949,
     name: "cat",
@@ -42,18 +42,18 @@ test "a real line from the kernel is understood" {
     reaped_ms: 120,
   }
 
-  expect parse_status(1974, "1974 (cat) R 1949") is none
+  expect parse_entry(1974, "1974 (cat) R 1949") is none
 }
 
 test "a process has ended only once all its threads have" {
   threads = each(1, 2)
   line = "1974 (cat) Z 1949 1949 1420 0 -1 4227084 101 0 0 0 1 2 4 8 20 0 {threads} 0 6125 0 0\n"
-  expect parse_status(1974, line)?.process.has_ended == (threads == 1)
+  expect parse_entry(1974, line)?.process.has_ended == (threads == 1)
 }
 
 test "a name can't pass for the fields after it" {
   tricky = process(7, 3, each("a) S 99 (b", ")", "", "two\nlines"))
-  expect parse_status(7, stat_line(tricky))?.process == tricky
+  expect parse_entry(7, stat_line(tricky))?.process == tricky
 }
 
 test "a snapshot leaves out kernel threads, and processes that are gone or hidden" {
@@ -70,7 +70,11 @@ test "a snapshot leaves out kernel threads, and processes that are gone or hidde
 
 test "a program whose first thread has ended has no arguments, but isn't about to be a script" {
   state = each("R", "Z")
+  boot("first")
+  show_program(process(3, 1, "bash"), "bash|", group: 3, session: 3)
   line = "7 (backup) {state} 3 7 3 0 -1 4227084 101 0 0 0 1 2 4 8 20 0 2 0 6125 0 0\n"
+  Fs.write_file("/proc/7/stat", line)
   Fs.write_file("/proc/7/cmdline", "")
-  expect may_be_shell_script(parse_status(7, line) else panic("it's a line")) == (state == "R")
+  snapshot = read_snapshot()
+  expect snapshot.is_supervised_script(snapshot.by_pid[7]) == (state == "R")
 }

@@ -92,7 +92,7 @@ spec fn may_go_on(id: ProcessId, verdict: Verdict, own: Own) -> Bool {
       process.id != id
         or not jobs.has_to_wait(process, snapshot, entered.marks, own)
         or verdict.admits(process, snapshot, own)
-        or process.is_supervised_script
+        or snapshot.is_supervised_script(process)
     }
 }
 
@@ -109,7 +109,7 @@ spec fn is_safe_to_stop(id: ProcessId) -> Bool {
     and last procfs.read_snapshot returned snapshot
     and any _, process in snapshot.by_pid {
       process.id == id
-        and (not process.is_supervised_script or any _, caller in snapshot.by_pid {
+        and (not snapshot.is_supervised_script(process) or any _, caller in snapshot.by_pid {
           caller.id.pid == process.parent_pid
             and jobs.can_wait(caller.id.pid, caller.id.started, snapshot, entered.marks)
         })
@@ -185,7 +185,7 @@ fn Runner.pause_newcomers(edit self, verdict: Verdict) {
 fn Runner.hold_back(edit self, waiting: [Process], entered: Setup, snapshot: Snapshot) {
   claim if succeeds {
     every job in waiting {
-      job.is_supervised_script
+      snapshot.is_supervised_script(job)
         or not job.is_running()
         or ProcessControl.signal_exact(job.id.pid, job.id.started, :stop) called
     }
@@ -193,26 +193,27 @@ fn Runner.hold_back(edit self, waiting: [Process], entered: Setup, snapshot: Sna
 
   claim before pausing.resume_with_wrappers(id, _, _) {
     (old @pauser).can_pause(id)
-      and every job in waiting { job.id != id or job.is_supervised_script }
+      and every job in waiting { job.id != id or snapshot.is_supervised_script(job) }
   }
 
-  @pauser.pause_only(to_pause(waiting))
+  @pauser.pause_only(to_pause(waiting, snapshot))
   @vigil.follow(waiting, @pauser.held, entered, snapshot, @own)
 }
 
 // A supervised script is left alone, and waits because what it starts is paused. But if its caller
 // is paused first, that can't react, so there's no harm in pausing the script too.
-fn to_pause(waiting: [Process]) -> List<Process> {
+fn to_pause(waiting: [Process], snapshot: Snapshot) -> List<Process> {
   claim every job in result { waiting.has(job) }
   claim every job in waiting {
     result.has(job)
-      == (not job.is_supervised_script or any caller in waiting {
-        caller.id.pid == job.parent_pid and not caller.is_supervised_script
+      == (not snapshot.is_supervised_script(job) or any caller in waiting {
+        caller.id.pid == job.parent_pid and not snapshot.is_supervised_script(caller)
       })
   }
 
-  paused = Set.of(waiting.filter(job => not job.is_supervised_script).map(job => Int(job.id.pid)))
-  waiting.filter(job => not job.is_supervised_script or paused.has(job.parent_pid))
+  unsupervised = waiting.filter(job => not snapshot.is_supervised_script(job))
+  paused = Set.of(unsupervised.map(job => Int(job.id.pid)))
+  waiting.filter(job => not snapshot.is_supervised_script(job) or paused.has(job.parent_pid))
 }
 
 fn left_out(found: [Process], verdict: Verdict, snapshot: Snapshot, own: Own) -> List<Process> {
@@ -234,7 +235,7 @@ spec fn has_paused_rest(verdict: Verdict, pauser: Pauser, own: Own) -> Bool {
     and every _, job in snapshot.by_pid {
       not jobs.has_to_wait(job, snapshot, entered.marks, own)
         or verdict.admits(job, snapshot, own)
-        or job.is_supervised_script
+        or snapshot.is_supervised_script(job)
         or job.is_stopped
         or job.has_ended
         or not pauser.can_pause(job.id)

@@ -22,7 +22,7 @@ pub fn Mark.label(self) -> Text {
 // Whether it's on a pid whose process has ended, so that it will never cover a job again.
 pub fn Mark.has_lapsed(self, snapshot: Snapshot) -> Bool {
   :process(boot, id) = self else return false
-  boot != snapshot.meter.boot or snapshot.find(id)?.has_ended != false
+  boot != snapshot.meter.boot or snapshot.is_gone(id)
 }
 
 // This command's process, and its watchdog if it's a run.

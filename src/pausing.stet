@@ -50,7 +50,7 @@ spec fn is_resumed(id: ProcessId) -> Bool {
   id.pid == 1
     or ProcessControl.signal_exact(id.pid, id.started, :cont) returned :done
     or ProcessControl.signal_exact(id.pid, id.started, :cont) returned :failed(:missing)
-    or is_stopped_now(id) returned false
+    or procfs.is_stopped(id) returned false
 }
 
 // Pauses these jobs, and resumes any other that we've paused. A job that someone else has stopped
@@ -237,8 +237,7 @@ fn wrappers_among(jobs: [Process], held: Set<ProcessId>) -> Set<ProcessId> {
 }
 
 fn stopped_parent(id: ProcessId) -> Process? {
-  child = try procfs.read_process(id.pid)
-  if child.id != id { return none }
+  child = try procfs.find(id)
   parent = try procfs.read_process(try Pid.of(child.parent_pid))
   if parent.is_stopped { parent } else { none }
 }
@@ -248,16 +247,8 @@ fn resume(id: ProcessId) -> Bool {
   if id.pid == 1 { return false }
   match ProcessControl.signal_exact(id.pid, id.started, :cont) {
     :done | :failed(:missing) => true
-    :failed(:denied) if not is_stopped_now(id) => false  // Otherwise root's run may have paused it.
+    // Otherwise root's run may have paused it.
+    :failed(:denied) if not procfs.is_stopped(id) => false
     :failed(reason) => fail error.other("can't resume process {id.pid}: {reason}")
   }
-}
-
-fn is_stopped_now(id: ProcessId) -> Bool {
-  claim if succeeds and not result {
-    last procfs.read_process(id.pid) returned found
-      and (found is not some(process) or process.id != id or not process.is_stopped)
-  }
-
-  procfs.read_process(id.pid) is some(process) and process.id == id and process.is_stopped
 }

@@ -20,6 +20,9 @@ pub data Process {
 
 pub fn Process.is_running(self) -> Bool { not @is_stopped and not @has_ended }
 
+// Whether a process has ended, given what a search for its id found.
+pub fn is_gone(found: read Process?) -> Bool { found is not some(process) or process.has_ended }
+
 // A process, with what else the kernel says of it that's needed only while a snapshot is made.
 pub data Entry {
   process: Process,
@@ -41,10 +44,13 @@ pub fn Snapshot.is_supervised_script(self, process: Process) -> Bool {
   @supervised_scripts.has(process.id)
 }
 
+// Returns this very process, and not a later owner of its pid.
 pub fn Snapshot.find(self, id: ProcessId) -> read Process? {
   process = try @by_pid.get(id.pid)
   if process.id == id { process } else { none }
 }
+
+pub fn Snapshot.is_gone(self, id: ProcessId) -> Bool { is_gone(@find(id)) }
 
 pub fn Snapshot.parent_of(self, child: Process) -> read Process? {
   parent = try @by_pid.get(child.parent_pid)

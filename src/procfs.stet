@@ -49,8 +49,26 @@ pub fn read_latest_pid() -> Int {
     else fail error.other("can't understand /proc/loadavg")
 }
 
-// Returns none for a kernel thread, and for a process that has ended or is hidden from this user.
+// Returns none for a kernel thread, and for a process that has left /proc or is hidden from this
+// user.
 pub fn read_process(pid: Pid) -> Process? { read_entry(pid)?.process }
+
+// The same for this very process, and not a later owner of its pid.
+pub fn find(id: ProcessId) -> Process? {
+  process = try read_process(id.pid)
+  if process.id == id { process } else { none }
+}
+
+pub fn is_gone(id: ProcessId) -> Bool { processes.is_gone(find(id)) }
+
+pub fn is_stopped(id: ProcessId) -> Bool {
+  claim if succeeds and not result {
+    last read_process(id.pid) returned found
+      and (found is not some(process) or process.id != id or not process.is_stopped)
+  }
+
+  find(id) is some(process) and process.is_stopped
+}
 
 fn read_entry(pid: Pid) -> Entry? {
   stat = try read_unless_gone("/proc/{pid}/stat")

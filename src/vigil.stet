@@ -43,9 +43,7 @@ pub fn Vigil.follow(
 ) {
   earlier = replace(edit @by_pid, Map())
   for _, waiter in earlier {
-    if waiter.is_paused() and snapshot.find(waiter.id)?.has_ended != false {
-      @ended.add(waiter.mark)
-    }
+    if waiter.is_paused() and snapshot.is_gone(waiter.id) { @ended.add(waiter.mark) }
   }
 
   paused = Set.of(held)
@@ -93,9 +91,7 @@ pub fn Vigil.has_stops_to_confirm(self) -> Bool { not @stopping.is_empty() }
 // signals, though late enough for a parent that wakes its child to have done so.
 pub fn Vigil.confirm_stops(edit self) {
   for id in replace(edit @stopping, []) {
-    if procfs.read_process(id.pid) is some(job) and job.id == id and job.is_stopped {
-      @by_pid[id.pid].was_seen_paused = true
-    }
+    if procfs.is_stopped(id) { @by_pid[id.pid].was_seen_paused = true }
   }
 }
 
@@ -109,7 +105,7 @@ pub fn Vigil.tell_of_ended(edit self) {
 // Has a last look, before a run that's ending resumes its jobs.
 pub fn Vigil.finish(edit self) {
   for _, waiter in @by_pid {
-    if waiter.is_paused() and is_gone(waiter.id) { @ended.add(waiter.mark) }
+    if waiter.is_paused() and is_surely_gone(waiter.id) { @ended.add(waiter.mark) }
   }
 
   @tell_of_ended()
@@ -118,18 +114,16 @@ pub fn Vigil.finish(edit self) {
 // The saved list has no marks, and doesn't say whether its processes really stopped.
 pub fn tell_of_inherited(held: [ProcessId]) {
   for id in held {
-    if is_gone(id) {
+    if is_surely_gone(id) {
       Log.line("credits: process {id.pid} has ended, and an earlier run may have left it paused")
     }
   }
 }
 
 // It doesn't fail, since that could keep the jobs from being resumed.
-fn is_gone(id: ProcessId) -> Bool {
-  found = procfs.read_process(id.pid) catch e {
+fn is_surely_gone(id: ProcessId) -> Bool {
+  procfs.is_gone(id) catch e {
     Log.line("credits: {e}")
-    return false
+    false
   }
-
-  found is not some(process) or process.id != id or process.has_ended
 }

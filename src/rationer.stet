@@ -1,8 +1,8 @@
 // One round's reasoning: charge for what was used, learn from it, and decide whether jobs may run.
+import ./activity { Activity }
 import ./announcement { Announcement }
 import ./budget { Gain, is_harmless }
 import ./forecast { forecast, gains, horizon }
-import ./foreground
 import ./history { History }
 import ./jobs { Mark, Own, first_mark, nearest }
 import ./ledger { Account, units_per_busy_ms }
@@ -15,7 +15,7 @@ import ./tally { Charge, Tally }
 // The time between rounds.
 pub type Interval = Duration where 100ms <= it <= 1m
 
-pub data Rationer { history: History, previous: Snapshot, interval: Interval }
+pub data Rationer { history: History, interval: Interval }
 
 // The marks that have an allowance, and those of them that haven't used it up today.
 pub data Priority { marks: List<Mark>, unspent: List<Mark> }
@@ -82,15 +82,16 @@ spec fn is_open_to_all(
     or account.balance + rate * rationer.interval.ms() > account.plan.cap
 }
 
+// `measured` is what has been used from the last round up to this snapshot.
 pub fn Rationer.round(
   edit self,
   entered: Setup,
   snapshot: Snapshot,
-  jobs: [Process],
+  measured: Activity,
   own: Own,
   now: Moment,
 ) -> Verdict {
-  spec recent_use = Sample.from_usage(foreground.usage(old @previous, snapshot, jobs))
+  spec recent_use = Sample.from_usage(measured.foreground)
   spec opening = entered.opening
   spec base = if opening == old @history.opening { old @history.account } else { opening }
 
@@ -133,9 +134,7 @@ pub fn Rationer.round(
 
   // That's judged by the balance at this reading, which the next round carries on from.
   claim @history.account == base.settled(snapshot.meter)
-  claim @history.opening == opening
-    and identical(@previous, snapshot)
-    and @interval == old @interval
+  claim @history.opening == opening and @interval == old @interval
 
   // The pattern learns the foreground's use since the last round, once, and nothing else.
   claim before Pattern.learn(_, _, sample) { sample == recent_use }
@@ -155,10 +154,9 @@ pub fn Rationer.round(
   }
 
   _ = @history.settle(entered.opening, snapshot.meter)
-  recent = Sample.from_usage(foreground.usage(@previous, snapshot, jobs))
+  recent = Sample.from_usage(measured.foreground)
   if recent is some(sample) { @history.learn(sample, now) }
-  @history.tally.add(charges(entered, @previous, snapshot, jobs, own), now)
-  @previous = snapshot
+  @history.tally.add(charges(entered, measured, snapshot, own), now)
 
   rate = @history.account.plan.rate
   ahead = gains(forecast(@history.daily, entered.announced, rate, now, recent, horizon), rate)
@@ -200,18 +198,11 @@ fn priority_of(entered: Setup, tally: Tally, now: Moment) -> Priority {
   }
 }
 
-fn charges(
-  entered: Setup,
-  earlier: Snapshot,
-  later: Snapshot,
-  jobs: [Process],
-  own: Own,
-) -> List<Charge> {
+fn charges(entered: Setup, measured: Activity, snapshot: Snapshot, own: Own) -> List<Charge> {
   var found = List<Charge>()
-  for at, busy_ms in foreground.jobs_ms(earlier, later, jobs) {
-    if busy_ms == 0 { continue }
-    mark = entered.mark_of(jobs[at], later, own) else panic("every job is under a mark")
-    found.push(Charge { mark, busy_ms })
+  for used in measured.jobs {
+    if used.busy_ms == 0 { continue }
+    found.push(Charge { mark: entered.mark_of_job(used.job, snapshot, own), busy_ms: used.busy_ms })
   }
 
   found

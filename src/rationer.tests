@@ -1,5 +1,6 @@
 // These tests play whole days on a server with two processors, which earns 12 credits an hour. It
 // has a job that takes all the processor time that it can get.
+import ./activity { measure }
 import ./ledger { Plan, units_per_credit }
 import ./machines { process, snapshot_of }
 import ./pattern { slot_ms }
@@ -11,6 +12,7 @@ const steps_per_hour = 120
 // `credits` is the provider's own count, kept apart from the program's.
 data Server {
   rationer: Rationer,
+  previous: Snapshot,
   credits: F64,
   cap: F64,
   steps: Int = 0,
@@ -27,8 +29,8 @@ fn new_server(balance: Int, cap: Int, reserve: Int) -> Server {
   previous = snapshot_of([])
   plan = Plan { rate: 1200, cap: cap * units_per_credit, reserve: reserve * units_per_credit }
   opening = Account { plan, balance: balance * units_per_credit, meter: previous.meter }
-  rationer = Rationer { history: History(opening), previous, interval: Duration.from_ms(step_ms) }
-  Server { rationer, credits: F64(balance), cap: F64(cap) }
+  rationer = Rationer { history: History(opening), interval: Duration.from_ms(step_ms) }
+  Server { rationer, previous, credits: F64(balance), cap: F64(cap) }
 }
 
 // `percent_at` gives the foreground's use of a processor in each hour.
@@ -45,7 +47,9 @@ fn Server.play_day(edit self, percent_at: fn(Int) -> Int, has_job: Bool = true) 
     jobs = [process(31, 1, "backup", @job_ms)]
     snapshot = snapshot_of(jobs, @steps * step_ms, @busy_ms)
     now = Moment.from_ms(@steps * step_ms)
-    verdict = @rationer.round(entered, snapshot, jobs, Own { pid: 12 }, now)
+    measured = measure(@previous, snapshot, jobs)
+    verdict = @rationer.round(entered, snapshot, measured, Own { pid: 12 }, now)
+    @previous = snapshot
     counted = F64(@rationer.history.account.balance) / F64(units_per_credit)
     expect (counted - @credits).abs() < 0.000001
 

@@ -1,6 +1,7 @@
 // The loop behind `run`.
 import sockets
 import unix { ProcessControl }
+import ./activity
 import ./jobs { Mark, Own }
 import ./lookout { Lookout, glance_every }
 import ./pausing { Pauser }
@@ -19,6 +20,7 @@ const save_every = 1m
 type Runner {
   folder: Path,
   own: Own,
+  previous: Snapshot,  // as the last round saw it
   rationer: Rationer,
   pauser: Pauser,
   lookout: Lookout,
@@ -76,11 +78,11 @@ fn Runner.start(folder: Path, interval: Interval, pauser: Pauser) -> Runner {
   var history = store.load_history(folder, entered)
   previous = procfs.read_snapshot()
   if history.settle(entered.opening, previous.meter) { Log.line(report.low_balance_line) }
-  rationer = Rationer { history, previous, interval }
+  rationer = Rationer { history, interval }
   lookout = Lookout()
   watchdog_pid = watchdog.start()
   own = Own { pid: unix.Process.pid(), watchdog_pid }
-  Runner { folder, own, rationer, pauser, lookout, vigil: Vigil() }
+  Runner { folder, own, previous, rationer, pauser, lookout, vigil: Vigil() }
 }
 
 // Whether, at the latest look, the process is no longer a job, has a place in this turn or is a
@@ -162,10 +164,10 @@ fn Runner.wait_out(edit self, period: Period, signals: sockets.SignalQueue) -> u
     @vigil.confirm_stops()
     if period.barred.is_empty() { continue }
 
-    boot = @rationer.previous.meter.boot
+    boot = @previous.meter.boot
     is_sighted = @lookout.glance(process => {
       (period.barred.any(mark => mark.matches(process, boot)) or @vigil.has(process.parent_pid))
-        and not period.verdict.admits(process, @rationer.previous, @own)
+        and not period.verdict.admits(process, @previous, @own)
     })
 
     if is_sighted { @pause_newcomers(period.verdict) }
@@ -254,6 +256,18 @@ fn Runner.round(edit self) -> Period {
       and now == time
   }
 
+  // It goes by the use since the last round's look, and the next round carries on from this one.
+  claim before Rationer.round(_, _, seen, used, _, _) {
+    last activity.measure(earlier, later, _) returned measured
+      and identical(earlier, old @previous)
+      and identical(later, seen)
+      and identical(used, measured)
+  }
+
+  claim if succeeds {
+    last procfs.read_snapshot returned snapshot and identical(@previous, snapshot)
+  }
+
   // The jobs that the verdict admits are resumed, and the rest are paused.
   claim if succeeds {
     last Rationer.round returned verdict
@@ -282,9 +296,10 @@ fn Runner.round(edit self) -> Period {
   entered = store.load_setup(@folder)
   snapshot = procfs.read_snapshot()
   found = @find_jobs(snapshot, entered.marks)
-  is_alert = @lookout.review(@rationer.previous, snapshot, found)
-  @vigil.review(@rationer.previous, snapshot, found)
-  verdict = @rationer.round(entered, snapshot, found, @own, Clock.now())
+  is_alert = @lookout.review(@previous, snapshot, found)
+  measured = activity.measure(@previous, snapshot, found)
+  @vigil.review(measured, snapshot)
+  verdict = @rationer.round(entered, snapshot, measured, @own, Clock.now())
   began = Clock.monotonic()
   @hold_back(left_out(found, verdict, snapshot, @own), entered, snapshot)
   @vigil.tell_of_ended()
@@ -293,5 +308,6 @@ fn Runner.round(edit self) -> Period {
     :pause => Clock.monotonic() + @rationer.interval
   }
 
+  @previous = snapshot
   Period { end, verdict, barred: if is_alert { verdict.barred(entered.marks) } else { [] } }
 }

@@ -30,6 +30,11 @@ pub fn Setup.mark_of(self, job: Process, snapshot: Snapshot, own: Own) -> Mark? 
   first_mark(job, snapshot, @allowances.keys(), own) else first_mark(job, snapshot, @marks, own)
 }
 
+// The same, for a process that `jobs.find` has found with these marks, in this snapshot.
+pub fn Setup.mark_of_job(self, job: Process, snapshot: Snapshot, own: Own) -> Mark {
+  @mark_of(job, snapshot, own) else panic("every job is under a mark")
+}
+
 // The sum of the allowances in full, apart from those on a pid whose process has ended.
 pub fn Setup.set_aside(self, snapshot: Snapshot) -> i128 {
   claim result == @allowances.entry_list().sum(entry => {

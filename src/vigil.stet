@@ -1,6 +1,6 @@
 // Keeps an eye on the jobs that have to wait, and tells the owner of those that don't.
 import system
-import ./foreground
+import ./activity { Activity }
 import ./jobs { Mark, Own }
 import ./processes { Process, ProcessId, Snapshot }
 import ./procfs
@@ -57,7 +57,7 @@ pub fn Vigil.follow(
 
     @by_pid[job.id.pid] = Waiter {
       id: job.id,
-      mark: entered.mark_of(job, snapshot, own) else panic("every job is under a mark"),
+      mark: entered.mark_of_job(job, snapshot, own),
       was_seen_paused: paused.has(job.id) and (job.is_stopped or before?.is_paused() == true),
       busy_rounds: before?.busy_rounds else 0,
     }
@@ -66,18 +66,17 @@ pub fn Vigil.follow(
   @stopping = waiting.filter(job => job.is_running() and paused.has(job.id)).map(job => job.id)
 }
 
-// Compares two rounds' snapshots, and tells of each job that has gone on working through its
-// pauses. That includes a supervised script that does the work itself. `jobs` are those of the
-// later one.
-pub fn Vigil.review(edit self, earlier: Snapshot, later: Snapshot, jobs: [Process]) {
-  @warned.retain(id => later.find(id) is not none)
-  for at, busy_ms in foreground.jobs_ms(earlier, later, jobs) {
-    id = jobs[at].id
+// Tells of each job that has gone on working through its pauses. That includes a supervised script
+// that does the work itself.
+pub fn Vigil.review(edit self, measured: Activity, snapshot: Snapshot) {
+  @warned.retain(id => snapshot.find(id) is not none)
+  for used in measured.jobs {
+    id = used.job.id
     edit waiter = @by_pid.get(id.pid) else continue
 
     // A job that has started since the last round hasn't been through a whole one.
-    if waiter.id != id or earlier.find(id) is none { continue }
-    waiter.busy_rounds = if busy_ms > 0 { waiter.busy_rounds + 1 } else { 0 }
+    if waiter.id != id or used.is_new { continue }
+    waiter.busy_rounds = if used.busy_ms > 0 { waiter.busy_rounds + 1 } else { 0 }
     if waiter.wont_stay_paused() and @warned.add(id) {
       label = system.unquoted_line(waiter.mark.label())
       Log.line("credits: a job marked {label} (process {id.pid}) won't stay paused")

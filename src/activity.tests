@@ -1,10 +1,16 @@
 import ./machines { id_of, process, snapshot_of }
 import ./processes { ProcessId }
 
-// The foreground's part of a second in which the machine was busy for 1,500 ms.
+// Measures a second in which the machine was busy for 1,500 ms.
+fn measure_second(earlier: [Process], later: [Process], jobs: [Process]) -> Activity {
+  from jobs
+
+  measure(snapshot_of(earlier, 5000, 90_000), snapshot_of(later, 6000, 91_500), jobs)
+}
+
 fn foreground_ms(earlier: [Process], later: [Process]) -> Int {
   jobs = later.filter(each => each.name == "job")
-  usage(snapshot_of(earlier, 5000, 90_000), snapshot_of(later, 6000, 91_500), jobs).busy_ms
+  measure_second(earlier, later, jobs).foreground.busy_ms
 }
 
 test "a job's time is taken out, and nobody else's" {
@@ -31,8 +37,7 @@ test "a child that ends in the middle of a reading isn't charged for its whole l
   // The earlier reading has the parent from before it waited for the child, and misses the child.
   earlier = [process(3, 1, "job")]
   later = [process(3, 1, "job", 0, 300_000)]
-  expect jobs_ms(snapshot_of(earlier, 5000, 90_000), snapshot_of(later, 6000, 91_500), later)
-    == [1500]
+  expect measure_second(earlier, later, later).jobs.map(each => each.busy_ms) == [1500]
 }
 
 test "a reused pid starts from zero" {
@@ -77,6 +82,6 @@ test "as processes start, work and end, the foreground is charged just what it u
     }
 
     jobs = live.filter(each => each.name == "job")
-    expect usage(earlier, snapshot_of(live, step, busy_ms), jobs).busy_ms == web_ms
+    expect measure(earlier, snapshot_of(live, step, busy_ms), jobs).foreground.busy_ms == web_ms
   }
 }

@@ -1,4 +1,5 @@
 // Notices a job that starts between two rounds, at far less cost than reading all of /proc.
+import ./activity { Activity }
 import ./processes { Pid, Process, Snapshot }
 import ./procfs
 
@@ -24,8 +25,13 @@ pub fn Lookout.new() -> Lookout {
 
 // Compares two rounds' snapshots, and returns whether it's worth glancing until the next. It is if
 // a job has lately started, or if processes that could have been jobs have done work and ended.
-pub fn Lookout.review(edit self, earlier: Snapshot, later: Snapshot, jobs: [Process]) -> Bool {
-  has_started = jobs.any(job => earlier.find(job.id) is none)
+pub fn Lookout.update_alert(
+  edit self,
+  earlier: Snapshot,
+  later: Snapshot,
+  measured: Activity,
+) -> Bool {
+  has_started = measured.jobs.any(used => used.is_new)
   has_ended = later.by_pid.any((_, parent) => {
     parent.reaped_ms - (earlier.find(parent.id)?.reaped_ms else 0) >= glance_every.ms()
   })

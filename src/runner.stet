@@ -46,21 +46,29 @@ pub fn run(folder: Path, interval: Interval) {
   var pauser = Pauser.recover(folder, procfs.read_meter().boot)
   vigil.tell_of_inherited(pauser.held)
   var runner = Runner.start(folder, interval, pauser) catch e {
-    pauser.resume_all() catch also { Log.line("credits: {also}") }
+    wind_down(edit pauser, Vigil(), has_failed: true)
     fail e
   }
 
   sockets.receive_signals([:int, :term, :hup, :quit, :tstp], signals => {
     runner.repeat(signals) catch e {
-      runner.vigil.finish()
-      runner.pauser.resume_all() catch also { Log.line("credits: {also}") }
+      wind_down(edit runner.pauser, runner.vigil, has_failed: true)
       fail e
     }
 
-    runner.vigil.finish()
-    runner.pauser.resume_all()
+    wind_down(edit runner.pauser, runner.vigil, has_failed: false)
     store.save_history(folder, runner.rationer.history)
   })
+}
+
+// Tells of the jobs that have ended, and resumes the rest. If the run has failed already, a second
+// failure is only logged, so that it doesn't hide the first.
+fn wind_down(edit pauser: Pauser, watching: Vigil, has_failed: Bool) {
+  watching.finish()
+  pauser.resume_all() catch e {
+    if not has_failed { fail e }
+    Log.line("credits: {e}")
+  }
 }
 
 fn Runner.start(folder: Path, interval: Interval, pauser: Pauser) -> Runner {
@@ -296,13 +304,15 @@ fn Runner.round(edit self) -> Period {
   entered = store.load_setup(@folder)
   snapshot = procfs.read_snapshot()
   found = @find_jobs(snapshot, entered.marks)
-  is_alert = @lookout.review(@previous, snapshot, found)
   measured = activity.measure(@previous, snapshot, found)
-  @vigil.review(measured, snapshot)
+  is_alert = @lookout.update_alert(@previous, snapshot, measured)
+
+  @vigil.begin_round(measured, snapshot)
   verdict = @rationer.round(entered, snapshot, measured, @own, Clock.now())
   began = Clock.monotonic()
   @hold_back(left_out(found, verdict, snapshot, @own), entered, snapshot)
-  @vigil.tell_of_ended()
+  @vigil.end_round()
+
   end = match verdict {
     :run(turn_ms, _) => began + Duration.from_ms(turn_ms)
     :pause => Clock.monotonic() + @rationer.interval

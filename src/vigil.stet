@@ -1,4 +1,8 @@
-// Keeps an eye on the jobs that have to wait, and tells the owner of those that don't.
+// Keeps an eye on the jobs that have to wait, and tells the owner of those that go on working or
+// end.
+//
+// A round comes between `begin_round` and `end_round`. Whenever the run pauses jobs, in a round or
+// between two, it calls `follow`.
 import system
 import ./activity { Activity }
 import ./jobs { Mark, Own }
@@ -31,6 +35,25 @@ pub type Vigil {
 pub fn Vigil.new() -> Vigil { Vigil {} }
 
 pub fn Vigil.has(self, pid: Int) -> Bool { @by_pid.has(pid) }
+
+// Tells of each job that has gone on working through its pauses. That includes a supervised script
+// that does the work itself. It comes first in a round because it judges the jobs that had to wait
+// since the last one, and `follow` replaces those with the ones that have to wait next.
+pub fn Vigil.begin_round(edit self, measured: Activity, snapshot: Snapshot) {
+  @warned.retain(id => snapshot.find(id) is not none)
+  for used in measured.jobs {
+    id = used.job.id
+    edit waiter = @by_pid.get(id.pid) else continue
+
+    // A job that has started since the last round hasn't been through a whole one.
+    if waiter.id != id or used.is_new { continue }
+    waiter.busy_rounds = if used.busy_ms > 0 { waiter.busy_rounds + 1 } else { 0 }
+    if waiter.wont_stay_paused() and @warned.add(id) {
+      label = system.unquoted_line(waiter.mark.label())
+      Log.line("credits: a job marked {label} (process {id.pid}) won't stay paused")
+    }
+  }
+}
 
 // Takes in a look at /proc, once the run has acted on it and has paused `held`.
 pub fn Vigil.follow(
@@ -66,23 +89,9 @@ pub fn Vigil.follow(
   @stopping = waiting.filter(job => job.is_running() and paused.has(job.id)).map(job => job.id)
 }
 
-// Tells of each job that has gone on working through its pauses. That includes a supervised script
-// that does the work itself.
-pub fn Vigil.review(edit self, measured: Activity, snapshot: Snapshot) {
-  @warned.retain(id => snapshot.find(id) is not none)
-  for used in measured.jobs {
-    id = used.job.id
-    edit waiter = @by_pid.get(id.pid) else continue
-
-    // A job that has started since the last round hasn't been through a whole one.
-    if waiter.id != id or used.is_new { continue }
-    waiter.busy_rounds = if used.busy_ms > 0 { waiter.busy_rounds + 1 } else { 0 }
-    if waiter.wont_stay_paused() and @warned.add(id) {
-      label = system.unquoted_line(waiter.mark.label())
-      Log.line("credits: a job marked {label} (process {id.pid}) won't stay paused")
-    }
-  }
-}
+// Tells of the jobs that `follow` has found gone, in this round or since the last. They're saved up
+// until now so that a mark gets at most one line in a round.
+pub fn Vigil.end_round(edit self) { tell_of_ended(replace(edit @ended, Set())) }
 
 pub fn Vigil.has_stops_to_confirm(self) -> Bool { not @stopping.is_empty() }
 
@@ -94,20 +103,20 @@ pub fn Vigil.confirm_stops(edit self) {
   }
 }
 
-// This is called once in each round.
-pub fn Vigil.tell_of_ended(edit self) {
-  for mark in replace(edit @ended, Set()) {
-    Log.line("credits: a job marked {system.unquoted_line(mark.label())} ended while paused")
+// Has a last look, before a run that's ending resumes its jobs.
+pub fn Vigil.finish(self) {
+  var ended = copy @ended
+  for _, waiter in @by_pid {
+    if waiter.is_paused() and is_surely_gone(waiter.id) { ended.add(waiter.mark) }
   }
+
+  tell_of_ended(ended)
 }
 
-// Has a last look, before a run that's ending resumes its jobs.
-pub fn Vigil.finish(edit self) {
-  for _, waiter in @by_pid {
-    if waiter.is_paused() and is_surely_gone(waiter.id) { @ended.add(waiter.mark) }
+fn tell_of_ended(marks: Set<Mark>) {
+  for mark in marks {
+    Log.line("credits: a job marked {system.unquoted_line(mark.label())} ended while paused")
   }
-
-  @tell_of_ended()
 }
 
 // The saved list has no marks, and doesn't say whether its processes really stopped.

@@ -15,6 +15,7 @@ import ./runner
 import ./setup { Figures, Refusal, Setup, Target, Terms }
 import ./store
 import ./vigil
+import ./warnings
 import ./watchdog
 
 // The foreground is never paused. Apart from SIGCONT, the only signal that's ever sent is SIGSTOP,
@@ -87,7 +88,7 @@ fn set(folder: Path, figures: Figures) {
     Setup { ..(current else Setup { opening, marks: [] }), opening }
   })
 
-  if saved.opening.plan.has_thin_reserve() { Log.line(report.thin_reserve_line) }
+  if saved.opening.plan.has_thin_reserve() { Log.line(warnings.thin_reserve) }
 }
 
 fn mark(folder: Path, target: Target, terms: Terms) {

@@ -7,6 +7,7 @@ import unix { ProcessControl }
 import ./processes { Pid, Process, ProcessId }
 import ./procfs
 import ./store
+import ./warnings
 
 data Paused { ids: List<ProcessId> }
 
@@ -115,8 +116,7 @@ pub fn Pauser.pause_only(edit self, jobs: [Process]) {
   for job in wanted {
     if not job.is_running() and not taken_over.has(job.id) { continue }
     if not stop(job.id) {
-      name = job.name else "a job"
-      Log.line("not allowed to pause {name} ({job.id.pid}), so it counts as foreground")
+      Log.line(warnings.may_not_pause(job))
       @refused.add(job.id)
     } else if parents.has(job.id.pid) {
       wait_until_stopped(job.id.pid)
@@ -207,11 +207,7 @@ fn resume_with_wrappers(id: ProcessId, held: Set<ProcessId>, edit reported: Set<
     match ProcessControl.signal_exact(parent.id.pid, parent.id.started, :cont) {
       :done | :failed(:missing) => below = parent.id
       :failed(:denied) => {
-        name = parent.name else "a process"
-        if reported.add(parent.id) {
-          Log.line("not allowed to wake {name} ({parent.id.pid}), which stopped along with a job")
-        }
-
+        if reported.add(parent.id) { Log.line(warnings.may_not_wake(parent)) }
         return
       }
       :failed(reason) => fail error.other("can't wake process {parent.id.pid}: {reason}")

@@ -123,7 +123,8 @@ test "another user's process is reported, and the rest are paused" {
   var pauser = new_pauser()
   ProcessControl.signal_exact.answer_next(:failed(:denied))
   pauser.pause_only(backup())
-  expect sent() == "stop 32" and Log.lines.size == 1
+  expect sent() == "stop 32"
+  expect Log.lines == ["not allowed to pause backup (31), so it counts as foreground"]
   expect not pauser.can_pause(id_of(31)) and pauser.can_pause(id_of(32))
 }
 

@@ -1,4 +1,4 @@
-// The text that `status` prints, and the warnings of the other commands.
+// The text that `status` and `mark` print.
 import unicode
 import zone
 import ./amounts { credits_text, rate_text }
@@ -11,18 +11,13 @@ import ./pattern { Pattern, slots_per_day }
 import ./processes { Snapshot }
 import ./setup { Setup }
 import ./tally { Tally }
+import ./warnings
 
 const bar_width = 36
 
-pub const low_balance_line: LogLine =
-  "Nothing was watching, so this balance may be too low. Correct it with `credits set --balance`."
-
-pub const thin_reserve_line: LogLine =
-  "credits: the reserve is less than half an hour's earnings, so a rush may run short"
-
 pub fn account_lines(account: Account, may_be_low: Bool) -> Text {
   plan = account.plan
-  doubt = if may_be_low { "\n{low_balance_line.unquoted()}" } else { "" }
+  doubt = if may_be_low { "\n{warnings.low_balance.unquoted()}" } else { "" }
   """
     Balance  {credits_text(account.balance)} of {credits_text(plan.cap)} credits{doubt}
     Earning  {rate_text(plan.rate)} an hour
@@ -85,14 +80,14 @@ pub fn outlook_lines(plan: Plan, points: [Point], for_others: Units?) -> Text {
 
   """
     Spare    {credits_text(points[0].balance - points[0].with_jobs)} for background jobs now{others}
-    Lowest   {credits_text(lowest.balance)} at {zone.format("%a %H:%M", lowest.time)} UTC{warning(plan, lowest)}
+    Lowest   {credits_text(lowest.balance)} at {zone.format("%a %H:%M", lowest.time)} UTC{shortage(plan, lowest)}
 
     {chart(plan, points)}
     █ kept for the foreground and the reserve   ░ what jobs may have taken by then
     """
 }
 
-fn warning(plan: Plan, lowest: Point) -> Text {
+fn shortage(plan: Plan, lowest: Point) -> Text {
   if lowest.balance == 0 { return ": the credits run out even without jobs" }
   if lowest.balance < plan.reserve { ": below the reserve even without jobs" } else { "" }
 }

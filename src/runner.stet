@@ -8,10 +8,10 @@ import ./pausing { Pauser }
 import ./processes { Process, ProcessId, Snapshot }
 import ./procfs
 import ./rationer { Interval, Rationer, Verdict }
-import ./report
 import ./setup { Setup }
 import ./store
 import ./vigil { Vigil }
+import ./warnings
 import ./watchdog
 
 // The kernel's counters make up the balance after a crash, so saving needn't be frequent.
@@ -85,7 +85,7 @@ fn Runner.start(folder: Path, interval: Interval, pauser: Pauser) -> Runner {
   entered = store.load_setup(folder)
   var history = store.load_history(folder, entered)
   previous = procfs.read_snapshot()
-  if history.settle(entered.opening, previous.meter) { Log.line(report.low_balance_line) }
+  if history.settle(entered.opening, previous.meter) { Log.line(warnings.low_balance) }
   rationer = Rationer { history, interval }
   lookout = Lookout()
   watchdog_pid = watchdog.start()

@@ -96,6 +96,7 @@ test "a run goes on if a wrapper has stopped that it isn't allowed to wake" {
 
   expect sent().starts_with("stop 31, stop 31, stop 31")
   expect Log.lines.count(line => line.contains("su (30)")) == 1
+  expect Log.lines.has("not allowed to wake su (30), which stopped along with a job")
 }
 
 test "a marked child of the run is paused, with its descendants" {

@@ -3,12 +3,12 @@
 //
 // A round comes between `begin_round` and `end_round`. Whenever the run pauses jobs, in a round or
 // between two, it calls `follow`.
-import system
 import ./activity { Activity }
 import ./jobs { Mark, Own }
 import ./processes { Process, ProcessId, Snapshot }
 import ./procfs
 import ./setup { Setup }
+import ./warnings
 
 // Any job may use a little time in the round that pauses it, before the signal reaches it.
 const busy_rounds_to_warn = 3
@@ -49,8 +49,7 @@ pub fn Vigil.begin_round(edit self, measured: Activity, snapshot: Snapshot) {
     if waiter.id != id or used.is_new { continue }
     waiter.busy_rounds = if used.busy_ms > 0 { waiter.busy_rounds + 1 } else { 0 }
     if waiter.wont_stay_paused() and @warned.add(id) {
-      label = system.unquoted_line(waiter.mark.label())
-      Log.line("credits: a job marked {label} (process {id.pid}) won't stay paused")
+      Log.line(warnings.wont_stay_paused(waiter.mark, id))
     }
   }
 }
@@ -114,17 +113,13 @@ pub fn Vigil.finish(self) {
 }
 
 fn tell_of_ended(marks: Set<Mark>) {
-  for mark in marks {
-    Log.line("credits: a job marked {system.unquoted_line(mark.label())} ended while paused")
-  }
+  for mark in marks { Log.line(warnings.ended_while_paused(mark)) }
 }
 
 // The saved list has no marks, and doesn't say whether its processes really stopped.
 pub fn tell_of_inherited(held: [ProcessId]) {
   for id in held {
-    if is_surely_gone(id) {
-      Log.line("credits: process {id.pid} has ended, and an earlier run may have left it paused")
-    }
+    if is_surely_gone(id) { Log.line(warnings.ended_since_earlier_run(id)) }
   }
 }
 

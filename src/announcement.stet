@@ -3,7 +3,7 @@ import cli
 import time
 import ./amounts { CreditsPerHour, to_rate }
 import ./ledger { Rate }
-import ./pattern { quarter_at, slot_ms }
+import ./pattern { quarter_at, quarter_ms }
 
 pub type Hours = Int where 1 <= it <= 48
 
@@ -21,7 +21,7 @@ pub fn Announcement.covers(self, quarter: Int) -> Bool {
   claim result == (0 <= quarter * 900_000 - @start.ms() < @hours * 3_600_000)
 
   first = quarter_at(@start)
-  first <= quarter < first + @hours * (1h.ms() / slot_ms)
+  first <= quarter < first + @hours * (1h.ms() / quarter_ms)
 }
 
 // A time in UTC, written like 2027-01-09T18:00.

@@ -3,7 +3,7 @@
 import ./announcement { Announcement }
 import ./budget { Gain }
 import ./ledger { Rate, units_per_busy_ms }
-import ./pattern { Pattern, Sample, quarter_at, slot_ms, slots_per_day }
+import ./pattern { Pattern, Sample, quarter_at, quarter_ms, quarters_per_day }
 
 // The foreground is taken to go on as it is for this long. That lets background work have what's
 // overflowing right now, even at a time when the pattern expects a rush.
@@ -15,7 +15,7 @@ pub const unknown_factor = 2
 
 // Jobs leave what this many quarters of an hour need, after the current one. With a whole week,
 // they can't spend at the weekend what the working days will use.
-pub const horizon = 7 * slots_per_day
+pub const horizon = 7 * quarters_per_day
 
 // A period of time, and the units that the foreground is expected to use in it.
 pub data Stretch { ms: Int, used: Int }
@@ -31,12 +31,12 @@ spec fn announced_load(announced: Announcement?, quarter: Int) -> Int {
 // unknown, or else as announced if that's more.
 spec fn is_busiest(
   stretch: Stretch,
-  daily: Pattern,
+  pattern: Pattern,
   announced: Announcement?,
   rate: Rate,
   quarter: Int,
 ) -> Bool {
-  loads = daily.remembered(quarter)
+  loads = pattern.remembered(quarter)
   least = announced_load(announced, quarter) * 900_000
   stretch.ms == 900_000
     and if loads.is_empty() {
@@ -48,10 +48,10 @@ spec fn is_busiest(
 }
 
 // Whether the stretches last until the quarter ends, and together are as busy as it has ever been.
-spec fn finish_quarter(stretches: [Stretch], daily: Pattern, now: Moment) -> Bool {
+spec fn finish_quarter(stretches: [Stretch], pattern: Pattern, now: Moment) -> Bool {
   left_ms = (quarter_at(now) + 1) * 900_000 - now.ms()
   stretches.sum(stretch => stretch.ms) == left_ms
-    and every load in daily.remembered(quarter_at(now)) {
+    and every load in pattern.remembered(quarter_at(now)) {
       stretches.sum(stretch => stretch.used) >= load * left_ms
     }
 }
@@ -60,14 +60,14 @@ spec fn finish_quarter(stretches: [Stretch], daily: Pattern, now: Moment) -> Boo
 // it has fallen short of that while it was watched.
 spec fn finish_announced(
   stretches: [Stretch],
-  daily: Pattern,
+  pattern: Pattern,
   announced: Announcement?,
   now: Moment,
 ) -> Bool {
   quarter = quarter_at(now)
   load = announced_load(announced, quarter)
   past_ms = now.ms() - quarter * 900_000
-  short = if daily.seen_in(quarter) is some(seen) {
+  short = if pattern.seen_in(quarter) is some(seen) {
     max(load * min(seen.watched_ms, past_ms) - 6000 * seen.busy_ms, 0)
   } else {
     0
@@ -79,7 +79,7 @@ spec fn finish_announced(
 // Returns stretches for the rest of this quarter of an hour, and then one for each of `quarters`
 // more. `recent` is what the foreground has just been doing.
 pub fn forecast(
-  daily: Pattern,
+  pattern: Pattern,
   announced: Announcement?,
   rate: Rate,
   now: Moment,
@@ -87,25 +87,25 @@ pub fn forecast(
   quarters: Size,
 ) -> List<Stretch> {
   spec later = result.size - quarters
-  claim later > 0 and finish_quarter(result[..later], daily, now)
-  claim later > 0 and finish_announced(result[..later], daily, announced, now)
+  claim later > 0 and finish_quarter(result[..later], pattern, now)
+  claim later > 0 and finish_announced(result[..later], pattern, announced, now)
   claim later > 0 and every at in later..result.size {
-    is_busiest(result[at], daily, announced, rate, quarter_at(now) + 1 + at - later)
+    is_busiest(result[at], pattern, announced, rate, quarter_at(now) + 1 + at - later)
   }
 
-  claim later > 0 and result[..later] == rest_of_quarter(daily, announced, rate, now, recent)
+  claim later > 0 and result[..later] == rest_of_quarter(pattern, announced, rate, now, recent)
   claim later > 0 and every at in later..result.size {
     result[at].used
-      == 900_000 * expected_load(daily, announced, rate, quarter_at(now) + 1 + at - later)
+      == 900_000 * expected_load(pattern, announced, rate, quarter_at(now) + 1 + at - later)
   }
 
   claim every stretch in result { stretch.ms >= 0 and stretch.used >= 0 }
   claim quarters * 900_000 < result.sum(stretch => stretch.ms) <= (quarters + 1) * 900_000
 
-  var stretches = rest_of_quarter(daily, announced, rate, now, recent)
+  var stretches = rest_of_quarter(pattern, announced, rate, now, recent)
   for ahead in 1..=quarters {
-    load = expected_load(daily, announced, rate, quarter_at(now) + ahead)
-    stretches.push(Stretch { ms: slot_ms, used: load * slot_ms })
+    load = expected_load(pattern, announced, rate, quarter_at(now) + ahead)
+    stretches.push(Stretch { ms: quarter_ms, used: load * quarter_ms })
   }
 
   stretches
@@ -113,15 +113,15 @@ pub fn forecast(
 
 // An announcement never lowers the use that's expected, and changes none outside its own hours.
 pub proof fn raises_only_its_hours(
-  daily: Pattern,
+  pattern: Pattern,
   rush: Announcement,
   rate: Rate,
   now: Moment,
   recent: Sample?,
   quarters: Size,
 ) {
-  spec usual = forecast(daily, none, rate, now, recent, quarters)
-  spec raised = forecast(daily, rush, rate, now, recent, quarters)
+  spec usual = forecast(pattern, none, rate, now, recent, quarters)
+  spec raised = forecast(pattern, rush, rate, now, recent, quarters)
   spec later = usual.size - quarters
   claim raised.size == usual.size
   claim every at in 0..usual.size {
@@ -132,18 +132,18 @@ pub proof fn raises_only_its_hours(
       and (is_announced or raised[at].used == usual[at].used)
   }
 
-  raises_this_quarter(daily, rush, rate, now, recent)
+  raises_this_quarter(pattern, rush, rate, now, recent)
 }
 
 proof fn raises_this_quarter(
-  daily: Pattern,
+  pattern: Pattern,
   rush: Announcement,
   rate: Rate,
   now: Moment,
   recent: Sample?,
 ) {
-  spec usual = rest_of_quarter(daily, none, rate, now, recent)
-  spec raised = rest_of_quarter(daily, rush, rate, now, recent)
+  spec usual = rest_of_quarter(pattern, none, rate, now, recent)
+  spec raised = rest_of_quarter(pattern, rush, rate, now, recent)
   claim raised.size == usual.size
   claim every at in 0..usual.size {
     raised[at].ms == usual[at].ms and raised[at].used >= usual[at].used
@@ -160,32 +160,38 @@ pub fn gains(stretches: [Stretch], rate: Rate) -> List<Gain> {
 }
 
 // An announcement is of the foreground's whole use, so it isn't added to what's usual.
-fn expected_load(daily: Pattern, announced: Announcement?, rate: Rate, quarter: Int) -> Int {
-  claim result == max(daily.expected(quarter) else (2 * rate), announced_load(announced, quarter))
-  claim is_busiest(Stretch { ms: 900_000, used: result * 900_000 }, daily, announced, rate, quarter)
+fn expected_load(pattern: Pattern, announced: Announcement?, rate: Rate, quarter: Int) -> Int {
+  claim result == max(pattern.expected(quarter) else (2 * rate), announced_load(announced, quarter))
+  claim is_busiest(
+    Stretch { ms: 900_000, used: result * 900_000 },
+    pattern,
+    announced,
+    rate,
+    quarter,
+  )
 
-  usual: Int = daily.expected(quarter) else (unknown_factor * rate)
+  usual: Int = pattern.expected(quarter) else (unknown_factor * rate)
   if announced is some(rush) and rush.covers(quarter) { max(usual, rush.load) } else { usual }
 }
 
 fn rest_of_quarter(
-  daily: Pattern,
+  pattern: Pattern,
   announced: Announcement?,
   rate: Rate,
   now: Moment,
   recent: Sample?,
 ) -> List<Stretch> {
-  claim result.size > 0 and finish_quarter(result, daily, now)
-  claim finish_announced(result, daily, announced, now)
+  claim result.size > 0 and finish_quarter(result, pattern, now)
+  claim finish_announced(result, pattern, announced, now)
   claim every stretch in result { stretch.ms >= 0 and stretch.used >= 0 }
 
   quarter = quarter_at(now)
-  load = expected_load(daily, announced, rate, quarter)
-  past_ms = now.ms().floor_mod(slot_ms)
-  left_ms = slot_ms - past_ms
+  load = expected_load(pattern, announced, rate, quarter)
+  past_ms = now.ms().floor_mod(quarter_ms)
+  left_ms = quarter_ms - past_ms
 
-  // A rush may begin late in its slot, so what was due by now and hasn't come is still expected.
-  overdue = if daily.seen_in(quarter) is some(seen) {
+  // A rush may begin late in its quarter, so what was due by now and hasn't come is still expected.
+  overdue = if pattern.seen_in(quarter) is some(seen) {
     max(load * min(seen.watched_ms, past_ms) - units_per_busy_ms * seen.busy_ms, 0)
   } else {
     0
@@ -194,7 +200,7 @@ fn rest_of_quarter(
   due = load * left_ms + overdue
   spec least = announced_load(announced, quarter)
   prove least * left_ms <= load * left_ms
-  prove if daily.seen_in(quarter) is some(seen) {
+  prove if pattern.seen_in(quarter) is some(seen) {
     least * min(seen.watched_ms, past_ms) <= load * min(seen.watched_ms, past_ms)
   }
 

@@ -4,13 +4,13 @@ const minute_ms = 60_000
 
 // Yesterday, one processor was busy from 12:00 to 12:15, and none at any other time.
 fn noon_rush() -> Pattern {
-  var daily = Pattern()
-  for quarter in -slots_per_day..0 {
-    busy_ms = if quarter == -48 { slot_ms } else { 0 }
-    daily.learn(quarter, Sample { watched_ms: slot_ms, busy_ms })
+  var pattern = Pattern()
+  for quarter in -quarters_per_day..0 {
+    busy_ms = if quarter == -48 { quarter_ms } else { 0 }
+    pattern.learn(quarter, Sample { watched_ms: quarter_ms, busy_ms })
   }
 
-  daily
+  pattern
 }
 
 fn at(time: Duration) -> Moment { Moment.epoch() + time }
@@ -21,25 +21,25 @@ test "the rush is expected at the same time of day" {
   stretches = forecast(noon_rush(), none, rate, at(11h + 20m), none, quarters: 96)
   expect stretches.first_items(5) == [
     Stretch { ms: 10 * minute_ms, used: 0 },
-    Stretch { ms: slot_ms, used: 0 },
-    Stretch { ms: slot_ms, used: 0 },
-    Stretch { ms: slot_ms, used: one_processor * slot_ms },
-    Stretch { ms: slot_ms, used: 0 },
+    Stretch { ms: quarter_ms, used: 0 },
+    Stretch { ms: quarter_ms, used: 0 },
+    Stretch { ms: quarter_ms, used: one_processor * quarter_ms },
+    Stretch { ms: quarter_ms, used: 0 },
   ]
-  expect stretches.sum(stretch => stretch.used) == one_processor * slot_ms
+  expect stretches.sum(stretch => stretch.used) == one_processor * quarter_ms
 }
 
 test "a time of day that hasn't been watched is expected to use twice what it earns" {
   stretches = forecast(Pattern(), none, rate, at(0s), none, quarters: 96)
-  expect gains(stretches, rate).all(gain => gain == -rate * slot_ms)
+  expect gains(stretches, rate).all(gain => gain == -rate * quarter_ms)
 }
 
-test "a rush that's late in its slot is still expected in full" {
-  var daily = noon_rush()
-  daily.learn(48, Sample { watched_ms: 10 * minute_ms, busy_ms: 0 })
-  expect forecast(daily, none, rate, at(12h + 10m), idle, quarters: 0) == [
+test "a rush that's late in its quarter is still expected in full" {
+  var pattern = noon_rush()
+  pattern.learn(48, Sample { watched_ms: 10 * minute_ms, busy_ms: 0 })
+  expect forecast(pattern, none, rate, at(12h + 10m), idle, quarters: 0) == [
     Stretch { ms: minute_ms, used: 0 },
-    Stretch { ms: 4 * minute_ms, used: one_processor * slot_ms },
+    Stretch { ms: 4 * minute_ms, used: one_processor * quarter_ms },
   ]
 }
 
@@ -65,7 +65,7 @@ test "a forecast covers a whole day, and a lull never lowers its total" (seconds
 }
 
 test "an announcement raises its own hours to its figure, and lowers nothing" {
-  (daily, before, raised) = each(
+  (pattern, before, raised) = each(
     (
       noon_rush(),
       [0, 0, 0, 0, 0, 6000, 0, 0, 0, 0],
@@ -76,18 +76,19 @@ test "an announcement raises its own hours to its figure, and lowers nothing" {
 
   for (load, loads) in [(0, before), (3000, raised)] {
     rush = Announcement { load, start: at(11h), hours: 2 }
-    stretches = forecast(daily, rush, rate, at(10h + 45m), none, quarters: 192)
-    expect stretches[..10] == loads.map(each => Stretch { ms: slot_ms, used: each * slot_ms })
-    expect stretches[10..] == forecast(daily, none, rate, at(10h + 45m), none, quarters: 192)[10..]
+    stretches = forecast(pattern, rush, rate, at(10h + 45m), none, quarters: 192)
+    expect stretches[..10] == loads.map(each => Stretch { ms: quarter_ms, used: each * quarter_ms })
+    expect stretches[10..]
+      == forecast(pattern, none, rate, at(10h + 45m), none, quarters: 192)[10..]
   }
 }
 
 test "what an announced quarter hasn't used in the time that was watched is still expected" {
   rush = Announcement { load: one_processor, start: at(18h), hours: 1 }
   (watched, busy, due) = each((10, 0, 15), (10, 4, 11), (10, 12, 5), (3, 0, 8))
-  var daily = noon_rush()
-  daily.learn(72, Sample { watched_ms: watched * minute_ms, busy_ms: busy * minute_ms })
-  stretches = forecast(daily, rush, rate, at(18h + 10m), each(none, some(idle)), quarters: 0)
+  var pattern = noon_rush()
+  pattern.learn(72, Sample { watched_ms: watched * minute_ms, busy_ms: busy * minute_ms })
+  stretches = forecast(pattern, rush, rate, at(18h + 10m), each(none, some(idle)), quarters: 0)
 
   // Twelve busy minutes in ten are more than was announced, and are expected to go on.
   load = if busy == 12 { 7200 } else { one_processor }

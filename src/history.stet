@@ -5,12 +5,15 @@ import ./pattern { Pattern, Sample, quarter_at }
 import ./tally { Tally }
 
 // `account` carries on from `opening`, which is a copy of the Setup's.
-pub data History { opening: Account, account: Account, daily: Pattern, tally: Tally = Tally {} }
+pub data History { opening: Account, account: Account, pattern: Pattern, tally: Tally = Tally {} }
 
-pub History is Json { is_saved = true }
+pub History is Json {
+  is_saved = true
+  pattern as "daily"
+}
 
 pub fn History.new(opening: Account) -> History {
-  History { opening, account: opening, daily: Pattern() }
+  History { opening, account: opening, pattern: Pattern() }
 }
 
 // Brings the balance up to date. If the owner has entered new figures, it starts over from those.
@@ -30,5 +33,5 @@ pub fn History.settle(edit self, opening: Account, meter: Meter) -> Bool {
 
 // Learns from a sample that has just ended, in the quarter of an hour that has most of it.
 pub fn History.learn(edit self, sample: Sample, now: Moment) {
-  @daily.learn(quarter_at(now - Duration.from_ms(sample.watched_ms / 2)), sample)
+  @pattern.learn(quarter_at(now - Duration.from_ms(sample.watched_ms / 2)), sample)
 }

@@ -6,5 +6,5 @@ test "a sample that spans two quarters is learned in the one that has most of it
   minute = Sample { watched_ms: 60_000, busy_ms: 500 }
   (end, quarter) = each((15m + 29s, 0), (15m + 31s, 1))
   history.learn(minute, Moment.epoch() + end)
-  expect history.daily.seen_in(quarter) == minute and history.daily.seen_in(1 - quarter) is none
+  expect history.pattern.seen_in(quarter) == minute and history.pattern.seen_in(1 - quarter) is none
 }

@@ -135,15 +135,15 @@ fn status(folder: Path) {
   now = Clock.now()
   Console.print(report.account_lines(account, may_be_low))
   Console.print(report.mark_lines(entered, history.tally, snapshot, unix.Process.pid(), now))
-  Console.print(report.watch_lines(history.daily, store.is_locked(folder)))
+  Console.print(report.watch_lines(history.pattern, store.is_locked(folder)))
   if entered.announced is some(rush) and not rush.is_over(now) {
     Console.print(report.announcement_line(rush))
   }
 
-  points = outlook.project(account, history.daily, entered.announced, now)
+  points = outlook.project(account, history.pattern, entered.announced, now)
   set_aside = entered.set_aside(snapshot)
   for_others =
-    outlook.spare_for_others(account, history.daily, entered.announced, now, none, set_aside)
+    outlook.spare_for_others(account, history.pattern, entered.announced, now, none, set_aside)
   Console.print(
     report.outlook_lines(account.plan, points, if set_aside > 0 { for_others } else { none })
   )

@@ -5,7 +5,7 @@ import json
 import time
 import server/scenarios { CommandResult, move_clock, read_file, run_command, write_file }
 import ./machines { InScenario, Kernel, boot, process, start }
-import ./pattern { Sample, slot_ms, slots_per_day }
+import ./pattern { Sample, quarter_ms, quarters_per_day }
 
 with scenarios, Kernel = InScenario {}
 
@@ -74,8 +74,11 @@ pub fn learn_day(busy_in: fn(Int) -> Duration) {
   }
 
   var history = History(entered.opening)
-  for quarter in 0..slots_per_day {
-    history.daily.learn(quarter, Sample { watched_ms: slot_ms, busy_ms: busy_in(quarter / 4).ms() })
+  for quarter in 0..quarters_per_day {
+    history.pattern.learn(quarter, Sample {
+      watched_ms: quarter_ms,
+      busy_ms: busy_in(quarter / 4).ms(),
+    })
   }
 
   write_file(history_file, json.encode(history))

@@ -3,7 +3,7 @@ import ./announcement { Announcement }
 import ./budget { Gain }
 import ./forecast { forecast, gains, horizon }
 import ./ledger { Account, Units }
-import ./pattern { Pattern, Sample, slots_per_day }
+import ./pattern { Pattern, Sample, quarters_per_day }
 
 pub data Point {
   time: Moment,
@@ -15,7 +15,7 @@ pub data Point {
 // Returns a point for now, and one for the end of each quarter of an hour in the next day.
 pub fn project(
   account: Account,
-  daily: Pattern,
+  pattern: Pattern,
   announced: Announcement?,
   now: Moment,
 ) -> List<Point> {
@@ -23,11 +23,11 @@ pub fn project(
   claim every point in result { 0 <= point.with_jobs <= point.balance <= account.plan.cap }
 
   // What's spare at the end of the day depends on the week after it.
-  stretches = forecast(daily, announced, account.plan.rate, now, none, slots_per_day + horizon)
+  stretches = forecast(pattern, announced, account.plan.rate, now, none, quarters_per_day + horizon)
   ahead = gains(stretches, account.plan.rate)
   var point = Point { time: now, used: 0, balance: account.balance, with_jobs: account.balance }
   var points = List<Point>()
-  for at in 0..slots_per_day + 1 {
+  for at in 0..quarters_per_day + 1 {
     week = ahead[at..at + horizon + 1]
     point.with_jobs -= budget.spare(Account { ..account, balance: point.with_jobs }, week)
     points.push(point)
@@ -46,14 +46,14 @@ pub fn project(
 // they'd spend tonight what tomorrow's forecast needs, and leave nothing for tomorrow's allowances.
 pub fn spare_for_others(
   account: Account,
-  daily: Pattern,
+  pattern: Pattern,
   announced: Announcement?,
   now: Moment,
   recent: Sample?,
   set_aside: i128,
 ) -> Units {
   rate = account.plan.rate
-  ahead = gains(forecast(daily, announced, rate, now, recent, horizon + slots_per_day), rate)
+  ahead = gains(forecast(pattern, announced, rate, now, recent, horizon + quarters_per_day), rate)
   Units(max(budget.spare(account, ahead) - set_aside, 0))
 }
 

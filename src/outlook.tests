@@ -1,13 +1,13 @@
 import ./announcement { Hours }
 import ./ledger { Meter, Plan, units_per_credit }
-import ./pattern { Sample, slot_ms }
+import ./pattern { Sample, quarter_ms }
 
 test "the balance rises to the cap and falls in the rush, and jobs leave it the reserve" {
   // The rush keeps a processor busy from 12:00 to 14:00, which is 96 credits more than it earns.
-  var daily = Pattern()
-  for quarter in 0..slots_per_day {
-    busy_ms = if 48 <= quarter < 56 { slot_ms } else { 0 }
-    daily.learn(quarter, Sample { watched_ms: slot_ms, busy_ms })
+  var pattern = Pattern()
+  for quarter in 0..quarters_per_day {
+    busy_ms = if 48 <= quarter < 56 { quarter_ms } else { 0 }
+    pattern.learn(quarter, Sample { watched_ms: quarter_ms, busy_ms })
   }
 
   account = Account {
@@ -17,7 +17,7 @@ test "the balance rises to the cap and falls in the rush, and jobs leave it the 
   }
 
   midnight = Moment.epoch() + 24h
-  points = project(account, daily, none, midnight)
+  points = project(account, pattern, none, midnight)
   hours = [0, 4, 8, 12, 13, 14, 24]
   expect points.size == 97 and hours.all(hour => points[4 * hour].time == midnight + 1h * hour)
   expect hours.map(hour => points[4 * hour].balance / units_per_credit)
@@ -57,9 +57,9 @@ test "at each point, jobs take all that the next seven days can spare, and no mo
     (12 - max(usual[quarter % 96], announced)) * units_per_credit / 4
   })
 
-  var daily = Pattern()
+  var pattern = Pattern()
   for quarter, used in usual {
-    daily.learn(quarter, Sample { watched_ms: slot_ms, busy_ms: used * 15_000 })
+    pattern.learn(quarter, Sample { watched_ms: quarter_ms, busy_ms: used * 15_000 })
   }
 
   plan = Plan { rate: 1200, cap: 1000 * units_per_credit, reserve: 10 * units_per_credit }
@@ -68,7 +68,7 @@ test "at each point, jobs take all that the next seven days can spare, and no mo
   midnight = Moment.epoch() + 24h
   announced = Announcement { load: launch * 100, start: midnight + 1h * launch_hour, hours }
   var balance: Int = account.balance
-  for at, point in project(account, daily, announced, midnight) {
+  for at, point in project(account, pattern, announced, midnight) {
     week = changes[at..at + 1 + 7 * 96]
     spent = balance - point.with_jobs
     expect not does_harm(spent, balance, plan, week) and does_harm(spent + 1, balance, plan, week)

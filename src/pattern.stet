@@ -1,15 +1,17 @@
 // The foreground's daily pattern: how busy it has been in each quarter of an hour of the UTC day.
+//
+// A quarter is one quarter of an hour on one date. Its time of day comes round again every day.
 import json { Json }
 import ./ledger { BusyMs, ElapsedMs, Usage, units_per_busy_ms }
 
-pub const slot_ms = 15 * 60_000
-pub const slots_per_day = 96
+pub const quarter_ms = 15 * 60_000
+pub const quarters_per_day = 96
 
 // With a whole week, a quiet weekend doesn't erase Monday's rush.
 const days_remembered = 7
 
-// A glimpse of a slot says too little about the rest of it.
-const least_watched_ms = slot_ms / 3
+// A glimpse of a quarter says too little about the rest of it.
+const least_watched_ms = quarter_ms / 3
 
 // Over a longer gap between readings, there's no telling when the work was done.
 const longest_sample_ms = 120_000
@@ -41,16 +43,16 @@ pub fn Sample.load(self) -> Load {
 pub fn quarter_at(time: Moment) -> Int {
   claim result * 900_000 <= time.ms() < (result + 1) * 900_000
 
-  time.ms().floor_div(slot_ms)
+  time.ms().floor_div(quarter_ms)
 }
 
-// What was seen of one slot on one day.
+// What was seen of one quarter.
 data Visit { quarter: Int, sample: Sample }
 
 // `earlier` has the loads of the days before the latest visit, oldest first.
-data Slot { earlier: List<Load> = [], latest: Visit? = none }
+data TimeOfDay { earlier: List<Load> = [], latest: Visit? = none }
 
-fn Slot.loads(self) -> List<Load> {
+fn TimeOfDay.loads(self) -> List<Load> {
   if @latest is some(visit) and visit.sample.watched_ms >= least_watched_ms {
     return @earlier + [visit.sample.load()]
   }
@@ -58,7 +60,7 @@ fn Slot.loads(self) -> List<Load> {
   @earlier
 }
 
-fn Slot.learn(edit self, quarter: Int, sample: Sample) {
+fn TimeOfDay.learn(edit self, quarter: Int, sample: Sample) {
   if @latest is some(visit) and visit.quarter == quarter {
     @latest = Visit { quarter, sample: visit.sample.plus(sample) }
   } else {
@@ -71,27 +73,31 @@ fn Sample.plus(self, other: Sample) -> Sample {
   Sample { watched_ms: @watched_ms + other.watched_ms, busy_ms: @busy_ms + other.busy_ms }
 }
 
-pub type Pattern { slots: List<Slot> } where slots.size == slots_per_day
+// The saved file has its own name for the list, so the report of a damaged one uses that too.
+pub type Pattern { times_of_day: List<TimeOfDay> }
+  where times_of_day.size == quarters_per_day, `breaks a rule on "slots"`
 
-pub Pattern is Json
+pub Pattern is Json { times_of_day as "slots" }
 
-pub fn Pattern.new() -> Pattern { Pattern { slots: List.filled(slots_per_day, Slot {}) } }
+pub fn Pattern.new() -> Pattern {
+  Pattern { times_of_day: List.filled(quarters_per_day, TimeOfDay {}) }
+}
 
 // The loads at this time of day, oldest first. The latest day counts after five minutes' watching.
 pub spec fn Pattern.remembered(self, quarter: Int) -> [Load] {
-  slot = @slots[quarter.floor_mod(96)]
-  visit = slot.latest else return slot.earlier
+  time_of_day = @times_of_day[quarter.floor_mod(96)]
+  visit = time_of_day.latest else return time_of_day.earlier
   if visit.sample.watched_ms >= 300_000 {
-    slot.earlier + [visit.sample.load()]
+    time_of_day.earlier + [visit.sample.load()]
   } else {
-    slot.earlier
+    time_of_day.earlier
   }
 }
 
 // The same, for the week before this very quarter of an hour.
 spec fn Pattern.week_before(self, quarter: Int) -> [Load] {
   if @seen_in(quarter) is none { return @remembered(quarter).last_items(7) }
-  @slots[quarter.floor_mod(96)].earlier
+  @times_of_day[quarter.floor_mod(96)].earlier
 }
 
 pub fn Pattern.learn(edit self, quarter: Int, sample: Sample) {
@@ -111,7 +117,7 @@ pub fn Pattern.learn(edit self, quarter: Int, sample: Sample) {
     }
   }
 
-  @slots[quarter.floor_mod(slots_per_day)].learn(quarter, sample)
+  @times_of_day[quarter.floor_mod(quarters_per_day)].learn(quarter, sample)
 }
 
 // The highest load that's remembered for this time of day, or none if it hasn't been learned yet.
@@ -122,13 +128,15 @@ pub fn Pattern.expected(self, quarter: Int) -> Load? {
     loads.has(highest) and every load in loads { load <= highest }
   }
 
-  @slots[quarter.floor_mod(slots_per_day)].loads().max()
+  @times_of_day[quarter.floor_mod(quarters_per_day)].loads().max()
 }
 
 // What has been seen so far of this very quarter of an hour.
 pub fn Pattern.seen_in(self, quarter: Int) -> Sample? {
-  visit = try @slots[quarter.floor_mod(slots_per_day)].latest
+  visit = try @times_of_day[quarter.floor_mod(quarters_per_day)].latest
   if visit.quarter == quarter { visit.sample } else { none }
 }
 
-pub fn Pattern.slots_learned(self) -> Int { @slots.count(slot => not slot.loads().is_empty()) }
+pub fn Pattern.quarters_learned(self) -> Int {
+  @times_of_day.count(time_of_day => not time_of_day.loads().is_empty())
+}

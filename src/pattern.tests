@@ -1,9 +1,10 @@
 const noon = 48
 
-// Watches a slot a minute at a time, with this percentage of one processor busy.
+// Watches the quarter that begins at noon a minute at a time, with this percentage of one processor
+// busy.
 fn Pattern.watch(edit self, day: Int, percent: Int, minutes: Int = 15) {
   for _ in 0..minutes {
-    @learn(day * slots_per_day + noon, Sample { watched_ms: 60_000, busy_ms: 600 * percent })
+    @learn(day * quarters_per_day + noon, Sample { watched_ms: 60_000, busy_ms: 600 * percent })
   }
 }
 
@@ -14,8 +15,8 @@ test "a time of day is learned after five minutes of watching, and no other is" 
   pattern.watch(0, 50, minutes: 4)
   expect pattern.expected(noon) is none
   pattern.watch(0, 100, minutes: 1)
-  expect pattern.expected(noon + slots_per_day) == load_of(60)
-  expect pattern.expected(noon + 1) is none and pattern.slots_learned() == 1
+  expect pattern.expected(noon + quarters_per_day) == load_of(60)
+  expect pattern.expected(noon + 1) is none and pattern.quarters_learned() == 1
 }
 
 test "a glimpse of a burst isn't taken for a habit" {

@@ -60,7 +60,7 @@ spec fn affords(
   recent: Sample?,
 ) -> Bool {
   rate = history.account.plan.rate
-  week = forecast(history.daily, announced, rate, now, recent, quarters: 7 * 96)
+  week = forecast(history.pattern, announced, rate, now, recent, quarters: 7 * 96)
   is_harmless(processors * 6000 * turn_ms, history.account, gains(week, rate))
 }
 
@@ -76,7 +76,7 @@ spec fn is_open_to_all(
 ) -> Bool {
   account = rationer.history.account
   rate = account.plan.rate
-  eight_days = forecast(rationer.history.daily, announced, rate, now, recent, quarters: 8 * 96)
+  eight_days = forecast(rationer.history.pattern, announced, rate, now, recent, quarters: 8 * 96)
   set_aside == 0
     or is_harmless(processors * 6000 * turn_ms + set_aside, account, gains(eight_days, rate))
     or account.balance + rate * rationer.interval.ms() > account.plan.cap
@@ -159,7 +159,7 @@ pub fn Rationer.round(
   @history.tally.add(charges(entered, measured, snapshot, own), now)
 
   rate = @history.account.plan.rate
-  ahead = gains(forecast(@history.daily, entered.announced, rate, now, recent, horizon), rate)
+  ahead = gains(forecast(@history.pattern, entered.announced, rate, now, recent, horizon), rate)
   turn_ms =
     turn_length(@history.account, ahead, snapshot.processors, @interval.ms()) else return :pause
   set_aside = entered.set_aside(snapshot)
@@ -186,7 +186,7 @@ fn Rationer.has_room_for_all(
   // At the cap, waiting would waste credits.
   if set_aside == 0 or @history.account.would_overflow(@interval.ms()) { return true }
   spare =
-    outlook.spare_for_others(@history.account, @history.daily, announced, now, recent, set_aside)
+    outlook.spare_for_others(@history.account, @history.pattern, announced, now, recent, set_aside)
   spare >= processors * units_per_busy_ms * turn_ms
 }
 

@@ -3,7 +3,7 @@
 import ./activity { measure }
 import ./ledger { Plan, units_per_credit }
 import ./machines { process, snapshot_of }
-import ./pattern { slot_ms }
+import ./pattern { quarter_ms }
 import ./setup { Allowance }
 
 const step_ms = 30_000
@@ -155,8 +155,8 @@ test "an announcement teaches the pattern nothing, whether or not the rush comes
   server.announce(200, start_hour: 17, hours: 6)
   _ = server.play_day(launch)
   _ = twin.play_day(launch)
-  expect server.rationer.history.daily == twin.rationer.history.daily
-  expect server.rationer.history.daily.expected(18 * 4) == 5400
+  expect server.rationer.history.pattern == twin.rationer.history.pattern
+  expect server.rationer.history.pattern.expected(18 * 4) == 5400
 }
 
 test "on a day with an announced rush, the job never causes a shortage" (
@@ -181,8 +181,8 @@ test "on a day with an announced rush, the job never causes a shortage" (
 fn server_that_knows(percent_at: fn(Int) -> Int) -> Server {
   var server = new_server(200, cap: 288, reserve: 10)
   for quarter in -96..0 {
-    busy_ms = percent_at((quarter + 96) / 4) * slot_ms / 100
-    server.rationer.history.daily.learn(quarter, Sample { watched_ms: slot_ms, busy_ms })
+    busy_ms = percent_at((quarter + 96) / 4) * quarter_ms / 100
+    server.rationer.history.pattern.learn(quarter, Sample { watched_ms: quarter_ms, busy_ms })
   }
 
   server

@@ -7,7 +7,7 @@ import ./forecast { unknown_factor }
 import ./jobs { Mark, Own }
 import ./ledger { Account, Plan, Units }
 import ./outlook { Point }
-import ./pattern { Pattern, slots_per_day }
+import ./pattern { Pattern, quarters_per_day }
 import ./processes { Snapshot }
 import ./setup { Setup }
 import ./tally { Tally }
@@ -36,8 +36,8 @@ pub fn mark_lines(
   entered.marks
     .map(mark => {
       used = credits_text(tally.used(mark, now))
-      of = if entered.allowances.get(mark) is some(daily) {
-        " of {credits_text(daily)}"
+      of = if entered.allowances.get(mark) is some(allowance) {
+        " of {credits_text(allowance)}"
       } else {
         ""
       }
@@ -55,9 +55,9 @@ pub fn mark_line(mark: Mark, snapshot: Snapshot, own_pid: Int) -> Text {
   "Marked   {label}: {covered.size.with_noun("process", "processes")}, {paused.with_commas()} paused"
 }
 
-pub fn watch_lines(daily: Pattern, is_running: Bool) -> Text {
+pub fn watch_lines(pattern: Pattern, is_running: Bool) -> Text {
   state = if is_running { "is watching" } else { "ISN'T RUNNING" }
-  percent = 100 * daily.slots_learned() / slots_per_day
+  percent = 100 * pattern.quarters_learned() / quarters_per_day
   line = "Learned  {percent}% of the day, and `credits run` {state}"
   if percent == 100 { return line }
   "{line}\n         The rest is a cautious guess: {unknown_factor} times what the server earns"

@@ -195,8 +195,8 @@ test "a run learns the foreground's use, and not the jobs'" {
     pass(1s)
   })
 
-  daily = store.load_history("state", store.load_setup("state")).daily
-  expect daily.seen_in(quarter_at(Clock.now())) == Sample { watched_ms: 1000, busy_ms: 300 }
+  pattern = store.load_history("state", store.load_setup("state")).pattern
+  expect pattern.seen_in(quarter_at(Clock.now())) == Sample { watched_ms: 1000, busy_ms: 300 }
 }
 
 test "what a job uses after the last round that sees it counts under its parent's mark" {
@@ -219,13 +219,14 @@ test "what a job uses after the last round that sees it counts under its parent'
   expect tally.used(:name("backup"), Clock.now()) == 200 * units_per_busy_ms
 }
 
-// Gives a name an allowance that would keep one processor busy for `daily_ms`, or just marks it.
-fn mark(name: Str, daily_ms: Int = 0) {
+// Gives a name an allowance that would keep one processor busy for `allowance_ms`, or just marks
+// it.
+fn mark(name: Str, allowance_ms: Int = 0) {
   _ = store.change_setup("state", current => {
     var entered = current else panic("it's set up")
     entered.marks.push_unique(:name(name))
-    if daily_ms > 0 {
-      entered.allowances[:name(name)] = daily_ms * units_per_busy_ms
+    if allowance_ms > 0 {
+      entered.allowances[:name(name)] = allowance_ms * units_per_busy_ms
     }
 
     entered
@@ -238,7 +239,7 @@ test "a job with allowance left runs, with its children, under a parent that sta
   set_up(10_000)
   mark("nightly")
   mark("gzip")
-  mark("backup", daily_ms: 9000)
+  mark("backup", allowance_ms: 9000)
   for job in [process(30, 1, "nightly"), process(32, 31, "gzip"), process(40, 1, "gzip")] {
     show(job)
   }
@@ -257,8 +258,8 @@ test "a job with allowance left runs, with its children, under a parent that sta
 
 test "a job that has used its allowance is paused, until she raises it" {
   set_up(12_000)
-  mark("backup", daily_ms: 1000)
-  mark("report", daily_ms: 9000)
+  mark("backup", allowance_ms: 1000)
+  mark("report", allowance_ms: 9000)
   during_run(() => {
     pass(500ms)
     set_counters(1s, 990ms)
@@ -270,7 +271,7 @@ test "a job that has used its allowance is paused, until she raises it" {
     pass(1s)
     expect sent() == "stop 31"
     show(stopped(process(31, 30, "backup", 1000)))
-    mark("backup", daily_ms: 1001)
+    mark("backup", allowance_ms: 1001)
     pass(1s)
     expect sent() == "stop 31, cont 31"
   })
@@ -278,8 +279,8 @@ test "a job that has used its allowance is paused, until she raises it" {
 
 test "while others have a turn, a new job is paused at once unless it has allowance left" {
   set_up(10_000)
-  mark("backup", daily_ms: 9000)
-  mark("report", daily_ms: 10)
+  mark("backup", allowance_ms: 9000)
+  mark("report", allowance_ms: 10)
   mark("gzip")
   start(process(33, 1, "report"))
   (newcomer, has_to_wait) = each(
@@ -389,7 +390,7 @@ test "a script that's left alone has its use counted, and its next child paused 
 
   history = store.load_history("state", store.load_setup("state"))
   expect history.tally.used(:name("backup"), Clock.now()) == 300 * units_per_busy_ms
-  expect history.daily.seen_in(quarter_at(Clock.now()))?.busy_ms == 0
+  expect history.pattern.seen_in(quarter_at(Clock.now()))?.busy_ms == 0
 }
 
 // A machine whose processes obey the signals that they're sent, within a hundredth of a second.
@@ -499,7 +500,7 @@ test "a job that's woken only to die is reported under the mark that it counts u
     show(stopped(process(31, 30, "backup")))
     show(stopped(child))
     pass(1s)
-    mark("backup", daily_ms: 10)
+    mark("backup", allowance_ms: 10)
     show(child)
     pass(1s)
     end(child, :zombie)

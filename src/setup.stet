@@ -144,16 +144,16 @@ pub fn Target.to_mark(self, snapshot: Snapshot, own_pid: Int) -> Mark {
 }
 
 pub data Terms {
-  daily: Credits?,  // keep this many credits a day for it, or 0 for no allowance
+  allowance: Credits?,  // keep this many credits a day for it, or 0 for no allowance
 }
 
-pub Terms is cli.Cli { daily as "--daily CREDITS" }
+pub Terms is cli.Cli { allowance as "--daily CREDITS" }
 
 // An allowance that's left out stays as it is.
 pub fn Setup.add_mark(edit self, mark: Mark, terms: Terms) {
   @marks.push_unique(mark)
-  daily = terms.daily else return
-  match Allowance.of(to_units(daily)) {
+  credits = terms.allowance else return
+  match Allowance.of(to_units(credits)) {
     some(allowance) => @allowances[mark] = allowance  // allow(slow-guard): once a command
     none => _ = @allowances.swap_remove(mark)
   }

@@ -11,7 +11,7 @@ fn setup_of(marks: [Mark], with_allowance: [Mark]) -> Setup {
   plan = Plan { rate: 0, cap: 0, reserve: 0 }
   opening = Account { plan, balance: 0, meter: snapshot_of([]).meter }
   var entered = Setup { opening, marks }
-  for mark in with_allowance { entered.add_mark(mark, Terms { daily: 1 }) }
+  for mark in with_allowance { entered.add_mark(mark, Terms { allowance: 1 }) }
   entered
 }
 
@@ -55,18 +55,18 @@ test "an allowance is kept until it's changed, set to 0 or unmarked" {
     (Mark.process("first", id_of(31)), Target { name: none, pid: 31 }),
   )
 
-  entered.add_mark(:name("report"), Terms { daily: 5 })
-  entered.add_mark(mark, Terms { daily: 10 })
-  entered.add_mark(mark, Terms { daily: none })
+  entered.add_mark(:name("report"), Terms { allowance: 5 })
+  entered.add_mark(mark, Terms { allowance: 10 })
+  entered.add_mark(mark, Terms { allowance: none })
   expect entered.allowances.get(mark) == 10 * units_per_credit
-  entered.add_mark(mark, Terms { daily: 0.000001 })
+  entered.add_mark(mark, Terms { allowance: 0.000001 })
   expect entered.allowances.get(mark) == units_per_credit / 1_000_000
 
   if each(false, true) {
-    entered.add_mark(mark, Terms { daily: 0 })
+    entered.add_mark(mark, Terms { allowance: 0 })
   } else {
     entered.remove_marks(target)
-    entered.add_mark(mark, Terms { daily: none })
+    entered.add_mark(mark, Terms { allowance: none })
   }
 
   expect entered.marks == [:name("report"), mark]

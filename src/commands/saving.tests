@@ -3,7 +3,9 @@ import server/scenarios {
   CommandResult, check_all_or_nothing, check_concurrent, read_file, run_command, write_file,
 }
 import ../machines { InScenario, Kernel }
-import ../main { enter, history_file, on_new_server_with, on_server, refused, setup_file }
+import ../main {
+  enter, history_file, on_new_server_with, on_server, on_steady_day, refused, setup_file,
+}
 
 with scenarios, Kernel = InScenario {}
 
@@ -48,6 +50,15 @@ test "a damaged history stops only the commands that read it, and isn't overwrit
 
     enter(["mark reindex"])
     expect read_file(history_file) == "["
+  })
+}
+
+test "a history with a time of day missing is reported under the names that the file has" {
+  on_steady_day(() => {
+    (before, after) = (read_file(history_file) else panic("it's saved")).cut_text(`"slots":[`)
+    write_file(history_file, before + `"slots":[` + (after?.cut_text("}}},").1 else ""))
+    expect run_command("status").stderr
+      .ends_with(`is damaged: "daily": breaks a rule on "slots"` + "\n")
   })
 }
 

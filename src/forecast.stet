@@ -17,6 +17,19 @@ pub const unknown_factor = 2
 // they can't spend at the weekend what the working days will use.
 pub const horizon = 7 * quarters_per_day
 
+// Jobs with no allowance left look a day further ahead, or they'd spend tonight what tomorrow's
+// forecast needs, and leave nothing for tomorrow's allowances.
+pub const horizon_for_others = horizon + quarters_per_day
+
+// All that a forecast is made from.
+pub data Basis {
+  pattern: read Pattern,
+  announced: Announcement?,
+  rate: Rate,  // what the server earns
+  now: Moment,
+  recent: Sample? = none,  // what the foreground has just been doing, if a run is watching
+}
+
 // A period of time, and the units that the foreground is expected to use in it.
 pub data Stretch { ms: Int, used: Int }
 
@@ -29,18 +42,12 @@ spec fn announced_load(announced: Announcement?, quarter: Int) -> Int {
 
 // Whether a stretch is this quarter of an hour at its busiest, or twice the earnings if it's
 // unknown, or else as announced if that's more.
-spec fn is_busiest(
-  stretch: Stretch,
-  pattern: Pattern,
-  announced: Announcement?,
-  rate: Rate,
-  quarter: Int,
-) -> Bool {
-  loads = pattern.remembered(quarter)
-  least = announced_load(announced, quarter) * 900_000
+spec fn is_busiest(stretch: Stretch, basis: Basis, quarter: Int) -> Bool {
+  loads = basis.pattern.remembered(quarter)
+  least = announced_load(basis.announced, quarter) * 900_000
   stretch.ms == 900_000
     and if loads.is_empty() {
-      stretch.used == max(2 * rate * 900_000, least)
+      stretch.used == max(2 * basis.rate * 900_000, least)
     } else {
       (every load in loads { stretch.used >= load * 900_000 })
         and (any load in loads { stretch.used == max(load * 900_000, least) })
@@ -48,26 +55,21 @@ spec fn is_busiest(
 }
 
 // Whether the stretches last until the quarter ends, and together are as busy as it has ever been.
-spec fn finish_quarter(stretches: [Stretch], pattern: Pattern, now: Moment) -> Bool {
-  left_ms = (quarter_at(now) + 1) * 900_000 - now.ms()
+spec fn finish_quarter(stretches: [Stretch], basis: Basis) -> Bool {
+  left_ms = (quarter_at(basis.now) + 1) * 900_000 - basis.now.ms()
   stretches.sum(stretch => stretch.ms) == left_ms
-    and every load in pattern.remembered(quarter_at(now)) {
+    and every load in basis.pattern.remembered(quarter_at(basis.now)) {
       stretches.sum(stretch => stretch.used) >= load * left_ms
     }
 }
 
 // Whether the stretches have all that's been announced for the rest of this quarter, and whatever
 // it has fallen short of that while it was watched.
-spec fn finish_announced(
-  stretches: [Stretch],
-  pattern: Pattern,
-  announced: Announcement?,
-  now: Moment,
-) -> Bool {
-  quarter = quarter_at(now)
-  load = announced_load(announced, quarter)
-  past_ms = now.ms() - quarter * 900_000
-  short = if pattern.seen_in(quarter) is some(seen) {
+spec fn finish_announced(stretches: [Stretch], basis: Basis) -> Bool {
+  quarter = quarter_at(basis.now)
+  load = announced_load(basis.announced, quarter)
+  past_ms = basis.now.ms() - quarter * 900_000
+  short = if basis.pattern.seen_in(quarter) is some(seen) {
     max(load * min(seen.watched_ms, past_ms) - 6000 * seen.busy_ms, 0)
   } else {
     0
@@ -77,34 +79,26 @@ spec fn finish_announced(
 }
 
 // Returns stretches for the rest of this quarter of an hour, and then one for each of `quarters`
-// more. `recent` is what the foreground has just been doing.
-pub fn forecast(
-  pattern: Pattern,
-  announced: Announcement?,
-  rate: Rate,
-  now: Moment,
-  recent: Sample?,
-  quarters: Size,
-) -> List<Stretch> {
+// more.
+pub fn forecast(basis: Basis, quarters: Size) -> List<Stretch> {
   spec later = result.size - quarters
-  claim later > 0 and finish_quarter(result[..later], pattern, now)
-  claim later > 0 and finish_announced(result[..later], pattern, announced, now)
+  claim later > 0 and finish_quarter(result[..later], basis)
+  claim later > 0 and finish_announced(result[..later], basis)
   claim later > 0 and every at in later..result.size {
-    is_busiest(result[at], pattern, announced, rate, quarter_at(now) + 1 + at - later)
+    is_busiest(result[at], basis, quarter_at(basis.now) + 1 + at - later)
   }
 
-  claim later > 0 and result[..later] == rest_of_quarter(pattern, announced, rate, now, recent)
+  claim later > 0 and result[..later] == rest_of_quarter(basis)
   claim later > 0 and every at in later..result.size {
-    result[at].used
-      == 900_000 * expected_load(pattern, announced, rate, quarter_at(now) + 1 + at - later)
+    result[at].used == 900_000 * expected_load(basis, quarter_at(basis.now) + 1 + at - later)
   }
 
   claim every stretch in result { stretch.ms >= 0 and stretch.used >= 0 }
   claim quarters * 900_000 < result.sum(stretch => stretch.ms) <= (quarters + 1) * 900_000
 
-  var stretches = rest_of_quarter(pattern, announced, rate, now, recent)
+  var stretches = rest_of_quarter(basis)
   for ahead in 1..=quarters {
-    load = expected_load(pattern, announced, rate, quarter_at(now) + ahead)
+    load = expected_load(basis, quarter_at(basis.now) + ahead)
     stretches.push(Stretch { ms: quarter_ms, used: load * quarter_ms })
   }
 
@@ -112,44 +106,31 @@ pub fn forecast(
 }
 
 // An announcement never lowers the use that's expected, and changes none outside its own hours.
-pub proof fn raises_only_its_hours(
-  pattern: Pattern,
-  rush: Announcement,
-  rate: Rate,
-  now: Moment,
-  recent: Sample?,
-  quarters: Size,
-) {
-  spec usual = forecast(pattern, none, rate, now, recent, quarters)
-  spec raised = forecast(pattern, rush, rate, now, recent, quarters)
+pub proof fn raises_only_its_hours(basis: Basis, rush: Announcement, quarters: Size) {
+  spec usual = forecast(Basis { ..basis, announced: none }, quarters)
+  spec raised = forecast(Basis { ..basis, announced: rush }, quarters)
   spec later = usual.size - quarters
   claim raised.size == usual.size
   claim every at in 0..usual.size {
-    begins_ms = (quarter_at(now) + max(at + 1 - later, 0)) * 900_000
+    begins_ms = (quarter_at(basis.now) + max(at + 1 - later, 0)) * 900_000
     is_announced = rush.start.ms() <= begins_ms < rush.start.ms() + rush.hours * 3_600_000
     raised[at].ms == usual[at].ms
       and raised[at].used >= usual[at].used
       and (is_announced or raised[at].used == usual[at].used)
   }
 
-  raises_this_quarter(pattern, rush, rate, now, recent)
+  raises_this_quarter(basis, rush)
 }
 
-proof fn raises_this_quarter(
-  pattern: Pattern,
-  rush: Announcement,
-  rate: Rate,
-  now: Moment,
-  recent: Sample?,
-) {
-  spec usual = rest_of_quarter(pattern, none, rate, now, recent)
-  spec raised = rest_of_quarter(pattern, rush, rate, now, recent)
+proof fn raises_this_quarter(basis: Basis, rush: Announcement) {
+  spec usual = rest_of_quarter(Basis { ..basis, announced: none })
+  spec raised = rest_of_quarter(Basis { ..basis, announced: rush })
   claim raised.size == usual.size
   claim every at in 0..usual.size {
     raised[at].ms == usual[at].ms and raised[at].used >= usual[at].used
   }
 
-  claim rush.covers(quarter_at(now)) or raised == usual
+  claim rush.covers(quarter_at(basis.now)) or raised == usual
 }
 
 pub fn gains(stretches: [Stretch], rate: Rate) -> List<Gain> {
@@ -160,51 +141,42 @@ pub fn gains(stretches: [Stretch], rate: Rate) -> List<Gain> {
 }
 
 // An announcement is of the foreground's whole use, so it isn't added to what's usual.
-fn expected_load(pattern: Pattern, announced: Announcement?, rate: Rate, quarter: Int) -> Int {
-  claim result == max(pattern.expected(quarter) else (2 * rate), announced_load(announced, quarter))
-  claim is_busiest(
-    Stretch { ms: 900_000, used: result * 900_000 },
-    pattern,
-    announced,
-    rate,
-    quarter,
+fn expected_load(basis: Basis, quarter: Int) -> Int {
+  claim result == max(
+    basis.pattern.expected(quarter) else (2 * basis.rate),
+    announced_load(basis.announced, quarter),
   )
+  claim is_busiest(Stretch { ms: 900_000, used: result * 900_000 }, basis, quarter)
 
-  usual: Int = pattern.expected(quarter) else (unknown_factor * rate)
-  if announced is some(rush) and rush.covers(quarter) { max(usual, rush.load) } else { usual }
+  usual: Int = basis.pattern.expected(quarter) else (unknown_factor * basis.rate)
+  if basis.announced is some(rush) and rush.covers(quarter) { max(usual, rush.load) } else { usual }
 }
 
-fn rest_of_quarter(
-  pattern: Pattern,
-  announced: Announcement?,
-  rate: Rate,
-  now: Moment,
-  recent: Sample?,
-) -> List<Stretch> {
-  claim result.size > 0 and finish_quarter(result, pattern, now)
-  claim finish_announced(result, pattern, announced, now)
+fn rest_of_quarter(basis: Basis) -> List<Stretch> {
+  claim result.size > 0 and finish_quarter(result, basis)
+  claim finish_announced(result, basis)
   claim every stretch in result { stretch.ms >= 0 and stretch.used >= 0 }
 
-  quarter = quarter_at(now)
-  load = expected_load(pattern, announced, rate, quarter)
-  past_ms = now.ms().floor_mod(quarter_ms)
+  quarter = quarter_at(basis.now)
+  load = expected_load(basis, quarter)
+  past_ms = basis.now.ms().floor_mod(quarter_ms)
   left_ms = quarter_ms - past_ms
 
   // A rush may begin late in its quarter, so what was due by now and hasn't come is still expected.
-  overdue = if pattern.seen_in(quarter) is some(seen) {
+  overdue = if basis.pattern.seen_in(quarter) is some(seen) {
     max(load * min(seen.watched_ms, past_ms) - units_per_busy_ms * seen.busy_ms, 0)
   } else {
     0
   }
 
   due = load * left_ms + overdue
-  spec least = announced_load(announced, quarter)
+  spec least = announced_load(basis.announced, quarter)
   prove least * left_ms <= load * left_ms
-  prove if pattern.seen_in(quarter) is some(seen) {
+  prove if basis.pattern.seen_in(quarter) is some(seen) {
     least * min(seen.watched_ms, past_ms) <= load * min(seen.watched_ms, past_ms)
   }
 
-  current = recent else return [Stretch { ms: left_ms, used: due }]
+  current = basis.recent else return [Stretch { ms: left_ms, used: due }]
 
   // A lull before this quarter began says nothing about a rush that's due in it.
   first_ms = min(lead_ms, min(past_ms, left_ms))

@@ -1,5 +1,7 @@
 // What has been measured and learned so far.
 import json { Json }
+import ./announcement { Announcement }
+import ./forecast { Basis }
 import ./ledger { Account, Meter }
 import ./pattern { Pattern, Sample, quarter_at }
 import ./tally { Tally }
@@ -34,4 +36,10 @@ pub fn History.settle(edit self, opening: Account, meter: Meter) -> Bool {
 // Learns from a sample that has just ended, in the quarter of an hour that has most of it.
 pub fn History.learn(edit self, sample: Sample, now: Moment) {
   @pattern.learn(quarter_at(now - Duration.from_ms(sample.watched_ms / 2)), sample)
+}
+
+pub fn History.basis(self, announced: Announcement?, now: Moment, recent: Sample?) -> Basis {
+  from self
+
+  Basis { pattern: @pattern, announced, rate: @account.plan.rate, now, recent }
 }

@@ -140,10 +140,10 @@ fn status(folder: Path) {
     Console.print(report.announcement_line(rush))
   }
 
-  points = outlook.project(account, history.pattern, entered.announced, now)
+  basis = history.basis(entered.announced, now, recent: none)
+  points = outlook.project(account, basis)
   set_aside = entered.set_aside(snapshot)
-  for_others =
-    outlook.spare_for_others(account, history.pattern, entered.announced, now, none, set_aside)
+  for_others = rationer.spare_for_others(account, basis, set_aside)
   Console.print(
     report.outlook_lines(account.plan, points, if set_aside > 0 { for_others } else { none })
   )

@@ -1,6 +1,6 @@
-import ./announcement { Hours }
+import ./announcement { Announcement, Hours }
 import ./ledger { Meter, Plan, units_per_credit }
-import ./pattern { Sample, quarter_ms }
+import ./pattern { Pattern, Sample, quarter_ms }
 
 test "the balance rises to the cap and falls in the rush, and jobs leave it the reserve" {
   // The rush keeps a processor busy from 12:00 to 14:00, which is 96 credits more than it earns.
@@ -17,7 +17,8 @@ test "the balance rises to the cap and falls in the rush, and jobs leave it the 
   }
 
   midnight = Moment.epoch() + 24h
-  points = project(account, pattern, none, midnight)
+  points =
+    project(account, Basis { pattern, announced: none, rate: account.plan.rate, now: midnight })
   hours = [0, 4, 8, 12, 13, 14, 24]
   expect points.size == 97 and hours.all(hour => points[4 * hour].time == midnight + 1h * hour)
   expect hours.map(hour => points[4 * hour].balance / units_per_credit)
@@ -68,7 +69,7 @@ test "at each point, jobs take all that the next seven days can spare, and no mo
   midnight = Moment.epoch() + 24h
   announced = Announcement { load: launch * 100, start: midnight + 1h * launch_hour, hours }
   var balance: Int = account.balance
-  for at, point in project(account, pattern, announced, midnight) {
+  for at, point in project(account, Basis { pattern, announced, rate: plan.rate, now: midnight }) {
     week = changes[at..at + 1 + 7 * 96]
     spent = balance - point.with_jobs
     expect not does_harm(spent, balance, plan, week) and does_harm(spent + 1, balance, plan, week)

@@ -1,12 +1,10 @@
 // One round's reasoning: charge for what was used, learn from it, and decide whether jobs may run.
 import ./activity { Activity }
-import ./announcement { Announcement }
 import ./budget { Gain, is_harmless }
-import ./forecast { forecast, gains, horizon }
+import ./forecast { Basis, forecast, gains, horizon, horizon_for_others }
 import ./history { History }
 import ./jobs { Mark, Own, first_mark, nearest }
-import ./ledger { Account, units_per_busy_ms }
-import ./outlook
+import ./ledger { Account, Units, units_per_busy_ms }
 import ./pattern { Pattern, Sample }
 import ./processes { Process, Processors, Snapshot }
 import ./setup { Setup }
@@ -50,18 +48,16 @@ pub fn Verdict.barred(self, marks: [Mark]) -> List<Mark> {
 // A shorter turn would be lost in the time that a round itself takes.
 const shortest_turn_ms = 50
 
-// Whether keeping every processor busy for a turn does no harm to the forecast for the next week.
-spec fn affords(
-  turn_ms: Int,
-  processors: Int,
-  history: History,
-  announced: Announcement?,
-  now: Moment,
-  recent: Sample?,
-) -> Bool {
+// What a round's forecast has to be made from.
+spec fn basis_of(history: History, entered: Setup, now: Moment, recent: Sample?) -> Basis {
   rate = history.account.plan.rate
-  week = forecast(history.pattern, announced, rate, now, recent, quarters: 7 * 96)
-  is_harmless(processors * 6000 * turn_ms, history.account, gains(week, rate))
+  Basis { pattern: history.pattern, announced: entered.announced, rate, now, recent }
+}
+
+// Whether keeping every processor busy for a turn does no harm to the forecast for the next week.
+spec fn affords(turn_ms: Int, processors: Int, account: Account, basis: Basis) -> Bool {
+  week = forecast(basis, quarters: 7 * 96)
+  is_harmless(processors * 6000 * turn_ms, account, gains(week, basis.rate))
 }
 
 // Whether the jobs with no allowance left may share in a turn.
@@ -70,16 +66,13 @@ spec fn is_open_to_all(
   processors: Int,
   set_aside: Int,
   rationer: Rationer,
-  announced: Announcement?,
-  now: Moment,
-  recent: Sample?,
+  basis: Basis,
 ) -> Bool {
   account = rationer.history.account
-  rate = account.plan.rate
-  eight_days = forecast(rationer.history.pattern, announced, rate, now, recent, quarters: 8 * 96)
+  eight_days = forecast(basis, quarters: 8 * 96)
   set_aside == 0
-    or is_harmless(processors * 6000 * turn_ms + set_aside, account, gains(eight_days, rate))
-    or account.balance + rate * rationer.interval.ms() > account.plan.cap
+    or is_harmless(processors * 6000 * turn_ms + set_aside, account, gains(eight_days, basis.rate))
+    or account.balance + account.plan.rate * rationer.interval.ms() > account.plan.cap
 }
 
 // `measured` is what has been used from the last round up to this snapshot.
@@ -98,16 +91,19 @@ pub fn Rationer.round(
   // Jobs get no turn that the forecast can't afford, and a full one whenever it can.
   claim if result is :run(turn_ms, _) {
     0 < turn_ms <= @interval.ms()
-      and affords(turn_ms, snapshot.processors, @history, entered.announced, now, recent_use)
+      and affords(
+        turn_ms,
+        snapshot.processors,
+        @history.account,
+        basis_of(@history, entered, now, recent_use),
+      )
   }
 
   claim if affords(
     @interval.ms(),
     snapshot.processors,
-    @history,
-    entered.announced,
-    now,
-    recent_use,
+    @history.account,
+    basis_of(@history, entered, now, recent_use),
   ) {
     result is :run(turn_ms, _) and turn_ms == @interval.ms()
   }
@@ -120,9 +116,7 @@ pub fn Rationer.round(
       snapshot.processors,
       entered.set_aside(snapshot),
       self,
-      entered.announced,
-      now,
-      recent_use,
+      basis_of(@history, entered, now, recent_use),
     )
   }
 
@@ -158,12 +152,12 @@ pub fn Rationer.round(
   if recent is some(sample) { @history.learn(sample, now) }
   @history.tally.add(charges(entered, measured, snapshot, own), now)
 
-  rate = @history.account.plan.rate
-  ahead = gains(forecast(@history.pattern, entered.announced, rate, now, recent, horizon), rate)
+  basis = @history.basis(entered.announced, now, recent)
+  ahead = gains(forecast(basis, horizon), basis.rate)
   turn_ms =
     turn_length(@history.account, ahead, snapshot.processors, @interval.ms()) else return :pause
   set_aside = entered.set_aside(snapshot)
-  if @has_room_for_all(turn_ms, snapshot.processors, set_aside, entered.announced, now, recent) {
+  if @has_room_for_all(turn_ms, snapshot.processors, set_aside, basis) {
     return :run(turn_ms, none)
   }
 
@@ -175,19 +169,21 @@ fn Rationer.has_room_for_all(
   turn_ms: Int,
   processors: Processors,
   set_aside: i128,
-  announced: Announcement?,
-  now: Moment,
-  recent: Sample?,
+  basis: Basis,
 ) -> Bool {
   require turn_ms > 0 and set_aside >= 0
 
-  claim result == is_open_to_all(turn_ms, processors, set_aside, self, announced, now, recent)
+  claim result == is_open_to_all(turn_ms, processors, set_aside, self, basis)
 
   // At the cap, waiting would waste credits.
   if set_aside == 0 or @history.account.would_overflow(@interval.ms()) { return true }
-  spare =
-    outlook.spare_for_others(@history.account, @history.pattern, announced, now, recent, set_aside)
-  spare >= processors * units_per_busy_ms * turn_ms
+  spare_for_others(@history.account, basis, set_aside) >= processors * units_per_busy_ms * turn_ms
+}
+
+// What jobs with no allowance left may spend now.
+pub fn spare_for_others(account: Account, basis: Basis, set_aside: i128) -> Units {
+  ahead = gains(forecast(basis, horizon_for_others), basis.rate)
+  Units(max(budget.spare(account, ahead) - set_aside, 0))
 }
 
 fn priority_of(entered: Setup, tally: Tally, now: Moment) -> Priority {

@@ -1,6 +1,7 @@
 // These tests play whole days on a server with two processors, which earns 12 credits an hour. It
 // has a job that takes all the processor time that it can get.
 import ./activity { measure }
+import ./announcement { Announcement }
 import ./ledger { Plan, units_per_credit }
 import ./machines { process, snapshot_of }
 import ./pattern { quarter_ms }

@@ -40,7 +40,9 @@ spec fn is_under_mark(process: Process, snapshot: Snapshot, marks: [Mark], depth
       and is_under_mark(parent, snapshot, marks, depth - 1))
 }
 
-pub spec fn can_wait(pid: Int, started: Int, snapshot: Snapshot, marks: [Mark]) -> Bool {
+// Whether the process is marked or descends from one that is. No other process may be paused, but
+// not all of these are jobs.
+pub spec fn is_covered(pid: Int, started: Int, snapshot: Snapshot, marks: [Mark]) -> Bool {
   any _, process in snapshot.by_pid {
     process.id.pid == pid
       and process.id.started == started
@@ -72,33 +74,34 @@ spec fn is_reached(
         and is_reached(parent, snapshot, marks, own, length - 1)))
 }
 
-pub spec fn has_to_wait(process: Process, snapshot: Snapshot, marks: [Mark], own: Own) -> Bool {
+// Whether a mark covers the process, and the run doesn't ignore that mark.
+pub spec fn is_job(process: Process, snapshot: Snapshot, marks: [Mark], own: Own) -> Bool {
   is_reached(process, snapshot, marks, own, snapshot.by_pid.size)
 }
 
 // Returns the jobs, oldest first, so that a parent comes before its children.
 pub fn find(snapshot: Snapshot, marks: [Mark], own: Own) -> List<Process> {
-  claim every job in result { can_wait(job.id.pid, job.id.started, snapshot, marks) }
-  claim every job in result { job.id.pid != 1 and job.id.pid != own.pid }
+  claim every job in result { is_covered(job.id.pid, job.id.started, snapshot, marks) }
   claim every job in result { not is_needed(job, snapshot, own) }
   claim every job in result {
     any _, process in snapshot.by_pid { process == job }
   }
 
   claim every _, process in snapshot.by_pid {
-    if has_to_wait(process, snapshot, marks, own) { result.has(process) }
+    if is_job(process, snapshot, marks, own) { result.has(process) }
   }
 
   own_line = snapshot.lineage(own.pid)
   var found = List<Process>()
   for _, process in snapshot.by_pid {
-    if is_job(process, snapshot, marks, own, own_line) { found.push(process) }
+    if reaches_mark(process, snapshot, marks, own, own_line) { found.push(process) }
   }
 
   found.sorted_by(job => (job.id.started, job.id.pid))
 }
 
-fn is_job(
+// Climbs from the process until it finds a mark. `own_line` has the run and its ancestors.
+fn reaches_mark(
   process: Process,
   snapshot: Snapshot,
   marks: [Mark],
@@ -113,7 +116,7 @@ fn is_job(
     is_under_mark(process, snapshot, marks, snapshot.by_pid.size)
   }
 
-  claim result == has_to_wait(process, snapshot, marks, own)
+  claim result == is_job(process, snapshot, marks, own)
 
   var above = process
   for climbed in 0..snapshot.by_pid.size {
@@ -121,7 +124,7 @@ fn is_job(
       is_under_mark(process, snapshot, marks, snapshot.by_pid.size)
     }
 
-    invariant has_to_wait(process, snapshot, marks, own)
+    invariant is_job(process, snapshot, marks, own)
       == is_reached(above, snapshot, marks, own, snapshot.by_pid.size - climbed)
 
     if is_shielded(above, own, own_line) { return false }

@@ -19,13 +19,13 @@ import ./warnings
 import ./watchdog
 
 // The foreground is never paused. Apart from SIGCONT, the only signal that's ever sent is SIGSTOP,
-// to a process that can wait according to the latest marks and the latest look at /proc.
+// to a process that a mark covers according to the latest marks and the latest look at /proc.
 claim before ProcessControl.signal_exact(pid, started, what) {
   what is :cont
     or (what is :stop
       and last store.load_setup returned entered
       and last procfs.read_snapshot returned snapshot
-      and jobs.can_wait(pid, started, snapshot, entered.marks))
+      and jobs.is_covered(pid, started, snapshot, entered.marks))
 }
 
 claim never uses ProcessControl except [ProcessControl.signal_exact, ProcessControl.wait_for_exit]

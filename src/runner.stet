@@ -100,7 +100,7 @@ spec fn may_go_on(id: ProcessId, verdict: Verdict, own: Own) -> Bool {
     and last procfs.read_snapshot returned snapshot
     and every _, process in snapshot.by_pid {
       process.id != id
-        or not jobs.has_to_wait(process, snapshot, entered.marks, own)
+        or not jobs.is_job(process, snapshot, entered.marks, own)
         or verdict.admits(process, snapshot, own)
         or snapshot.is_supervised_script(process)
     }
@@ -121,7 +121,7 @@ spec fn is_safe_to_stop(id: ProcessId) -> Bool {
       process.id == id
         and (not snapshot.is_supervised_script(process) or any _, caller in snapshot.by_pid {
           caller.id.pid == process.parent_pid
-            and jobs.can_wait(caller.id.pid, caller.id.started, snapshot, entered.marks)
+            and jobs.is_covered(caller.id.pid, caller.id.started, snapshot, entered.marks)
         })
     }
 }
@@ -243,7 +243,7 @@ spec fn has_paused_rest(verdict: Verdict, pauser: Pauser, own: Own) -> Bool {
   last store.load_setup returned entered
     and last procfs.read_snapshot returned snapshot
     and every _, job in snapshot.by_pid {
-      not jobs.has_to_wait(job, snapshot, entered.marks, own)
+      not jobs.is_job(job, snapshot, entered.marks, own)
         or verdict.admits(job, snapshot, own)
         or snapshot.is_supervised_script(job)
         or job.is_stopped
@@ -310,7 +310,16 @@ fn Runner.round(edit self) -> Period {
   @vigil.begin_round(measured, snapshot)
   verdict = @rationer.round(entered, snapshot, measured, @own, Clock.now())
   began = Clock.monotonic()
-  @hold_back(left_out(found, verdict, snapshot, @own), entered, snapshot)
+  waiting = left_out(found, verdict, snapshot, @own)
+
+  // Without this step, the claim that the rest are paused takes a long search.
+  prove every _, job in snapshot.by_pid {
+    if jobs.is_job(job, snapshot, entered.marks, @own) and @pauser.can_pause(job.id) {
+      waiting.has(job) or verdict.admits(job, snapshot, @own)
+    }
+  }
+
+  @hold_back(waiting, entered, snapshot)
   @vigil.end_round()
 
   end = match verdict {
